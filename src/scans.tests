@@ -1,0 +1,51 @@
+fn parse_utc(text: Str) -> List<Scan> { parse(text, Zone.new_utc()) }
+
+fn refusal(row: Str) -> Text {
+  _ = parse_utc("time,folder,desk,event,urgency\n{row}\n") catch e { return "{e.line}: {e.reason}" }
+  "accepted"
+}
+
+test "columns are found by name, however a spreadsheet saved them" {
+  text = "\u{feff}Desk; Event;Clerk;Folder;Time;Urgency\r\n;;;;;\r\n"
+    + "\"Parks; Roads\";IN;Ann; F1 ;1970-01-01 00:01;High\r\n"
+  time = Moment.from_ms(60_000)
+  expect parse_utc(text)
+    == [Scan { line: 3, time, folder: "F1", desk: "Parks; Roads", event: :entry, urgency: :high }]
+}
+
+test "urgency may be left out" {
+  expect parse_utc("time,folder,desk,event\n2027-01-04 09:00,F1,A,stamp")[0].urgency is none
+  expect refusal("2027-01-04 09:00,F1,A,in,") == "accepted"
+}
+
+test "a bad row is refused with its line and the reason" {
+  expect refusal("noon,F1,A,in,") == `2: "noon" isn't a date and time such as 2027-01-04 09:30`
+  expect refusal("2027-01-04 09:00, ,A,in,") == "2: the folder is blank"
+  expect refusal("2027-01-04 09:00,F1,,in,") == "2: the desk is blank"
+  expect refusal("2027-01-04 09:00,F1,A,out,") == `2: the event "out" isn't in or stamp`
+  expect refusal("2027-01-04 09:00,F1,A,in,1")
+    == `2: the urgency "1" isn't low, normal, high or urgent`
+  expect refusal("2027-01-04 09:00,F1").starts_with("2: ")
+}
+
+test "a missing column is refused" {
+  expect parse_utc("time,folder,event\n") fails BadLine {
+    line: 1,
+    reason: "there's no column called desk",
+  }
+
+  expect parse_utc("") fails BadLine { line: 1, reason: "there's no column called time" }
+}
+
+test "a damaged file is read or refused, and never crashes" (position: u16, new_byte: u8?) {
+  var input =
+    copy "time,folder,desk,event,urgency\n2027-01-04T09:00:05+01:00,F1,\"A\",in,low\n".bytes
+  index = Int(position) % input.size
+  if new_byte is some(byte) { input[index] = byte } else { input.truncate(index) }
+  scans = parse_utc(input.utf8_lossy()) catch e {
+    expect 1 <= e.line <= 3
+    return
+  }
+
+  expect scans.size <= 1
+}
