@@ -9,7 +9,7 @@ pub type Event = entry | stamp
 // From the least urgent to the most.
 pub type Urgency = low | normal | high | urgent
 
-pub data Scan { line: Int, time: Moment, folder: Text, desk: Text, event: Event, urgency: Urgency? }
+pub data Scan { time: Moment, folder: Text, desk: Text, event: Event, urgency: Urgency? }
 
 pub data BadLine { line: Int, reason: Text }
 
@@ -39,7 +39,6 @@ fn read_rows(text: Str, local: Zone) -> List<Scan> {
 
 fn read_scan(reader: csv.Reader, local: Zone) -> Scan {
   Scan {
-    line: reader.line,
     time: read_time(reader, local),
     folder: required_cell(reader, "folder"),
     desk: required_cell(reader, "desk"),

@@ -10,7 +10,7 @@ test "columns are found by name, however a spreadsheet saved them" {
     + "\"Parks; Roads\";IN;Ann; F1 ;1970-01-01 00:01;High\r\n"
   time = Moment.from_ms(60_000)
   expect parse_utc(text)
-    == [Scan { line: 3, time, folder: "F1", desk: "Parks; Roads", event: :entry, urgency: :high }]
+    == [Scan { time, folder: "F1", desk: "Parks; Roads", event: :entry, urgency: :high }]
 }
 
 test "urgency may be left out" {

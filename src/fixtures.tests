@@ -1,0 +1,18 @@
+// Short ways to write times, scans and visits in tests. A time is a number of minutes.
+import ./journeys { Visit }
+import ./scans { Scan, Urgency }
+
+pub fn at(minute: Int) -> Moment { Moment.from_ms(minute * 60_000) }
+
+pub fn entry(minute: Int, folder: Str, desk: Str, urgency: Urgency? = none) -> Scan {
+  Scan { time: at(minute), folder, desk, event: :entry, urgency }
+}
+
+pub fn stamp(minute: Int, folder: Str, desk: Str) -> Scan {
+  Scan { ..entry(minute, folder, desk), event: :stamp }
+}
+
+// A visit that ends in a stamp.
+pub fn stay(arrived: Int, stamped: Int, urgency: Urgency = :normal, desk: Str = "A") -> Visit {
+  Visit { folder: "F", desk, urgency, arrived: at(arrived), until: at(stamped), is_stamped: true }
+}

@@ -1,0 +1,92 @@
+import random
+import ./fixtures { entry, stamp, stay }
+
+test "entries are paired with stamps, even when a folder comes back" {
+  log = [
+    entry(0, "F", "A"),
+    stamp(5, "F", "A"),
+    entry(9, "F", "B"),
+    stamp(20, "F", "B"),
+    entry(30, "F", "A"),
+    stamp(31, "F", "A"),
+  ]
+  visits: List<Visit> = [stay(0, 5), stay(9, 20, desk: "B"), stay(30, 31)]
+  expect rebuild(log) == [Journey { folder: "F", visits, unpaired: [] }]
+  expect rebuild([]) == []
+}
+
+test "an unstamped folder stays until the log ends" {
+  journeys = rebuild([entry(50, "G", "B"), entry(0, "F", "A")])
+  expect journeys[0].visits == [Visit { ..stay(0, 50), is_stamped: false }]
+  expect journeys[0].is_complete()
+}
+
+test "the first of two repeated scans counts" {
+  log = [entry(0, "F", "A"), entry(1, "F", "A"), stamp(5, "F", "A"), stamp(6, "F", "A")]
+  expect rebuild(log) == [Journey { folder: "F", visits: [stay(0, 5)], unpaired: [] }]
+}
+
+test "a missed scan leaves its other half unpaired" {
+  no_stamp = rebuild([entry(0, "F", "B"), entry(9, "F", "A"), stamp(20, "F", "A")])
+  expect no_stamp
+    == [Journey { folder: "F", visits: [stay(9, 20)], unpaired: [Unpaired(entry(0, "F", "B"))] }]
+  expect rebuild([stamp(5, "F", "A")])[0].unpaired == [Unpaired(stamp(5, "F", "A"))]
+
+  both: List<Scan> = [entry(0, "F", "A"), stamp(5, "F", "B")]
+  expect rebuild(both)
+    == [Journey { folder: "F", visits: [], unpaired: both.map(scan => Unpaired(scan)) }]
+}
+
+test "a folder can pass several desks in one minute" {
+  log = [
+    entry(5, "F", "A"),
+    stamp(5, "F", "B"),
+    entry(5, "F", "B"),
+    stamp(5, "F", "C"),
+    entry(0, "F", "C"),
+    stamp(9, "F", "A"),
+  ]
+  expect rebuild(log)[0].visits == [stay(0, 5, desk: "C"), stay(5, 5, desk: "B"), stay(5, 9)]
+}
+
+test "a folder can go straight back into the same tray" {
+  log = [entry(0, "F", "A"), entry(5, "F", "A"), stamp(5, "F", "A"), stamp(9, "F", "A")]
+  expect rebuild(log)[0].visits == [stay(0, 5), stay(5, 9)]
+}
+
+test "a folder keeps its urgency until a scan changes it" {
+  log = [
+    entry(0, "F", "A"),
+    stamp(1, "F", "A"),
+    entry(2, "F", "B", :urgent),
+    stamp(3, "F", "B"),
+    entry(4, "F", "C"),
+    stamp(5, "F", "C"),
+    entry(6, "F", "D", :low),
+  ]
+  expect rebuild(log)[0].visits.map(visit => visit.urgency) == [:normal, :urgent, :urgent, :low]
+}
+
+type Name = a | b | c
+type Minute = Int where 0 <= it <= 5
+data Row { minute: Minute, folder: Name, desk: Name, event: Event, urgency: Urgency? }
+
+fn scans_of(rows: [Row]) -> List<Scan> {
+  rows.map(row => Scan {
+    ..entry(row.minute, row.folder.name, row.desk.name, row.urgency),
+    event: row.event,
+  })
+}
+
+test "the order of the rows makes no difference" (rows: List<Row>, seed: u32) {
+  var shuffled = scans_of(rows), rng = random.new(seed)
+  rng.shuffle(edit shuffled)
+  expect rebuild(shuffled) == rebuild(scans_of(rows))
+}
+
+test "every folder has a visit or a missed scan" (rows: List<Row>) {
+  journeys = rebuild(scans_of(rows))
+  expect Set.of(journeys.map(journey => journey.folder))
+    == Set.of(scans_of(rows).map(scan => scan.folder))
+  expect journeys.all(journey => journey.visits.size + journey.unpaired.size > 0)
+}
