@@ -1,7 +1,7 @@
 import ./fixtures { at, entry, stamp }
 
 test "a pile holds the folders that are in and not yet stamped, oldest first" {
-  desks = gather(journeys.rebuild([entry(0, "G", "A"), entry(5, "F", "A"), stamp(9, "G", "A")]))
+  desks = gather(journeys.rebuild([entry(0, "G", "A"), entry(5, "F", "A"), stamp(9, "G", "A")]), 30)
   piles = [-1, 0, 5, 9, 99].map(
     minute => desks["A"].pile_at(at(minute)).map(visit => visit.folder).join(" ")
   )
@@ -9,7 +9,24 @@ test "a pile holds the folders that are in and not yet stamped, oldest first" {
 }
 
 test "a desk keeps a stamp whose entry was missed, but no folder whose stamp was" {
-  desks = gather(journeys.rebuild([entry(0, "F", "B"), stamp(5, "F", "A")]))
-  expect desks.values()
-    == [Desk { name: "A", visits: [], stamps: [at(5)] }, Desk { name: "B", visits: [], stamps: [] }]
+  desks = gather(journeys.rebuild([entry(0, "F", "B"), stamp(5, "F", "A")]), 30)
+  lone = Sitting { first: at(5), last: at(5), stamps: 1 }
+  expect desks.values() == [
+    Desk { name: "A", visits: [], stamps: [at(5)], sittings: [lone] },
+    Desk { name: "B", visits: [], stamps: [], sittings: [] },
+  ]
+}
+
+test "a pile is measured before and after each sitting" {
+  log = [
+    entry(0, "F", "A"),
+    entry(1, "G", "A"),
+    stamp(10, "F", "A"),
+    entry(11, "H", "A"),
+    stamp(12, "never in", "A"),
+    stamp(13, "H", "A"),
+    stamp(99, "G", "A"),
+  ]
+  expect gather(journeys.rebuild(log), 30)["A"].pile_sizes()
+    == [PileSizes { before: 2, after: 1 }, PileSizes { before: 1, after: 0 }]
 }

@@ -4,6 +4,34 @@ import ./clock { minutes_between }
 import ./study { Study }
 import ./tables { Table, numbers, words }
 
+pub fn sittings(found: Study, only_desk: Text?, local: Zone) -> Table {
+  var listing = Table([
+    words("desk"),
+    words("first stamp"),
+    words("last stamp"),
+    numbers("pile before"),
+    numbers("stamps"),
+    numbers("pile after"),
+  ])
+  for name, desk in found.desks {
+    if only_desk is some(wanted) and name != wanted { continue }
+
+    piles = desk.pile_sizes()
+    for index, sitting in desk.sittings {
+      listing.add([
+        name,
+        clock.show(sitting.first, local),
+        clock.show(sitting.last, local),
+        "{piles[index].before}",
+        "{sitting.stamps}",
+        "{piles[index].after}",
+      ])
+    }
+  }
+
+  listing
+}
+
 pub fn trays(found: Study, time: Moment, local: Zone) -> Table {
   var listing =
     Table([words("desk"), words("folder"), words("urgency"), words("arrived"), numbers("minutes")])

@@ -4,10 +4,10 @@ import io
 import system
 import tzdata
 import zone { Zone }
-import ./clock
+import ./clock { Minutes }
 import ./listings
 import ./scans
-import ./study { Study }
+import ./study { Study, Thresholds }
 import ./tables { Table }
 
 // Finds what slows folders, from scans of them entering trays and being stamped.
@@ -15,16 +15,20 @@ import ./tables { Table }
 // event (in or stamp) and, if you have it, urgency (low, normal, high or urgent).
 data Options {
   file: cli.FileOrDash,
-  zone: Text = "UTC",  // the scanners' time zone, such as Europe/Berlin
-  csv: Bool,           // print the command's table as CSV
+  zone: Text = "UTC",   // the scanners' time zone, such as Europe/Berlin
+  pause: Minutes = 30,  // the longest pause within one sitting
+  csv: Bool,            // print the command's table as CSV
   command: Command,
 }
 
 type Command =
-  | trays(time: Text)  // list every pile as it stood at a time
-  | gaps               // list the scans whose other half was missed
+  | sittings(desk: Text?)  // list the sittings of every desk, or of one
+  | trays(time: Text)      // list every pile as it stood at a time
+  | gaps                   // list the scans whose other half was missed
 
-Options is cli.Cli { file as "SCANS", zone as "--zone NAME", command as "COMMAND" }
+Options is cli.Cli {
+  file as "SCANS", zone as "--zone NAME", pause as "--pause MINUTES", command as "COMMAND"
+}
 
 // Why the run ends early.
 data Stop { exit_code: u8, message: Text }
@@ -40,6 +44,13 @@ fn read_log(file: cli.FileOrDash, local: Zone) -> List<scans.Scan> {
 
 fn table_for(command: Command, found: Study, local: Zone) -> Table {
   match command {
+    :sittings(desk) => {
+      if desk is some(name) and not found.desks.has(name) {
+        fail bad_request("no desk is called \"{name}\"")
+      }
+
+      listings.sittings(found, desk, local)
+    }
     :trays(text) => {
       time = clock.parse(text, local) catch e { fail bad_request("\"{text}\" {e.message}") }
       listings.trays(found, time, local)
@@ -59,7 +70,8 @@ fn warn_of_gaps(found: Study) {
 fn run(options: Options) {
   local =
     tzdata.load(options.zone) else fail bad_request("no time zone is called \"{options.zone}\"")
-  found = Study(read_log(options.file, local))
+  thresholds = Thresholds { max_pause: options.pause }
+  found = Study(read_log(options.file, local), thresholds)
   listing = table_for(options.command, found, local)
   output = if options.csv { listing.to_csv() } else { listing.to_text() }
   io.with_stdout(add => add(output)) catch e {

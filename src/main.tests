@@ -42,6 +42,25 @@ test "trays shows the piles at a time" with scenarios {
   })
 }
 
+test "sittings lists each sitting with its pile" with scenarios {
+  expected = """
+    desk    first stamp       last stamp        pile before  stamps  pile after
+    Intake  2027-01-04 09:00  2027-01-04 09:00            2       1           1
+    Intake  2027-01-04 11:00  2027-01-04 11:05            2       2           0
+    Mayor   2027-01-04 12:00  2027-01-04 12:00            2       1           1
+    """
+  joined = """
+    desk,first stamp,last stamp,pile before,stamps,pile after
+    Intake,2027-01-04 09:00,2027-01-04 11:05,2,3,0
+    """
+  with_tool(() => {
+    expect run_command("morning.csv sittings") == printed(expected)
+    expect run_command("morning.csv sittings Intake --pause 120 --csv") == printed(joined)
+    expect run_command("morning.csv sittings Attic") == refused(2, `no desk is called "Attic"`)
+    expect run_command("morning.csv sittings --pause=-1").exit_code == 2
+  })
+}
+
 test "gaps lists the missed scans, and other commands warn of them" with scenarios {
   expected = """
     folder,desk,time,problem
