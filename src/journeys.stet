@@ -12,6 +12,12 @@ pub data Visit {
   is_stamped: Bool,
 } where arrived <= until
 
+// Whether the folder was already in the tray at a stamp, and stayed there. Scans that have the same
+// time don't say which came first, so a stamp at its arrival, or with its own, doesn't leave it.
+pub fn Visit.is_left_at(self, stamp: Moment) -> Bool {
+  @arrived < stamp and (stamp < @until or (stamp == @until and not @is_stamped))
+}
+
 // A scan whose other half was missed: a stamp with no entry before it, or an entry with no stamp
 // before the folder turned up elsewhere.
 pub data Unpaired { time: Moment, desk: Text, event: Event }

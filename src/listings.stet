@@ -1,8 +1,52 @@
 // The table that each command prints.
 import zone { Zone }
 import ./clock { minutes_between }
+import ./journeys { Visit }
 import ./study { Study }
-import ./tables { Table, numbers, words }
+import ./tables { Column, Table, numbers, words }
+import ./waits { Leg, Wait }
+
+const wait_columns: List<Column> = [
+  numbers("minutes"),
+  numbers("courier"),
+  numbers("for sitting"),
+  numbers("passed over"),
+]
+
+fn wait_cells(wait: Wait) -> List<Text> {
+  ["{wait.whole()}", "{wait.courier}", "{wait.for_sitting}", "{wait.passed_over}"]
+}
+
+fn stamp_cell(visit: Visit, local: Zone) -> Text {
+  if visit.is_stamped { clock.show(visit.until, local) } else { "not yet" }
+}
+
+// The longest wait comes first.
+pub fn folders(found: Study, local: Zone) -> Table {
+  var listing = Table([words("folder"), words("last desk"), words("stamped")] + wait_columns)
+  totals = found.legs_by_folder().map(own => (own[own.size - 1].visit, waits.total(own)))
+  for (last, wait) in totals.sorted_by(((_, wait)) => -wait.whole()) {
+    listing.add([last.folder, last.desk, stamp_cell(last, local)] + wait_cells(wait))
+  }
+
+  listing
+}
+
+pub fn visits(legs: [Leg], local: Zone) -> Table {
+  var listing = Table(
+    [words("folder"), words("desk"), words("arrived"), words("stamped"), numbers("times passed")]
+      + wait_columns
+  )
+  for Leg { visit, wait, times_passed } in legs {
+    arrived = clock.show(visit.arrived, local)
+    listing.add(
+      [visit.folder, visit.desk, arrived, stamp_cell(visit, local), "{times_passed}"]
+        + wait_cells(wait)
+    )
+  }
+
+  listing
+}
 
 pub fn sittings(found: Study, only_desk: Text?, local: Zone) -> Table {
   var listing = Table([
@@ -53,7 +97,7 @@ pub fn trays(found: Study, time: Moment, local: Zone) -> Table {
 
 pub fn gaps(found: Study, local: Zone) -> Table {
   var listing = Table([words("folder"), words("desk"), words("time"), words("problem")])
-  for journey in found.journeys {
+  for journey in found.incomplete {
     for scan in journey.unpaired {
       problem = match scan.event {
         :entry => "scanned in, but left without a stamp"

@@ -9,6 +9,7 @@ import ./listings
 import ./scans
 import ./study { Study, Thresholds }
 import ./tables { Table }
+import ./waits { Leg }
 
 // Finds what slows folders, from scans of them entering trays and being stamped.
 // SCANS is a CSV file, or - for standard input. Its columns are time, folder, desk,
@@ -22,6 +23,8 @@ data Options {
 }
 
 type Command =
+  | folders                // divide each folder's wait, the longest first
+  | visits(folder: Text?)  // divide the wait at each desk, for every folder or for one
   | sittings(desk: Text?)  // list the sittings of every desk, or of one
   | trays(time: Text)      // list every pile as it stood at a time
   | gaps                   // list the scans whose other half was missed
@@ -42,8 +45,21 @@ fn read_log(file: cli.FileOrDash, local: Zone) -> List<scans.Scan> {
   scans.parse(text, local) catch e { fail bad_scans("line {e.line}: {e.reason}") }
 }
 
+fn legs_of(folder: Str, found: Study) -> List<Leg> {
+  if found.incomplete.any(journey => journey.folder == folder) {
+    fail bad_scans("the wait of \"{folder}\" can't be divided, since a scan was missed: see gaps")
+  }
+
+  legs = found.legs.filter(leg => leg.visit.folder == folder)
+  if legs.is_empty() { fail bad_request("no folder is called \"{folder}\"") }
+  legs
+}
+
 fn table_for(command: Command, found: Study, local: Zone) -> Table {
   match command {
+    :folders => listings.folders(found, local)
+    :visits(none) => listings.visits(found.legs, local)
+    :visits(some(folder)) => listings.visits(legs_of(folder, found), local)
     :sittings(desk) => {
       if desk is some(name) and not found.desks.has(name) {
         fail bad_request("no desk is called \"{name}\"")
@@ -60,11 +76,10 @@ fn table_for(command: Command, found: Study, local: Zone) -> Table {
 }
 
 fn warn_of_gaps(found: Study) {
-  incomplete = found.journeys.count(journey => not journey.is_complete())
-  if incomplete == 0 { return }
+  if found.incomplete.is_empty() { return }
 
-  folders = incomplete.with_noun("folder", "folders")
-  io.print_error("piles: scans were missed for {folders}, which the command gaps lists")
+  folders = found.incomplete.size.with_noun("folder", "folders")
+  io.print_error("piles: the waits leave out {folders} with a missed scan: see gaps")
 }
 
 fn run(options: Options) {

@@ -3,12 +3,25 @@ import ./clock { Minutes }
 import ./desks { Desk }
 import ./journeys { Journey }
 import ./scans { Scan }
+import ./waits { Leg }
 
 pub data Thresholds { max_pause: Minutes }
 
-pub data Study { journeys: List<Journey>, desks: Map<Text, Desk> }
+// A folder with a missed scan is in `incomplete`. Each of the others has a run of `legs`.
+pub data Study { desks: Map<Text, Desk>, legs: List<Leg>, incomplete: List<Journey> }
 
 pub fn Study.new(log: [Scan], thresholds: Thresholds) -> Study {
   all = journeys.rebuild(log)
-  Study { desks: desks.gather(all, thresholds.max_pause), journeys: all }
+  var found = Study { desks: desks.gather(all, thresholds.max_pause), legs: [], incomplete: [] }
+  for journey in take all {
+    if journey.is_complete() {
+      found.legs.append(waits.divide(journey, found.desks))
+    } else {
+      found.incomplete.push(journey)
+    }
+  }
+
+  found
 }
+
+pub fn Study.legs_by_folder(self) -> List<[Leg]> { @legs.chunks_by(leg => leg.visit.folder[..]) }
