@@ -4,17 +4,25 @@ import ./clock { minutes_between }
 import ./journeys { Visit }
 import ./study { Study }
 import ./tables { Column, Table, numbers, words }
-import ./waits { Leg, Wait }
+import ./waits { Leg }
 
 const wait_columns: List<Column> = [
   numbers("minutes"),
   numbers("courier"),
   numbers("for sitting"),
+  numbers("(just missed)"),
   numbers("passed over"),
 ]
 
-fn wait_cells(wait: Wait) -> List<Text> {
-  ["{wait.whole()}", "{wait.courier}", "{wait.for_sitting}", "{wait.passed_over}"]
+fn wait_cells(legs: [Leg]) -> List<Text> {
+  wait = waits.total(legs)
+  [
+    wait.whole(),
+    wait.courier,
+    wait.for_sitting,
+    waits.after_just_missing(legs),
+    wait.passed_over,
+  ].map(minutes => "{minutes}")
 }
 
 fn stamp_cell(visit: Visit, local: Zone) -> Text {
@@ -24,9 +32,11 @@ fn stamp_cell(visit: Visit, local: Zone) -> Text {
 // The longest wait comes first.
 pub fn folders(found: Study, local: Zone) -> Table {
   var listing = Table([words("folder"), words("last desk"), words("stamped")] + wait_columns)
-  totals = found.legs_by_folder().map(own => (own[own.size - 1].visit, waits.total(own)))
-  for (last, wait) in totals.sorted_by(((_, wait)) => -wait.whole()) {
-    listing.add([last.folder, last.desk, stamp_cell(last, local)] + wait_cells(wait))
+  var ranked = found.legs_by_folder().map(own => (waits.total(own).whole(), own))
+  ranked.sort_by_int(((whole, _)) => -whole)
+  for (_, own) in ranked {
+    last = own[own.size - 1].visit
+    listing.add([last.folder, last.desk, stamp_cell(last, local)] + wait_cells(own))
   }
 
   listing
@@ -34,14 +44,20 @@ pub fn folders(found: Study, local: Zone) -> Table {
 
 pub fn visits(legs: [Leg], local: Zone) -> Table {
   var listing = Table(
-    [words("folder"), words("desk"), words("arrived"), words("stamped"), numbers("times passed")]
+    ["folder", "desk", "arrived", "stamped"].map(words)
+      + ["missed by", "times passed"].map(numbers)
       + wait_columns
   )
-  for Leg { visit, wait, times_passed } in legs {
-    arrived = clock.show(visit.arrived, local)
+  for leg in legs {
     listing.add(
-      [visit.folder, visit.desk, arrived, stamp_cell(visit, local), "{times_passed}"]
-        + wait_cells(wait)
+      [
+        leg.visit.folder,
+        leg.visit.desk,
+        clock.show(leg.visit.arrived, local),
+        stamp_cell(leg.visit, local),
+        if leg.missed_by is some(minutes) { "{minutes}" } else { "" },
+        "{leg.times_passed}",
+      ] + wait_cells([leg])
     )
   }
 

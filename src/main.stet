@@ -16,9 +16,10 @@ import ./waits { Leg }
 // event (in or stamp) and, if you have it, urgency (low, normal, high or urgent).
 data Options {
   file: cli.FileOrDash,
-  zone: Text = "UTC",   // the scanners' time zone, such as Europe/Berlin
-  pause: Minutes = 30,  // the longest pause within one sitting
-  csv: Bool,            // print the command's table as CSV
+  zone: Text = "UTC",           // the scanners' time zone, such as Europe/Berlin
+  pause: Minutes = 30,          // the longest pause within one sitting
+  missed_within: Minutes = 30,  // how soon after a sitting counts as just missing it
+  csv: Bool,                    // print the command's table as CSV
   command: Command,
 }
 
@@ -30,7 +31,11 @@ type Command =
   | gaps                   // list the scans whose other half was missed
 
 Options is cli.Cli {
-  file as "SCANS", zone as "--zone NAME", pause as "--pause MINUTES", command as "COMMAND"
+  file as "SCANS",
+  zone as "--zone NAME",
+  pause as "--pause MINUTES",
+  missed_within as "--missed-within MINUTES",
+  command as "COMMAND"
 }
 
 // Why the run ends early.
@@ -85,7 +90,7 @@ fn warn_of_gaps(found: Study) {
 fn run(options: Options) {
   local =
     tzdata.load(options.zone) else fail bad_request("no time zone is called \"{options.zone}\"")
-  thresholds = Thresholds { max_pause: options.pause }
+  thresholds = Thresholds { max_pause: options.pause, miss_window: options.missed_within }
   found = Study(read_log(options.file, local), thresholds)
   listing = table_for(options.command, found, local)
   output = if options.csv { listing.to_csv() } else { listing.to_text() }

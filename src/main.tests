@@ -63,10 +63,10 @@ test "sittings lists each sitting with its pile" with scenarios {
 
 test "folders divides each whole wait" with scenarios {
   expected = """
-    folder  last desk  stamped           minutes  courier  for sitting  passed over
-    F1      Mayor      2027-01-04 12:00      240       45          195            0
-    F2      Mayor      not yet               210       25           60          125
-    F3      Intake     2027-01-04 11:00      110        0          110            0
+    folder  last desk  stamped           minutes  courier  for sitting  (just missed)  passed over
+    F1      Mayor      2027-01-04 12:00      240       45          195              0            0
+    F2      Mayor      not yet               210       25           60              0          125
+    F3      Intake     2027-01-04 11:00      110        0          110            110            0
     """
   with_tool(() => {
     expect run_command("morning.csv folders") == printed(expected)
@@ -75,15 +75,24 @@ test "folders divides each whole wait" with scenarios {
 
 test "visits follows a folder from desk to desk" with scenarios {
   expected = """
-    folder,desk,arrived,stamped,times passed,minutes,courier,for sitting,passed over
-    F2,Intake,2027-01-04 08:30,2027-01-04 11:05,2,155,0,30,125
-    F2,Mayor,2027-01-04 11:30,not yet,1,55,25,30,0
+    "folder","desk","arrived","stamped","missed by","times passed","minutes","courier","for sitting","(just missed)","passed over"
+    F2,Intake,2027-01-04 08:30,2027-01-04 11:05,,2,155,0,30,0,125
+    F2,Mayor,2027-01-04 11:30,not yet,,1,55,25,30,0,0
     """
   with_tool(() => {
     expect run_command("morning.csv visits F2 --csv") == printed(expected)
     expect run_command("morning.csv visits F9") == refused(2, `no folder is called "F9"`)
     expect run_command("- visits F9", input: morning + stray_stamp)
       == refused(1, `the wait of "F9" can't be divided, since a scan was missed: see gaps`)
+  })
+}
+
+test "the window for just missing a sitting can be set" with scenarios {
+  with_tool(() => {
+    expect run_command("morning.csv visits F3 --csv --missed-within 10").stdout
+      .ends_with("11:00,10,0,110,0,110,110,0\n")
+    expect run_command("morning.csv visits F3 --csv --missed-within 9").stdout
+      .ends_with("11:00,,0,110,0,110,0,0\n")
   })
 }
 

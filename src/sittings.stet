@@ -40,3 +40,18 @@ pub fn find(stamps: [Moment], max_pause: Minutes) -> List<Sitting> {
 
   found
 }
+
+// Returns the minutes by which a folder just missed a sitting, or none if it didn't. It has to have
+// arrived within `window` of that sitting's end, and then waited longer than it was late.
+pub fn just_missed_by(all: [Sitting], arrived: Moment, waited: Int, window: Minutes) -> Int? {
+  claim if result is some(late) {
+    0 <= late <= window and late < waited and any sitting in all {
+      sitting.last <= arrived and late == minutes_between(sitting.last, arrived)
+    }
+  }
+
+  begun = all.partition_point(sitting => sitting.first <= arrived)
+  latest = try all[..begun].last()
+  late = minutes_between(latest.last, arrived)
+  if latest.last <= arrived and late <= window and late < waited { late } else { none }
+}

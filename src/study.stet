@@ -5,7 +5,7 @@ import ./journeys { Journey }
 import ./scans { Scan }
 import ./waits { Leg }
 
-pub data Thresholds { max_pause: Minutes }
+pub data Thresholds { max_pause: Minutes, miss_window: Minutes }
 
 // A folder with a missed scan is in `incomplete`. Each of the others has a run of `legs`.
 pub data Study { desks: Map<Text, Desk>, legs: List<Leg>, incomplete: List<Journey> }
@@ -15,7 +15,7 @@ pub fn Study.new(log: [Scan], thresholds: Thresholds) -> Study {
   var found = Study { desks: desks.gather(all, thresholds.max_pause), legs: [], incomplete: [] }
   for journey in take all {
     if journey.is_complete() {
-      found.legs.append(waits.divide(journey, found.desks))
+      found.legs.append(waits.divide(journey, found.desks, thresholds.miss_window))
     } else {
       found.incomplete.push(journey)
     }

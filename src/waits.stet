@@ -1,7 +1,8 @@
 // Divides each folder's wait into courier time, waiting for a sitting and being passed over.
-import ./clock { minutes_between }
+import ./clock { Minutes, minutes_between }
 import ./desks { Desk }
 import ./journeys { Journey, Visit }
+import ./sittings
 
 // Each part is in minutes.
 pub data Wait { courier: Int, for_sitting: Int, passed_over: Int }
@@ -9,7 +10,13 @@ pub data Wait { courier: Int, for_sitting: Int, passed_over: Int }
 pub fn Wait.whole(self) -> Int { @courier + @for_sitting + @passed_over }
 
 // A visit, and the trip that led to it. `times_passed` counts the stamps that others got meanwhile.
-pub data Leg { visit: Visit, wait: Wait, times_passed: Int }
+// `missed_by` is in minutes, and is none unless the folder just missed a sitting.
+pub data Leg { visit: Visit, wait: Wait, times_passed: Int, missed_by: Int? }
+
+// These minutes are among those spent waiting for a sitting, and aren't a fourth part.
+pub fn after_just_missing(legs: [Leg]) -> Int {
+  legs.sum(leg => if leg.missed_by is none { 0 } else { leg.wait.for_sitting })
+}
 
 pub fn total(legs: [Leg]) -> Wait {
   claim result.whole() == legs.sum(leg => minutes_of(leg.wait))
@@ -23,7 +30,7 @@ pub fn total(legs: [Leg]) -> Wait {
 
 spec fn minutes_of(wait: Wait) -> Int { wait.courier + wait.for_sitting + wait.passed_over }
 
-pub fn divide(journey: Journey, all_desks: Map<Text, Desk>) -> List<Leg> {
+pub fn divide(journey: Journey, all_desks: Map<Text, Desk>, miss_window: Minutes) -> List<Leg> {
   require journey.is_complete() and journey.visits.size > 0
 
   // The parts add up to the whole wait, and none is negative.
@@ -40,7 +47,7 @@ pub fn divide(journey: Journey, all_desks: Map<Text, Desk>) -> List<Leg> {
     invariant sent == if index == 0 { start } else { journey.visits[index - 1].until }
     invariant legs.sum(leg => minutes_of(leg.wait)) == minutes_between(start, sent)
 
-    legs.push(divide_leg(sent, visit, all_desks[visit.desk]))
+    legs.push(divide_leg(sent, visit, all_desks[visit.desk], miss_window))
     sent = visit.until
   }
 
@@ -49,7 +56,7 @@ pub fn divide(journey: Journey, all_desks: Map<Text, Desk>) -> List<Leg> {
 
 // A folder waits for a sitting until the desk next stamps anything. From then until its own stamp,
 // it's being passed over.
-fn divide_leg(sent: Moment, visit: Visit, desk: Desk) -> Leg {
+fn divide_leg(sent: Moment, visit: Visit, desk: Desk, miss_window: Minutes) -> Leg {
   claim result.wait.courier == minutes_between(sent, visit.arrived)
   claim result.wait.for_sitting + result.wait.passed_over
     == minutes_between(visit.arrived, visit.until)
@@ -79,5 +86,6 @@ fn divide_leg(sent: Moment, visit: Visit, desk: Desk) -> Leg {
     passed_over: minutes_between(first_chance, visit.until),
   }
 
-  Leg { visit, wait, times_passed }
+  missed_by = sittings.just_missed_by(desk.sittings, visit.arrived, wait.for_sitting, miss_window)
+  Leg { visit, wait, times_passed, missed_by }
 }

@@ -4,7 +4,7 @@ import ./scans { Scan }
 // Returns the legs of folder F.
 fn legs_in(log: [Scan]) -> List<Leg> {
   all = journeys.rebuild(log)
-  divide(all[0], desks.gather(all, 30))
+  divide(all[0], desks.gather(all, 30), 30)
 }
 
 fn wait(courier: Int, for_sitting: Int, passed_over: Int) -> Wait {
@@ -52,4 +52,11 @@ test "seconds lose no minute" {
   ]
   forty_seconds_apart = log.map(scan => Scan { ..scan, time: at(0) + (scan.time - at(0)) * 2 / 3 })
   expect total(legs_in(forty_seconds_apart)) == wait(1, 1, 0)
+}
+
+test "just missing a sitting costs the wait for the next, and no more" {
+  legs =
+    legs_in([stamp(10, "G", "A"), entry(14, "F", "A"), stamp(100, "H", "A"), stamp(900, "F", "A")])
+  expect legs[0].missed_by == 4
+  expect after_just_missing(legs) == 86
 }
