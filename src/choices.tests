@@ -1,0 +1,69 @@
+import ./fixtures { stay }
+
+// Describes each choice, with its chance in percent.
+fn judged(habit: Habit, visits: [Visit]) -> Text {
+  desk = Desk {
+    name: "A",
+    visits: visits.sorted_by(visit => visit.arrived),
+    stamps: [],
+    sittings: [],
+  }
+
+  made_at(desk).map(choice => describe(choice.trial(habit))).join(", ")
+}
+
+fn describe(outcome: Trial?) -> Text {
+  trial = outcome else return "no choice"
+  verb = if trial.is_followed { "followed" } else { "broke" }
+  "{verb} {(trial.chance * 100.0).to_fixed(0)}"
+}
+
+test "each stamp is judged against the pile at that time" {
+  visits = [stay(0, 10), stay(1, 12), stay(2, 11, :urgent)]
+  expect judged(:oldest, visits) == "followed 33, broke 50, no choice"
+  expect judged(:newest, visits) == "broke 33, followed 50, no choice"
+  expect judged(:urgent, visits) == "broke 33, followed 50, no choice"
+}
+
+test "folders that are alike, alone or all stamped at once offer no choice" {
+  habit = each(Habit.all)
+  expect judged(habit, [stay(0, 10), stay(0, 11)]) == "no choice, no choice"
+  expect judged(habit, [stay(0, 10), stay(10, 11, :urgent)]) == "no choice, no choice"
+  expect judged(habit, [stay(0, 10), stay(1, 10, :urgent)]) == "no choice"
+}
+
+test "a folder that's never stamped is no evidence" {
+  expect judged(:newest, [Visit { ..stay(0, 99), is_stamped: false }, stay(5, 10)]) == "no choice"
+}
+
+test "a folder that's stamped on the spot is the newest" {
+  expect judged(:newest, [stay(0, 10), stay(5, 5)]) == "followed 50, no choice"
+}
+
+test "folders that are stamped together are one choice" {
+  expect judged(:oldest, [stay(0, 9), stay(1, 9), stay(1, 10), stay(2, 10)])
+    == "followed 33, no choice"
+  crowd = List.filled(2999, stay(1, 9)) + [stay(0, 9), stay(1, 10)]
+  expect judged(:oldest, crowd) == "followed 100, no choice"
+}
+
+type Rank = Int where 0 <= it <= 2
+type Ranks = List<Rank> where it.size <= 7
+
+test "the chance is the share of all draws that follow the habit" (ranks: Ranks, wanted: u8) {
+  size = Int(wanted) % (ranks.size + 1)
+  var pile = Pile {}, draws = 0, good = 0
+  for rank in ranks { pile.add(rank) }
+  for subset in 0..(1 << ranks.size) {
+    var taken = List<Int>(), left = List<Int>()
+    for i, rank in ranks {
+      if ((subset >> i) & 1) == 1 { taken.push(rank) } else { left.push(rank) }
+    }
+
+    if taken.size != size { continue }
+    draws += 1
+    if taken.all(rank => left.all(other => rank <= other)) { good += 1 }
+  }
+
+  expect (pile.chance_of_best(size) - F64(good) / F64(draws)).abs() < 1e-9
+}
