@@ -1,6 +1,8 @@
 // The table that each command prints.
 import zone { Zone }
+import ./choices { Habit }
 import ./clock { minutes_between }
+import ./habits
 import ./journeys { Visit }
 import ./study { Study }
 import ./tables { Column, Table, numbers, words }
@@ -85,6 +87,31 @@ pub fn sittings(found: Study, only_desk: Text?, local: Zone) -> Table {
         "{piles[index].before}",
         "{sitting.stamps}",
         "{piles[index].after}",
+      ])
+    }
+  }
+
+  listing
+}
+
+pub fn habit_evidence(found: Study) -> Table {
+  var listing = Table(
+    ["desk", "habit"].map(words)
+      + ["real choices", "followed", "by chance"].map(numbers)
+      + [words("desk's verdict")]
+  )
+  for name, desk in found.desks {
+    made = choices.made_at(desk)
+    verdict = habits.verdict(made, found.thresholds.min_choices).describe()
+    for habit in Habit.all {
+      seen = habits.evidence(made, habit)
+      listing.add([
+        name,
+        habit.title,
+        "{seen.choices}",
+        "{seen.followed}",
+        seen.by_chance.to_fixed(1),
+        verdict,
       ])
     }
   }

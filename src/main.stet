@@ -5,6 +5,7 @@ import system
 import tzdata
 import zone { Zone }
 import ./clock { Minutes }
+import ./habits { MinChoices }
 import ./listings
 import ./scans
 import ./study { Study, Thresholds }
@@ -16,16 +17,18 @@ import ./waits { Leg }
 // event (in or stamp) and, if you have it, urgency (low, normal, high or urgent).
 data Options {
   file: cli.FileOrDash,
-  zone: Text = "UTC",           // the scanners' time zone, such as Europe/Berlin
-  pause: Minutes = 30,          // the longest pause within one sitting
-  missed_within: Minutes = 30,  // how soon after a sitting counts as just missing it
-  csv: Bool,                    // print the command's table as CSV
+  zone: Text = "UTC",            // the scanners' time zone, such as Europe/Berlin
+  pause: Minutes = 30,           // the longest pause within one sitting
+  missed_within: Minutes = 30,   // how soon after a sitting counts as just missing it
+  min_choices: MinChoices = 10,  // the fewest real choices on which a habit is named
+  csv: Bool,                     // print the command's table as CSV
   command: Command,
 }
 
 type Command =
   | folders                // divide each folder's wait, the longest first
   | visits(folder: Text?)  // divide the wait at each desk, for every folder or for one
+  | habits                 // show the evidence for how each desk orders its pile
   | sittings(desk: Text?)  // list the sittings of every desk, or of one
   | trays(time: Text)      // list every pile as it stood at a time
   | gaps                   // list the scans whose other half was missed
@@ -35,6 +38,8 @@ Options is cli.Cli {
   zone as "--zone NAME",
   pause as "--pause MINUTES",
   missed_within as "--missed-within MINUTES",
+  min_choices as "--min-choices N"
+
   command as "COMMAND"
 }
 
@@ -65,6 +70,7 @@ fn table_for(command: Command, found: Study, local: Zone) -> Table {
     :folders => listings.folders(found, local)
     :visits(none) => listings.visits(found.legs, local)
     :visits(some(folder)) => listings.visits(legs_of(folder, found), local)
+    :habits => listings.habit_evidence(found)
     :sittings(desk) => {
       if desk is some(name) and not found.desks.has(name) {
         fail bad_request("no desk is called \"{name}\"")
@@ -90,7 +96,12 @@ fn warn_of_gaps(found: Study) {
 fn run(options: Options) {
   local =
     tzdata.load(options.zone) else fail bad_request("no time zone is called \"{options.zone}\"")
-  thresholds = Thresholds { max_pause: options.pause, miss_window: options.missed_within }
+  thresholds = Thresholds {
+    max_pause: options.pause,
+    miss_window: options.missed_within,
+    min_choices: options.min_choices,
+  }
+
   found = Study(read_log(options.file, local), thresholds)
   listing = table_for(options.command, found, local)
   output = if options.csv { listing.to_csv() } else { listing.to_text() }

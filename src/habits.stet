@@ -1,0 +1,94 @@
+// Decides whether a desk's choices are enough to name its habit.
+import ./choices { Choice, Habit }
+
+pub type MinChoices = Int where it >= 1, "must be at least 1"
+
+// A stamp is scanned a little after the folder is picked up, so even a strict habit seems to slip.
+const min_percent_followed = 80
+
+const max_luck = 0.01
+
+// When two habits both fit, one has to be this many choices ahead where they disagree.
+const min_lead = 5
+
+// `choices` counts the real ones, and `by_chance` is how many of them blind picking would follow.
+pub data Evidence { choices: Size, followed: Size, by_chance: F64 }
+
+pub type Verdict = named(Habit) | too_few_choices | no_clear_habit | cannot_tell(List<Habit>)
+
+pub fn evidence(made: [Choice], habit: Habit) -> Evidence {
+  Evidence {
+    choices: made.count(choice => choice.trial(habit) is not none),
+    followed: made.count(choice => follows(choice, habit)),
+    by_chance: made.filter_map(choice => choice.trial(habit)?.chance).sum(),
+  }
+}
+
+pub fn verdict(made: [Choice], min_choices: MinChoices) -> Verdict {
+  // A habit is named only on enough real choices, of which at least four in five followed it.
+  claim if result is :named(habit) {
+    real_choices(made, habit) >= min_choices
+      and 5 * times_followed(made, habit) >= 4 * real_choices(made, habit)
+  }
+
+  claim (result is :too_few_choices)
+    == every habit in Habit.all { real_choices(made, habit) < min_choices }
+
+  tested = Habit.all.filter(habit => evidence(made, habit).choices >= min_choices)
+  if tested.is_empty() { return :too_few_choices }
+
+  fitting = tested.filter(habit => evidence(made, habit).is_convincing())
+  if fitting.is_empty() { return :no_clear_habit }
+
+  for habit in fitting {
+    if fitting.all(rival => rival == habit or lead(made, habit, rival) >= min_lead) {
+      return :named(habit)
+    }
+  }
+
+  :cannot_tell(fitting)
+}
+
+spec fn real_choices(made: [Choice], habit: Habit) -> Int {
+  made.count(choice => choice.trial(habit) is not none)
+}
+
+spec fn times_followed(made: [Choice], habit: Habit) -> Int {
+  made.count(choice => choice.trial(habit) is some(trial) and trial.is_followed)
+}
+
+fn follows(choice: Choice, habit: Habit) -> Bool { choice.trial(habit)?.is_followed == true }
+fn breaks(choice: Choice, habit: Habit) -> Bool { choice.trial(habit)?.is_followed == false }
+
+fn lead(made: [Choice], habit: Habit, rival: Habit) -> Int {
+  made.count(choice => follows(choice, habit) and breaks(choice, rival))
+    - made.count(choice => follows(choice, rival) and breaks(choice, habit))
+}
+
+fn Evidence.is_convincing(self) -> Bool {
+  100 * @followed >= min_percent_followed * @choices and @luck() <= max_luck
+}
+
+// An upper bound on the chance that blind picking follows the habit this often. It's the
+// Chernoff-Hoeffding bound, which holds although each pile has a chance of its own.
+fn Evidence.luck(self) -> F64 {
+  followed = F64(@followed)
+  if followed <= @by_chance { return 1.0 }
+
+  var surprise = followed * (followed / @by_chance).ln()
+  if @followed < @choices {
+    broken = F64(@choices - @followed)
+    surprise += broken * (broken / (F64(@choices) - @by_chance)).ln()
+  }
+
+  (-surprise).exp()
+}
+
+pub fn Verdict.describe(self) -> Text {
+  match self {
+    :named(habit) => habit.title
+    :too_few_choices => "too few choices"
+    :no_clear_habit => "no clear habit"
+    :cannot_tell(rivals) => "can't tell " + rivals.map(habit => habit.name).join(" from ")
+  }
+}

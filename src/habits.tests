@@ -1,0 +1,74 @@
+import random
+import ./choices { Trial }
+import ./desks { Desk }
+import ./fixtures { at, stay }
+import ./journeys { Visit }
+
+const kept = Trial { is_followed: true, chance: 0.5 }
+const broke = Trial { is_followed: false, chance: 0.5 }
+
+fn times(count: Size, oldest: Trial?, urgent: Trial? = none) -> List<Choice> {
+  List.filled(count, Choice { oldest, newest: none, urgent })
+}
+
+test "only real choices count toward the minimum" {
+  expect verdict(times(9, kept) + times(500, none), 10) == :too_few_choices
+  expect verdict(times(10, kept), 10) == :named(:oldest)
+  expect verdict([], 1) == :too_few_choices
+}
+
+test "each habit needs enough choices of its own" {
+  expect verdict(times(50, broke) + times(9, broke, kept), 10) == :no_clear_habit
+}
+
+test "four choices in five have to follow the habit" {
+  expect verdict(times(80, kept) + times(20, broke), 10) == :named(:oldest)
+  expect verdict(times(79, kept) + times(21, broke), 10) == :no_clear_habit
+}
+
+test "what luck would explain is no habit" {
+  expect verdict(times(30, Trial { ..kept, chance: 0.95 }), 10) == :no_clear_habit
+  expect verdict(times(6, kept), 1) == :no_clear_habit  // One time in 64.
+  expect verdict(times(7, kept), 1) == :named(:oldest)  // One time in 128.
+}
+
+test "two habits that both fit are told apart only where they disagree" {
+  agreed = times(50, kept, kept)
+  expect verdict(agreed + times(4, broke, kept), 10).describe() == "can't tell oldest from urgent"
+  expect verdict(agreed + times(5, broke, kept), 10) == :named(:urgent)
+  expect verdict(agreed + times(5, kept, broke), 10) == :named(:oldest)
+}
+
+// Forty days at a desk that gets five folders each morning. An official with no habit picks
+// blindly.
+fn simulated_desk(habit: Habit?, seed: u32) -> Desk {
+  var rng = random.new(seed), visits = List<Visit>()
+  for day in 0..40 {
+    var tray = List.filled_by(5, i => {
+      arrived = day * 1440 + i * 60 + rng.below(60)
+      stay(arrived, arrived, if rng.below(5) == 0 { :urgent } else { :normal })
+    })
+
+    for turn in 0..5 {
+      index = match habit {
+        some(:oldest) => 0
+        some(:newest) => tray.size - 1
+        some(:urgent) => tray.find_where(visit => visit.urgency is :urgent) else 0
+        none => rng.below(tray.size)
+      }
+
+      visits.push(Visit { ..tray.remove(index), until: at(day * 1440 + 600 + turn) })
+    }
+  }
+
+  Desk { name: "A", visits: visits.sorted_by(visit => visit.arrived), stamps: [], sittings: [] }
+}
+
+test "a simulated official's habit is recovered, and none is pinned on a blind one" {
+  seed = u32(each(0..50))
+  for habit in Habit.all {
+    expect verdict(choices.made_at(simulated_desk(habit, seed)), 10) == :named(habit)
+  }
+
+  expect verdict(choices.made_at(simulated_desk(none, seed)), 10) == :no_clear_habit
+}
