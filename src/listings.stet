@@ -31,6 +31,20 @@ fn stamp_cell(visit: Visit, local: Zone) -> Text {
   if visit.is_stamped { clock.show(visit.until, local) } else { "not yet" }
 }
 
+pub fn desks(found: Study) -> Table {
+  var listing =
+    Table(["desk", "habit"].map(words) + ["sittings", "visits"].map(numbers) + wait_columns)
+  for name, legs in found.legs_by_desk() {
+    desk = found.desks[name]
+    verdict = habits.verdict(choices.made_at(desk), found.thresholds.min_choices)
+    listing.add(
+      [name, verdict.describe(), "{desk.sittings.size}", "{legs.size}"] + wait_cells(legs)
+    )
+  }
+
+  listing
+}
+
 // The longest wait comes first.
 pub fn folders(found: Study, local: Zone) -> Table {
   var listing = Table([words("folder"), words("last desk"), words("stamped")] + wait_columns)

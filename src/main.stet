@@ -7,6 +7,7 @@ import zone { Zone }
 import ./clock { Minutes }
 import ./habits { MinChoices }
 import ./listings
+import ./report
 import ./scans
 import ./study { Study, Thresholds }
 import ./tables { Table }
@@ -15,6 +16,7 @@ import ./waits { Leg }
 // Finds what slows folders, from scans of them entering trays and being stamped.
 // SCANS is a CSV file, or - for standard input. Its columns are time, folder, desk,
 // event (in or stamp) and, if you have it, urgency (low, normal, high or urgent).
+// With no command, it prints a summary.
 data Options {
   file: cli.FileOrDash,
   zone: Text = "UTC",            // the scanners' time zone, such as Europe/Berlin
@@ -22,10 +24,11 @@ data Options {
   missed_within: Minutes = 30,   // how soon after a sitting counts as just missing it
   min_choices: MinChoices = 10,  // the fewest real choices on which a habit is named
   csv: Bool,                     // print the command's table as CSV
-  command: Command,
-}
+  command: Command?,
+} where not csv or command is not none, "--csv needs a command, such as desks"
 
 type Command =
+  | desks                  // divide the waits at each desk, and name its habit
   | folders                // divide each folder's wait, the longest first
   | visits(folder: Text?)  // divide the wait at each desk, for every folder or for one
   | habits                 // show the evidence for how each desk orders its pile
@@ -67,6 +70,7 @@ fn legs_of(folder: Str, found: Study) -> List<Leg> {
 
 fn table_for(command: Command, found: Study, local: Zone) -> Table {
   match command {
+    :desks => listings.desks(found)
     :folders => listings.folders(found, local)
     :visits(none) => listings.visits(found.legs, local)
     :visits(some(folder)) => listings.visits(legs_of(folder, found), local)
@@ -86,6 +90,12 @@ fn table_for(command: Command, found: Study, local: Zone) -> Table {
   }
 }
 
+fn output_for(options: Options, found: Study, local: Zone) -> Text {
+  command = options.command else return report.summary(found, local)
+  listing = table_for(command, found, local)
+  if options.csv { listing.to_csv() } else { listing.to_text() }
+}
+
 fn warn_of_gaps(found: Study) {
   if found.incomplete.is_empty() { return }
 
@@ -103,13 +113,12 @@ fn run(options: Options) {
   }
 
   found = Study(read_log(options.file, local), thresholds)
-  listing = table_for(options.command, found, local)
-  output = if options.csv { listing.to_csv() } else { listing.to_text() }
+  output = output_for(options, found, local)
   io.with_stdout(add => add(output)) catch e {
     fail Stop { exit_code: 3, message: "the output is incomplete: {e}" }
   }
 
-  if options.command is not :gaps { warn_of_gaps(found) }
+  if options.command is not some(:gaps) { warn_of_gaps(found) }
 }
 
 fn main() -> u8 {

@@ -28,6 +28,49 @@ fn refused(exit_code: u8, message: Str) -> CommandResult {
   CommandResult { exit_code, stderr: "piles: {message}\n" }
 }
 
+test "the summary says where the time went" with scenarios {
+  expected = """
+    From 2027-01-04 08:00 to 2027-01-04 12:00, 3 folders waited 560 minutes in all.
+    That includes 1 still in a tray, counted up to the last scan.
+
+    Where the time went                minutes  share
+    with the courier                        70    13%
+    waiting for a sitting                  365    65%
+      of that, after just missing one      110    20%
+    passed over                            125    22%
+
+    The largest delays               minutes  share
+    waiting for a sitting at Intake      200    36%
+    waiting for a sitting at Mayor       165    29%
+    passed over at Intake                125    22%
+
+    desk    habit            sittings  visits  minutes  courier  for sitting  (just missed)  passed over
+    Intake  too few choices         2       3      325        0          200            110          125
+    Mayor   too few choices         1       2      235       70          165              0            0
+    """
+  with_tool(() => {
+    expect run_command("morning.csv") == printed(expected)
+    expect run_command("morning.csv desks") == printed(expected.lines().last_items(3).join("\n"))
+    expect run_command("morning.csv --csv").exit_code == 2
+  })
+}
+
+test "the summary copes with a log that has no waits" with scenarios {
+  header = "time,folder,desk,event,urgency\n"
+  expected = """
+    From 2027-01-04 11:40 to 2027-01-04 11:40, 0 folders waited 0 minutes in all.
+    It leaves out 1 with a missed scan.
+
+    desk   habit            sittings  visits  minutes  courier  for sitting  (just missed)  passed over
+    Mayor  too few choices         1       0        0        0            0              0            0
+
+    """
+  with_tool(() => {
+    expect run_command("-", input: header) == printed("There are no scans.")
+    expect run_command("-", input: header + stray_stamp).stdout == expected
+  })
+}
+
 test "trays shows the piles at a time" with scenarios {
   expected = """
     desk    folder  urgency  arrived           minutes
