@@ -1,0 +1,34 @@
+#!/bin/sh
+# Runs the built program, $PROGRAM, on a long log and on a deep pile.
+set -eu
+
+# About 200,000 scans, from desks whose habits are known.
+python3 "$(dirname "$0")/town_hall.py" 6000 6 > long.csv
+"$PROGRAM" long.csv desks --csv > desks
+cut -d, -f1,2 desks > habits
+diff - habits <<END
+"desk","habit"
+Intake,oldest first
+Mayor,most urgent first
+Planning,newest first
+Treasury,no clear habit
+END
+
+"$PROGRAM" long.csv folders --csv > folders
+awk -F, 'NR > 1 && ($4 != $5 + $6 + $8 || $7 > $6) { print "wrong parts: " $0; exit 1 }' folders
+test "$(grep -c '^F' folders)" = "$(grep -c ',Intake,in,' long.csv)"
+
+# 150,000 folders arrive a minute apart, and then each has a sitting to itself, the newest first.
+# Anything that looked through the pile at every stamp would take far too long.
+python3 - > deep.csv <<END
+from datetime import datetime, timedelta
+print("time,folder,desk,event")
+for i in range(150_000):
+    print(f"{datetime(2000, 1, 1) + timedelta(minutes=i)},F{i},Attic,in")
+    print(f"{datetime(2020, 1, 1) - timedelta(hours=i)},F{i},Attic,stamp")
+END
+for command in "" desks folders visits habits sittings gaps "trays 2001-01-01T00:00"; do
+  "$PROGRAM" deep.csv $command > "out.${command%% *}"
+done
+grep -q 'Attic  newest first  *150000  *150000' out.desks
+test "$(grep -c Attic out.trays)" = 150000
