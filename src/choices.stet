@@ -36,15 +36,12 @@ pub fn Choice.trial(self, habit: Habit) -> Trial? {
 }
 
 pub fn made_at(desk: Desk) -> List<Choice> {
-  // Only a later stamp shows that a folder was really there. One that was withdrawn would seem to
-  // be the oldest forever, and could make any desk look as if it took the newest first.
-  by_arrival = desk.visits.filter(visit => visit.is_stamped)
-  by_stamp = by_arrival.sorted_by(visit => visit.until)
+  by_stamp = desk.visits.filter(visit => visit.is_stamped).sorted_by(visit => visit.until)
   batches = by_stamp.chunks_by(visit => visit.until)
 
-  oldest = replay(:oldest, by_arrival, batches)
-  newest = replay(:newest, by_arrival, batches)
-  urgent = replay(:urgent, by_arrival, batches)
+  oldest = replay(:oldest, desk, batches)
+  newest = replay(:newest, desk, batches)
+  urgent = replay(:urgent, desk, batches)
   List.filled_by(batches.size, i => Choice {
     oldest: oldest[i],
     newest: newest[i],
@@ -52,13 +49,27 @@ pub fn made_at(desk: Desk) -> List<Choice> {
   })
 }
 
-fn replay(habit: Habit, by_arrival: [Visit], batches: [[Visit]]) -> List<Trial?> {
-  var pile = Pile {}, trials = List<Trial?>(), next = 0
+// A folder that's never stamped is evidence only in the first sitting that leaves it. If it counted
+// forever, one that was withdrawn would hide an oldest-first habit. If it never counted, a desk
+// that only gets to its urgent folders would seem to take the oldest first.
+fn is_stale(unstamped: Visit, desk: Desk, now: Moment) -> Bool {
+  next = desk.sittings.partition_point(sitting => sitting.last <= unstamped.arrived)
+  desk.sittings[next].last < now
+}
+
+fn replay(habit: Habit, desk: Desk, batches: [[Visit]]) -> List<Trial?> {
+  var pile = Pile {}, unstamped = Deque<Visit>(), trials = List<Trial?>(), next = 0
   for batch in batches {
     now = batch[0].until
-    while by_arrival.get(next) is some(visit) and visit.arrived < now {
+    while desk.visits.get(next) is some(visit) and visit.arrived < now {
       if visit.arrived < visit.until { pile.add(habit.rank(visit)) }
+      if not visit.is_stamped { unstamped.push_back(visit) }
       next += 1
+    }
+
+    while unstamped.first() is some(visit) and is_stale(visit, desk, now) {
+      pile.remove(habit.rank(visit))
+      _ = unstamped.pop_front()
     }
 
     // A folder that's stamped as it arrives is in the pile for just that choice.

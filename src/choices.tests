@@ -1,15 +1,8 @@
-import ./fixtures { stay }
+import ./fixtures { desk_with, stay }
 
 // Describes each choice, with its chance in percent.
 fn judged(habit: Habit, visits: [Visit]) -> Text {
-  desk = Desk {
-    name: "A",
-    visits: visits.sorted_by(visit => visit.arrived),
-    stamps: [],
-    sittings: [],
-  }
-
-  made_at(desk).map(choice => describe(choice.trial(habit))).join(", ")
+  made_at(desk_with(visits)).map(choice => describe(choice.trial(habit))).join(", ")
 }
 
 fn describe(outcome: Trial?) -> Text {
@@ -32,8 +25,9 @@ test "folders that are alike, alone or all stamped at once offer no choice" {
   expect judged(habit, [stay(0, 10), stay(1, 10, :urgent)]) == "no choice"
 }
 
-test "a folder that's never stamped is no evidence" {
-  expect judged(:newest, [Visit { ..stay(0, 99), is_stamped: false }, stay(5, 10)]) == "no choice"
+test "a folder that's never stamped is evidence for one sitting" {
+  visits = [Visit { ..stay(0, 99), is_stamped: false }, stay(5, 10), stay(11, 12), stay(50, 60)]
+  expect judged(:oldest, visits) == "broke 50, broke 50, no choice"
 }
 
 test "a folder that's stamped on the spot is the newest" {

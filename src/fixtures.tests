@@ -1,6 +1,8 @@
 // Short ways to write times, scans and visits in tests. A time is a number of minutes.
+import ./desks { Desk }
 import ./journeys { Visit }
 import ./scans { Scan, Urgency }
+import ./sittings
 
 pub fn at(minute: Int) -> Moment { Moment.from_ms(minute * 60_000) }
 
@@ -15,4 +17,14 @@ pub fn stamp(minute: Int, folder: Str, desk: Str) -> Scan {
 // A visit that ends in a stamp.
 pub fn stay(arrived: Int, stamped: Int, urgency: Urgency = :normal, desk: Str = "A") -> Visit {
   Visit { folder: "F", desk, urgency, arrived: at(arrived), until: at(stamped), is_stamped: true }
+}
+
+pub fn desk_with(visits: [Visit]) -> Desk {
+  stamps = visits.filter(visit => visit.is_stamped).map(visit => visit.until).sorted()
+  Desk {
+    name: "A",
+    visits: visits.sorted_by(visit => visit.arrived),
+    sittings: sittings.find(stamps, 30),
+    stamps,
+  }
 }

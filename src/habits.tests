@@ -1,7 +1,7 @@
 import random
 import ./choices { Trial }
 import ./desks { Desk }
-import ./fixtures { at, stay }
+import ./fixtures { at, desk_with, stay }
 import ./journeys { Visit }
 
 const kept = Trial { is_followed: true, chance: 0.5 }
@@ -61,7 +61,7 @@ fn simulated_desk(habit: Habit?, seed: u32) -> Desk {
     }
   }
 
-  Desk { name: "A", visits: visits.sorted_by(visit => visit.arrived), stamps: [], sittings: [] }
+  desk_with(visits)
 }
 
 test "a simulated official's habit is recovered, and none is pinned on a blind one" {
@@ -71,4 +71,25 @@ test "a simulated official's habit is recovered, and none is pinned on a blind o
   }
 
   expect verdict(choices.made_at(simulated_desk(none, seed)), 10) == :no_clear_habit
+}
+
+fn never_stamped(arrived: Int) -> Visit { Visit { ..stay(arrived, 40 * 1440), is_stamped: false } }
+
+test "a withdrawn folder doesn't hide an oldest-first habit" {
+  desk = desk_with(simulated_desk(:oldest, 1).visits + [never_stamped(0)])
+  expect verdict(choices.made_at(desk), 10) == :named(:oldest)
+}
+
+test "a desk that only gets to its urgent folders takes the most urgent first" {
+  var visits = List<Visit>()
+  for day in 0..20 {
+    start = day * 1440
+    visits += [
+      never_stamped(start),
+      stay(start + 1, start + 10, :urgent),
+      stay(start + 2, start + 11, :urgent),
+    ]
+  }
+
+  expect verdict(choices.made_at(desk_with(visits)), 10) == :named(:urgent)
 }

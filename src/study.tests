@@ -51,6 +51,11 @@ fn has_stamp(stays: [Stay], desk: Str, minute: Int) -> Bool {
   stays.any(stay => stay.desk == desk and stay.stamped == minute)
 }
 
+fn ends_sitting(stays: [Stay], desk: Str, minute: Int) -> Bool {
+  has_stamp(stays, desk, minute)
+    and every pause in 1..=max_pause { not has_stamp(stays, desk, minute + pause) }
+}
+
 fn model_wait(stay: Stay, stays: [Stay]) -> waits.Wait {
   log_end = stays.map(other => other.stamped else other.arrived).max() else panic("it has a stay")
   var wait = waits.Wait { courier: 0, for_sitting: 0, passed_over: 0 }, is_passed = false
@@ -70,13 +75,7 @@ fn model_wait(stay: Stay, stays: [Stay]) -> waits.Wait {
 
 fn model_missed_by(stay: Stay, stays: [Stay]) -> Int? {
   for late in 0..=miss_window {
-    ended = stay.arrived - late
-    if not has_stamp(stays, stay.desk, ended) { continue }
-
-    for pause in 1..=max_pause {
-      if has_stamp(stays, stay.desk, ended + pause) { return none }
-    }
-
+    if not ends_sitting(stays, stay.desk, stay.arrived - late) { continue }
     if model_wait(stay, stays).for_sitting > late { return late }
   }
 
@@ -91,13 +90,20 @@ fn prefers(habit: Habit, one: Stay, other: Stay) -> Bool {
   }
 }
 
+fn is_alternative(stay: Stay, stays: [Stay], minute: Int) -> Bool {
+  if stay.arrived >= minute { return false }
+  if stay.stamped is some(later) { return minute < later }
+
+  not any earlier in stay.arrived + 1..minute { ends_sitting(stays, stay.desk, earlier) }
+}
+
 // Returns the number of real choices, and how many followed the habit.
 fn model_choices(stays: [Stay], desk: Str, habit: Habit) -> (Int, Int) {
   here = stays.filter(stay => stay.desk == desk)
   var real = 0, followed = 0
   for minute in Set.of(here.filter_map(stay => stay.stamped)) {
     taken = here.filter(stay => stay.stamped == minute)
-    left = here.filter(stay => stay.stamped is some(later) and stay.arrived < minute < later)
+    left = here.filter(stay => is_alternative(stay, stays, minute))
     pile = taken + left
     if left.is_empty() or not pile.any(one => pile.any(other => prefers(habit, one, other))) {
       continue
