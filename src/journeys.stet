@@ -48,7 +48,7 @@ fn follow(folder: Str, own: [Scan], log_end: Moment) -> Journey {
   Journey { folder, visits: trail.visits, unpaired: trail.unpaired }
 }
 
-type Place = unseen | in_tray(entry: Scan, urgency: Urgency) | stamped_at(desk: Text)
+type Place = unseen | in_tray(entry: Scan, urgency: Urgency) | stamped(Scan)
 
 // What's known of one folder, partway through its scans.
 type Trail {
@@ -89,7 +89,7 @@ fn Trail.enter(edit self, scan: Scan) {
 }
 
 fn Trail.stamp(edit self, scan: Scan) {
-  if @place is :stamped_at(desk) and desk == scan.desk { return }  // It was scanned twice.
+  if @place is :stamped(earlier) and is_double_scan(earlier, scan) { return }
 
   if @open_visit(scan.time, is_stamped: true) is some(visit) and visit.desk == scan.desk {
     @visits.push(visit)
@@ -98,7 +98,12 @@ fn Trail.stamp(edit self, scan: Scan) {
     @unpaired.push(Unpaired(scan))
   }
 
-  @place = :stamped_at(scan.desk)
+  @place = :stamped(scan)
+}
+
+// A stamp that comes later than this is from another visit, whose entry was missed.
+fn is_double_scan(earlier: Scan, later: Scan) -> Bool {
+  later.desk == earlier.desk and later.time - earlier.time <= 5m
 }
 
 fn Trail.is_in_tray(self, desk: Str) -> Bool { @place is :in_tray(entry, _) and entry.desk == desk }

@@ -26,6 +26,11 @@ test "the first of two repeated scans counts" {
   expect rebuild(log) == [Journey { folder: "F", visits: [stay(0, 5)], unpaired: [] }]
 }
 
+test "a second stamp that comes much later isn't dropped as a repeat" {
+  log = [entry(0, "F", "A"), stamp(5, "F", "A"), stamp(10, "F", "A"), stamp(11, "F", "A")]
+  expect rebuild(log)[0].unpaired == [Unpaired(stamp(11, "F", "A"))]
+}
+
 test "a missed scan leaves its other half unpaired" {
   no_stamp = rebuild([entry(0, "F", "B"), entry(9, "F", "A"), stamp(20, "F", "A")])
   expect no_stamp
