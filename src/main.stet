@@ -41,8 +41,7 @@ Options is cli.Cli {
   zone as "--zone NAME",
   pause as "--pause MINUTES",
   missed_within as "--missed-within MINUTES",
-  min_choices as "--min-choices N"
-
+  min_choices as "--min-choices N",
   command as "COMMAND"
 }
 

@@ -184,6 +184,41 @@ test "bad scans exit with 1, and bad requests with 2" with scenarios {
   })
 }
 
+type Name = a | b | c
+type Minute = Int where 0 <= it <= 9
+data Row { minute: Minute, folder: Name, desk: Name, is_stamp: Bool, urgency: scans.Urgency? }
+
+fn log_of(rows: [Row]) -> Text {
+  var log = "time,folder,desk,event,urgency\n"
+  for row in rows {
+    event = if row.is_stamp { "stamp" } else { "in" }
+    urgency = row.urgency?.name else ""
+    log.add("2027-01-04 09:0{row.minute},{row.folder.name},{row.desk.name},{event},{urgency}\n")
+  }
+
+  log
+}
+
+test "every command copes with a muddled log, in either order" (rows: List<Row>, pick: u8)
+    with scenarios {
+  commands = [
+    "",
+    "desks",
+    "folders",
+    "visits",
+    "habits",
+    "sittings",
+    "gaps",
+    "trays 2027-01-04T09:05",
+  ]
+  arguments = "- --pause 1 {commands[Int(pick) % commands.size]}"
+  with_tool(() => {
+    forward = run_command(arguments, input: log_of(rows))
+    expect forward.exit_code == 0
+    expect run_command(arguments, input: log_of(rows.reversed())) == forward
+  })
+}
+
 test "a reader that goes away ends the tool with 141" with scenarios {
   with_tool(() => {
     process = start_command("morning.csv gaps")
