@@ -6,6 +6,10 @@
   never finishes its pile, shows much time passed over.
 - **Do nights and weekends count?** Here they do, since the applicant waits through them, and the
   scans don't give opening hours.
+- **How many real choices are enough, and what is "just" missing?** The spec gives no numbers, so
+  the ones in README.md were chosen here.
+- **Can a folder be withdrawn, or put on hold?** No scan says so. It looks passed over for as long
+  as it has no stamp.
 
 ## Rules that must always hold
 1. The parts of a folder's wait add up to its whole wait in minutes, and none is negative.
@@ -15,3 +19,24 @@
 5. A wait is blamed on just missing a sitting only if that sitting had just ended.
 6. The order of the rows in the file never changes a finding.
 7. No folder is left out of the figures without my being told.
+
+## Other rules
+- A folder's whole wait runs from its first entry to its last stamp, or to the log's last scan if
+  it's still in a tray.
+- Courier time is listed under the desk that the folder was going to.
+- Seconds decide the order of scans, but are dropped from each time before minutes are counted.
+- A stamp at the instant that a folder arrives, or is itself stamped, doesn't pass it over.
+- Folders that are stamped at the same instant are one choice, and those that arrive in the same
+  minute are equally old.
+- A folder that's never stamped is evidence of a habit only in the first sitting that leaves it.
+- A folder that's scanned into the tray that it's already in keeps its first arrival.
+- A second stamp by the same desk within five minutes, with no entry between, is a double scan, and
+  is ignored.
+- A folder with a missed scan is left out of the waits. Its stamps still count toward sittings and
+  pass others over, and its paired visits are still in the piles.
+- A folder is of normal urgency until a scan says otherwise. In a tray, it keeps the urgency that it
+  entered with. If scans at one instant disagree, the most urgent wins.
+- Names of folders and desks are matched exactly, apart from spaces around them. Headings, events
+  and urgencies may be in any case, and other columns are ignored.
+- Cells may be separated by commas, semicolons, tabs or bars. One bad row refuses the whole file.
+- A local time that a change of the clocks skips or repeats is refused.
