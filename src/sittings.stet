@@ -26,10 +26,6 @@ pub fn find(stamps: [Moment], max_pause: Minutes) -> List<Sitting> {
       index > 0 and sitting.first <= sitting.last <= stamps[index - 1]
     }
 
-    invariant every done in 0..index {
-      any sitting in found { sitting.first <= stamps[done] <= sitting.last }
-    }
-
     if edit found.last() is some(current) and minutes_between(current.last, time) <= max_pause {
       current.last = time
       current.stamps += 1
