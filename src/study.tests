@@ -1,67 +1,155 @@
 // Compares a study with a slow model, which never sees the scans. It knows where each folder really
-// was, and watches the town hall a minute at a time.
+// was and which scans were missed, and watches the town hall a tick at a time.
 import random
 import ./choices { Habit }
-import ./fixtures { at, entry, stamp }
-import ./scans { Urgency }
+import ./fixtures { entry, stamp }
+import ./scans { Event, Urgency }
+import ./sittings
 
-const max_pause = 3
-const miss_window = 2
+const ticks_per_minute = 3
 
-data Stay { folder: Text, desk: Text, urgency: Urgency, sent: Int, arrived: Int, stamped: Int? }
+fn moment(tick: Int) -> Moment { Moment.from_seconds(tick * 60 / ticks_per_minute) }
+fn minute_of(tick: Int) -> Int { tick / ticks_per_minute }
 
-// The times are close together, so that many of them tie. Only a folder's last stay is unstamped,
-// and its trips take a minute or more, since otherwise the scans may not tell its route.
-fn invent_stays(edit rng: random.Rng) -> List<Stay> {
+// Its times are ticks. `missed` is a scan that wasn't made, and `repeats` were made a second time.
+data Stay {
+  folder: Text,
+  desk: Text,
+  urgency: Urgency,
+  sent: Int,
+  arrived: Int,
+  stamped: Int?,
+  missed: Event? = none,
+  repeats: List<(Event, Int)> = [],
+}
+
+fn Stay.seen_stamp(self) -> Int? {
+  if @missed is some(:stamp) { none } else { @stamped }
+}
+
+data Hall { stays: List<Stay>, max_pause: Int, miss_window: Int }
+
+// The times are close together, so that many of them tie, and in half of the halls they're whole
+// minutes. Half have scanners that never slip.
+fn invent_hall(edit rng: random.Rng) -> Hall {
+  stride = if rng.below(2) == 0 { ticks_per_minute } else { 1 }
+  has_slips = rng.below(2) == 0
   var stays = List<Stay>()
   for number in 0..1 + rng.below(10) {
-    urgency = Urgency.all[rng.below(4)]
-    var sent = rng.below(20)
-    for step in 0..1 + rng.below(3) {
-      arrived = if step == 0 { sent } else { sent + 1 + rng.below(4) }
-      stamped: Int? = if rng.below(8) == 0 { none } else { arrived + rng.below(15) }
-      stays.push(Stay {
-        folder: "F{number}",
-        desk: "D{rng.below(2)}",
-        urgency,
-        sent,
-        arrived,
-        stamped,
-      })
+    var route = invent_route("F{number}", stride, edit rng)
+    if has_slips { add_slips(edit route, edit rng) }
+    stays += route
+  }
 
-      sent = stamped else break
+  Hall { stays, max_pause: rng.below(5), miss_window: rng.below(7) }
+}
+
+// Only a folder's last stay is unstamped, and its trips take some time, since otherwise the scans
+// may not tell its route.
+fn invent_route(folder: Str, stride: Int, edit rng: random.Rng) -> List<Stay> {
+  steps_per_minute = ticks_per_minute / stride
+  urgency = Urgency.all[rng.below(4)]
+  var route = List<Stay>(), sent = stride * rng.below(20 * steps_per_minute)
+  for step in 0..1 + rng.below(3) {
+    arrived = if step == 0 { sent } else { sent + stride * (1 + rng.below(4 * steps_per_minute)) }
+    length = stride * rng.below(15 * steps_per_minute)
+    stamped: Int? = if rng.below(8) == 0 { none } else { arrived + length }
+    route.push(Stay { folder, desk: "D{rng.below(2)}", urgency, sent, arrived, stamped })
+    sent = stamped else break
+  }
+
+  route
+}
+
+// A scan is only missed where the folder changes desks. Between two stays at one desk, the log
+// would be that of a single stay with a double scan.
+fn add_slips(edit route: List<Stay>, edit rng: random.Rng) {
+  for i in 0..route.size {
+    is_from_elsewhere = i == 0 or route[i - 1].desk != route[i].desk
+    is_sent_elsewhere = i + 1 < route.size and route[i + 1].desk != route[i].desk
+    next_arrival = route.get(i + 1)?.arrived
+    edit stay = route[i]
+    match rng.below(8) {
+      0 if is_from_elsewhere and stay.stamped is not none => stay.missed = :entry
+      1 if is_sent_elsewhere => stay.missed = :stamp
+      else => {}
+    }
+
+    if stay.missed is not some(:entry) and rng.below(3) == 0 {
+      length = (stay.stamped else stay.arrived + 30) - stay.arrived
+      stay.repeats.push((:entry, stay.arrived + rng.below(max(length, 1))))
+    }
+
+    if stay.seen_stamp() is some(tick) and rng.below(3) == 0 {
+      too_late = next_arrival else tick + 5 * ticks_per_minute + 1
+      stay.repeats.push((:stamp, tick + rng.below(too_late - tick)))
+    }
+  }
+}
+
+fn Stay.scans_made(self) -> List<(Event, Int)> {
+  var made = copy @repeats
+  if @missed is not some(:entry) { made.push((:entry, @arrived)) }
+  if @seen_stamp() is some(tick) { made.push((:stamp, tick)) }
+  made
+}
+
+// Returns an invented hall, and the study of its shuffled scans.
+fn studied_hall(seed: u32) -> (Hall, Study) {
+  var rng = random.new(seed), log = List<Scan>()
+  hall = invent_hall(edit rng)
+  for stay in hall.stays {
+    for (event, tick) in stay.scans_made() {
+      log.push(Scan { ..entry(0, stay.folder, stay.desk, stay.urgency), event, time: moment(tick) })
     }
   }
 
-  stays
-}
-
-fn study_of(stays: [Stay], edit rng: random.Rng) -> Study {
-  var log = List<Scan>()
-  for stay in stays {
-    log.push(entry(stay.arrived, stay.folder, stay.desk, stay.urgency))
-    if stay.stamped is some(minute) { log.push(stamp(minute, stay.folder, stay.desk)) }
+  rng.shuffle(edit log)
+  thresholds = Thresholds {
+    max_pause: hall.max_pause,
+    miss_window: hall.miss_window,
+    min_choices: 1,
   }
 
-  rng.shuffle(edit log)
-  Study(log, Thresholds { max_pause, miss_window, min_choices: 1 })
+  (hall, Study(log, thresholds))
 }
 
-fn has_stamp(stays: [Stay], desk: Str, minute: Int) -> Bool {
-  stays.any(stay => stay.desk == desk and stay.stamped == minute)
+fn Hall.log_end(self) -> Int {
+  @stays.flat_map(stay => stay.scans_made()).map(((_, tick)) => tick).max()
+    else panic("it has a stay")
 }
 
-fn ends_sitting(stays: [Stay], desk: Str, minute: Int) -> Bool {
-  has_stamp(stays, desk, minute)
-    and every pause in 1..=max_pause { not has_stamp(stays, desk, minute + pause) }
+// The stays of the folders that had no scan missed.
+fn Hall.counted_stays(self) -> List<Stay> {
+  @stays.filter(stay => @stays.all(other => other.folder != stay.folder or other.missed is none))
 }
 
-fn model_wait(stay: Stay, stays: [Stay]) -> waits.Wait {
-  log_end = stays.map(other => other.stamped else other.arrived).max() else panic("it has a stay")
+// The stays at a desk that had both of their own scans made.
+fn Hall.piled_stays(self, desk: Str) -> List<Stay> {
+  @stays.filter(stay => stay.desk == desk and stay.missed is none)
+}
+
+fn Hall.stamps(self, desk: Str) -> List<Int> {
+  @stays.filter(stay => stay.desk == desk).filter_map(stay => stay.seen_stamp())
+}
+
+// The ticks of a desk's stamps that no other soon follows, in order.
+fn Hall.sitting_ends(self, desk: Str) -> List<Int> {
+  ticks = @stamps(desk)
+  Set.of(ticks).keys().sorted().filter(tick => {
+    ticks.all(other => other <= tick or minute_of(other) - minute_of(tick) > @max_pause)
+  })
+}
+
+// Each minute goes to whatever the folder was waiting for as the clock turned over.
+fn model_wait(stay: Stay, hall: Hall) -> waits.Wait {
+  stamps = hall.stamps(stay.desk)
   var wait = waits.Wait { courier: 0, for_sitting: 0, passed_over: 0 }, is_passed = false
-  for minute in stay.sent..(stay.stamped else log_end) {
-    if minute > stay.arrived and has_stamp(stays, stay.desk, minute) { is_passed = true }
-    if minute < stay.arrived {
+  for tick in stay.sent..(stay.stamped else hall.log_end()) {
+    if tick > stay.arrived and stamps.has(tick) { is_passed = true }
+    if minute_of(tick + 1) == minute_of(tick) { continue }
+
+    if tick < stay.arrived {
       wait.courier += 1
     } else if is_passed {
       wait.passed_over += 1
@@ -73,37 +161,45 @@ fn model_wait(stay: Stay, stays: [Stay]) -> waits.Wait {
   wait
 }
 
-fn model_missed_by(stay: Stay, stays: [Stay]) -> Int? {
-  for late in 0..=miss_window {
-    if not ends_sitting(stays, stay.desk, stay.arrived - late) { continue }
-    if model_wait(stay, stays).for_sitting > late { return late }
-  }
+fn model_times_passed(stay: Stay, hall: Hall) -> Int {
+  hall.stays.count(other => {
+    other.folder != stay.folder
+      and other.desk == stay.desk
+      and other.seen_stamp() is some(tick)
+      and stay.arrived < tick < (stay.stamped else Int.max_value())
+  })
+}
 
-  none
+fn model_missed_by(stay: Stay, hall: Hall) -> Int? {
+  latest = try hall.stamps(stay.desk).filter(tick => tick <= stay.arrived).max()
+  if not hall.sitting_ends(stay.desk).has(latest) { return none }
+
+  late = minute_of(stay.arrived) - minute_of(latest)
+  if late <= hall.miss_window and model_wait(stay, hall).for_sitting > late { late } else { none }
 }
 
 fn prefers(habit: Habit, one: Stay, other: Stay) -> Bool {
   match habit {
-    :oldest => one.arrived < other.arrived
-    :newest => one.arrived > other.arrived
+    :oldest => minute_of(one.arrived) < minute_of(other.arrived)
+    :newest => minute_of(one.arrived) > minute_of(other.arrived)
     :urgent => Int(one.urgency) > Int(other.urgency)
   }
 }
 
-fn is_alternative(stay: Stay, stays: [Stay], minute: Int) -> Bool {
-  if stay.arrived >= minute { return false }
-  if stay.stamped is some(later) { return minute < later }
+fn is_alternative(stay: Stay, hall: Hall, tick: Int) -> Bool {
+  if stay.arrived >= tick { return false }
+  if stay.stamped is some(later) { return tick < later }
 
-  not any earlier in stay.arrived + 1..minute { ends_sitting(stays, stay.desk, earlier) }
+  not hall.sitting_ends(stay.desk).any(end => stay.arrived < end < tick)
 }
 
 // Returns the number of real choices, and how many followed the habit.
-fn model_choices(stays: [Stay], desk: Str, habit: Habit) -> (Int, Int) {
-  here = stays.filter(stay => stay.desk == desk)
+fn model_choices(hall: Hall, desk: Str, habit: Habit) -> (Int, Int) {
+  here = hall.piled_stays(desk)
   var real = 0, followed = 0
-  for minute in Set.of(here.filter_map(stay => stay.stamped)) {
-    taken = here.filter(stay => stay.stamped == minute)
-    left = here.filter(stay => is_alternative(stay, stays, minute))
+  for tick in Set.of(here.filter_map(stay => stay.stamped)) {
+    taken = here.filter(stay => stay.stamped == tick)
+    left = here.filter(stay => is_alternative(stay, hall, tick))
     pile = taken + left
     if left.is_empty() or not pile.any(one => pile.any(other => prefers(habit, one, other))) {
       continue
@@ -116,37 +212,76 @@ fn model_choices(stays: [Stay], desk: Str, habit: Habit) -> (Int, Int) {
   (real, followed)
 }
 
+// The folders in a tray once every scan up to a tick was made.
+fn model_pile(hall: Hall, desk: Str, until: Int) -> List<Text> {
+  here = hall.piled_stays(desk)
+  var pile = List<Text>()
+  for tick in 0..=until {
+    for stay in here {
+      if stay.arrived == tick { pile.push(stay.folder) }
+      if stay.stamped == tick { pile.retain(folder => folder != stay.folder) }
+    }
+  }
+
+  pile
+}
+
 test "every wait matches the model's" (seed: u32) {
-  var rng = random.new(seed)
-  stays = invent_stays(edit rng)
-  expect study_of(stays, edit rng).legs.map(leg => (leg.visit.folder, leg.wait, leg.missed_by))
-    == stays.map(stay => (stay.folder, model_wait(stay, stays), model_missed_by(stay, stays)))
+  (hall, found) = studied_hall(seed)
+  expect found.legs.map(leg => (leg.visit.folder, leg.wait, leg.times_passed, leg.missed_by))
+    == hall.counted_stays().map(
+      stay => (
+        stay.folder,
+        model_wait(stay, hall),
+        model_times_passed(stay, hall),
+        model_missed_by(stay, hall),
+      )
+    )
+}
+
+test "every missed scan is reported, and no double scan is" (seed: u32) {
+  (hall, found) = studied_hall(seed)
+  reported = found.incomplete.flat_map(journey => {
+    journey.unpaired.map(scan => (journey.folder, scan.desk, scan.event, scan.time))
+  })
+
+  expect reported == hall.stays.filter_map(stay => match try stay.missed {
+    :entry => (stay.folder, stay.desk, Event.stamp, moment(try stay.stamped))
+    :stamp => (stay.folder, stay.desk, Event.entry, moment(stay.arrived))
+  })
+}
+
+test "every sitting matches the model's" (seed: u32) {
+  (hall, found) = studied_hall(seed)
+  expect found.desks.keys() == Set.of(hall.stays.map(stay => stay.desk)).keys().sorted()
+  for name, desk in found.desks {
+    ends = hall.sitting_ends(name)
+    sizes = desk.pile_sizes()
+    expect desk.sittings.size == ends.size
+    for i, last in ends {
+      own = hall.stamps(name).filter(tick => tick <= last and (i == 0 or ends[i - 1] < tick))
+      first = own.min() else panic("it has its last stamp")
+      expect desk.sittings[i]
+        == sittings.Sitting { first: moment(first), last: moment(last), stamps: own.size }
+      expect (sizes[i].before, sizes[i].after)
+        == (model_pile(hall, name, first - 1).size, model_pile(hall, name, last).size)
+    }
+  }
 }
 
 test "every desk's choices match the model's" (seed: u32, habit: Habit) {
-  var rng = random.new(seed)
-  stays = invent_stays(edit rng)
-  found = study_of(stays, edit rng)
+  (hall, found) = studied_hall(seed)
   for name, desk in found.desks {
     seen = habits.evidence(choices.made_at(desk), habit)
-    expect (seen.choices, seen.followed) == model_choices(stays, name, habit)
+    expect (seen.choices, seen.followed) == model_choices(hall, name, habit)
   }
 }
 
 test "every pile matches the model's" (seed: u32) {
-  var rng = random.new(seed)
-  stays = invent_stays(edit rng)
-  found = study_of(stays, edit rng)
+  (hall, found) = studied_hall(seed)
   for name, desk in found.desks {
-    var pile = List<Text>()
-    here = stays.filter(stay => stay.desk == name)
-    for minute in 0..80 {
-      for stay in here {
-        if stay.arrived == minute { pile.push(stay.folder) }
-        if stay.stamped == minute { pile.retain(folder => folder != stay.folder) }
-      }
-
-      expect desk.pile_at(at(minute)).map(visit => visit.folder) == pile
+    for tick in 0..=hall.log_end() + 1 {
+      expect desk.pile_at(moment(tick)).map(visit => visit.folder) == model_pile(hall, name, tick)
     }
   }
 }
