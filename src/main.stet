@@ -45,6 +45,8 @@ Options is cli.Cli {
   command as "COMMAND"
 }
 
+const closed_pipe_exit_code: u8 = 141  // A shell gives this for a command that SIGPIPE ended.
+
 // Why the run ends early.
 data Stop { exit_code: u8, message: Text }
 
@@ -95,6 +97,17 @@ fn output_for(options: Options, found: Study, local: Zone) -> Text {
   if options.csv { listing.to_csv() } else { listing.to_text() }
 }
 
+// Returns the exit code. A reader that goes away, as `head` does, has seen some of the figures, so
+// the run has to go on to its warning. `io.with_stdout` would end it here.
+fn print_output(output: Str) -> u8 {
+  io.write_stdout(output) catch e {
+    if e.reason is :closed { return closed_pipe_exit_code }
+    return io.report(3, "piles: the output is incomplete: {e}")
+  }
+
+  0
+}
+
 fn warn_of_gaps(found: Study) {
   if found.incomplete.is_empty() { return }
 
@@ -102,7 +115,7 @@ fn warn_of_gaps(found: Study) {
   io.print_error("piles: the waits leave out {folders} with a missed scan: see gaps")
 }
 
-fn run(options: Options) {
+fn run(options: Options) -> u8 {
   local =
     tzdata.load(options.zone) else fail bad_request("no time zone is called \"{options.zone}\"")
   thresholds = Thresholds {
@@ -112,19 +125,14 @@ fn run(options: Options) {
   }
 
   found = Study(read_log(options.file, local), thresholds)
-  output = output_for(options, found, local)
-  io.with_stdout(add => add(output)) catch e {
-    fail Stop { exit_code: 3, message: "the output is incomplete: {e}" }
-  }
-
+  exit_code = print_output(output_for(options, found, local))
   if options.command is not some(:gaps) { warn_of_gaps(found) }
+  exit_code
 }
 
 fn main() -> u8 {
   options = cli.read<Options>("piles") catch e { return cli.report(e) }
   run(options) catch stop {
-    return io.report(stop.exit_code, "piles: {system.unquoted_line(stop.message)}")
+    io.report(stop.exit_code, "piles: {system.unquoted_line(stop.message)}")
   }
-
-  0
 }

@@ -17,6 +17,7 @@ const morning = """
   """
 
 const stray_stamp = "2027-01-04 11:40,F9,Mayor,stamp,\n"
+const gap_warning = "piles: the waits leave out 1 folder with a missed scan: see gaps\n"
 
 fn with_tool(scene: fn()) {
   scenarios.run(main, autostart: false, files: [("morning.csv", morning)], scene)
@@ -166,8 +167,18 @@ test "gaps lists the missed scans, and other commands warn of them" with scenari
     """
   with_tool(() => {
     expect run_command("- gaps --csv", input: morning + stray_stamp) == printed(expected)
-    expect run_command("- trays 2027-01-04T10:00", input: morning + stray_stamp).stderr
-      == "piles: the waits leave out 1 folder with a missed scan: see gaps\n"
+    for command in [
+      "",
+      "desks",
+      "folders --csv",
+      "visits",
+      "visits F1",
+      "habits",
+      "sittings",
+      "trays 2027-01-04T10:00",
+    ] {
+      expect run_command("- {command}", input: morning + stray_stamp).stderr == gap_warning
+    }
   })
 }
 
@@ -224,5 +235,14 @@ test "a reader that goes away ends the tool with 141" with scenarios {
     process = start_command("morning.csv gaps")
     process.close_output()
     expect process.wait_for_exit(1m) == 141
+  })
+}
+
+test "a reader that goes away is still warned of missed scans" with scenarios {
+  scenarios.run(main, autostart: false, files: [("gap.csv", morning + stray_stamp)], () => {
+    process = start_command("gap.csv folders")
+    process.close_output()
+    expect process.wait_for_exit(1m) == 141
+    expect process.stderr() == gap_warning
   })
 }

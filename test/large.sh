@@ -18,6 +18,11 @@ END
 awk -F, 'NR > 1 && ($4 != $5 + $6 + $8 || $7 > $6) { print "wrong parts: " $0; exit 1 }' folders
 test "$(grep -c '^F' folders)" = "$(grep -c ',Intake,in,' long.csv)"
 
+# The table is more than a pipe holds, so head is gone before it's all written.
+echo '2027-01-04 11:40,X1,Mayor,stamp,' >> long.csv
+"$PROGRAM" long.csv folders 2> warning | head -n 3 > /dev/null
+echo 'piles: the waits leave out 1 folder with a missed scan: see gaps' | diff - warning
+
 # 150,000 folders arrive a minute apart, and then each has a sitting to itself, the newest first.
 # Anything that looked through the pile at every stamp would take far too long.
 python3 - > deep.csv <<END

@@ -22,6 +22,11 @@ printf 'time,folder,desk,event\n2027-01-04 09:00,F1,Mayor,in\n' > scans.csv
 expect_exit 0 "$PROGRAM" - trays '2027-01-04 10:00' --csv < scans.csv
 expect_text out 'Mayor,F1,normal,2027-01-04 09:00,60'
 
+if [ -w /dev/full ]; then
+  expect_exit 3 sh -c '"$PROGRAM" scans.csv folders > /dev/full'
+  expect_text err 'the output is incomplete'
+fi
+
 echo 'noon,F1,Mayor,stamp' >> scans.csv
 expect_exit 1 "$PROGRAM" scans.csv gaps
 expect_text err 'line 3'
