@@ -26,6 +26,8 @@
 - Courier time is listed under the desk that the folder was going to.
 - Seconds decide the order of scans, but are dropped from each time before minutes are counted.
 - A stamp at the instant that a folder arrives, or is itself stamped, doesn't pass it over.
+- A sitting whose last stamp is within `--pause` of the log's last scan may still be going on, so no
+  folder has just missed it.
 - Folders that are stamped at the same instant are one choice, and those that arrive in the same
   minute are equally old.
 - A folder that's never stamped is evidence of a habit only in the first sitting that leaves it.

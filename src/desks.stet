@@ -4,7 +4,13 @@ import ./journeys { Journey, Visit }
 import ./sittings { Sitting }
 
 // `stamps` also has those on folders whose entry was missed, since they show the official at work.
-pub data Desk { name: Text, visits: List<Visit>, stamps: List<Moment>, sittings: List<Sitting> }
+pub data Desk {
+  name: Text,
+  visits: List<Visit>,
+  stamps: List<Moment>,
+  max_pause: Minutes,
+  sittings: List<Sitting>,
+}
   where every i in 1..visits.size { visits[i - 1].arrived <= visits[i].arrived },
     every i in 1..stamps.size { stamps[i - 1] <= stamps[i] }
 
@@ -29,6 +35,7 @@ pub fn gather(all: [Journey], max_pause: Minutes) -> Map<Text, Desk> {
     desks[name] = Desk {
       name,
       visits: visits[name].sorted_by(visit => visit.arrived),
+      max_pause,
       sittings: sittings.find(in_order, max_pause),
       stamps: in_order,
     }

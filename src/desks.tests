@@ -12,8 +12,8 @@ test "a desk keeps a stamp whose entry was missed, but no folder whose stamp was
   desks = gather(journeys.rebuild([entry(0, "F", "B"), stamp(5, "F", "A")]), 30)
   lone = Sitting { first: at(5), last: at(5), stamps: 1 }
   expect desks.values() == [
-    Desk { name: "A", visits: [], stamps: [at(5)], sittings: [lone] },
-    Desk { name: "B", visits: [], stamps: [], sittings: [] },
+    Desk { name: "A", visits: [], stamps: [at(5)], max_pause: 30, sittings: [lone] },
+    Desk { name: "B", visits: [], stamps: [], max_pause: 30, sittings: [] },
   ]
 }
 

@@ -24,6 +24,7 @@ pub fn desk_with(visits: [Visit]) -> Desk {
   Desk {
     name: "A",
     visits: visits.sorted_by(visit => visit.arrived),
+    max_pause: 30,
     sittings: sittings.find(stamps, 30),
     stamps,
   }

@@ -39,7 +39,13 @@ pub fn find(stamps: [Moment], max_pause: Minutes) -> List<Sitting> {
 
 // Returns the minutes by which a folder just missed a sitting, or none if it didn't. It has to have
 // arrived within `window` of that sitting's end, and then waited longer than it was late.
-pub fn just_missed_by(all: [Sitting], arrived: Moment, waited: Int, window: Minutes) -> Int? {
+pub fn just_missed_by(
+  all: [Sitting],
+  arrived: Moment,
+  waited: Int,
+  window: Minutes,
+  max_pause: Minutes,
+) -> Int? {
   claim if result is some(late) {
     0 <= late <= window and late < waited and any sitting in all {
       sitting.last <= arrived and late == minutes_between(sitting.last, arrived)
@@ -49,5 +55,8 @@ pub fn just_missed_by(all: [Sitting], arrived: Moment, waited: Int, window: Minu
   begun = all.partition_point(sitting => sitting.first <= arrived)
   latest = try all[..begun].last()
   late = minutes_between(latest.last, arrived)
-  if latest.last <= arrived and late <= window and late < waited { late } else { none }
+
+  // If the log stops before the pause is a long one, the official may still be at work.
+  has_ended = latest.last <= arrived and late + waited > max_pause
+  if has_ended and late <= window and late < waited { late } else { none }
 }

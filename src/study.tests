@@ -173,6 +173,7 @@ fn model_times_passed(stay: Stay, hall: Hall) -> Int {
 fn model_missed_by(stay: Stay, hall: Hall) -> Int? {
   latest = try hall.stamps(stay.desk).filter(tick => tick <= stay.arrived).max()
   if not hall.sitting_ends(stay.desk).has(latest) { return none }
+  if minute_of(hall.log_end()) - minute_of(latest) <= hall.max_pause { return none }
 
   late = minute_of(stay.arrived) - minute_of(latest)
   if late <= hall.miss_window and model_wait(stay, hall).for_sitting > late { late } else { none }

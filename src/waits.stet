@@ -86,6 +86,8 @@ fn divide_leg(sent: Moment, visit: Visit, desk: Desk, miss_window: Minutes) -> L
     passed_over: minutes_between(first_chance, visit.until),
   }
 
-  missed_by = sittings.just_missed_by(desk.sittings, visit.arrived, wait.for_sitting, miss_window)
+  missed_by = sittings.just_missed_by(
+    desk.sittings, visit.arrived, wait.for_sitting, miss_window, desk.max_pause,
+  )
   Leg { visit, wait, times_passed, missed_by }
 }

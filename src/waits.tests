@@ -60,3 +60,9 @@ test "just missing a sitting costs the wait for the next, and no more" {
   expect legs[0].missed_by == 4
   expect after_just_missing(legs) == 86
 }
+
+test "a sitting isn't missed until the log shows that it's over" {
+  log = [entry(0, "G", "A"), stamp(60, "G", "A"), entry(62, "F", "A")]
+  expect legs_in(log + [entry(90, "H", "B")])[0].missed_by is none
+  expect legs_in(log + [entry(91, "H", "B")])[0].missed_by == 2
+}
