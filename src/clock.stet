@@ -28,6 +28,10 @@ pub fn show(time: Moment, local: Zone) -> Text { local.format("%Y-%m-%d %H:%M", 
 pub fn minutes_between(start: Moment, end: Moment) -> Int {
   claim if start <= end { result >= 0 }
   claim (result * 60_000 - (end.ms() - start.ms())).abs() < 60_000
+  claim result == minute_of(end) - minute_of(start)
 
   end.ms().floor_div(60_000) - start.ms().floor_div(60_000)
 }
+
+// Which minute a clock shows, counting from 1970.
+spec fn minute_of(time: Moment) -> Int { time.micros().floor_div(60_000_000) }
