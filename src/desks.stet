@@ -1,18 +1,30 @@
 // Gathers what happened at each desk, and rebuilds its pile at any moment.
-import ./clock { Minutes }
+import ./clock { Minutes, minutes_between }
 import ./journeys { Journey, Visit }
 import ./sittings { Sitting }
 
 // `stamps` also has those on folders whose entry was missed, since they show the official at work.
-pub data Desk {
-  name: Text,
-  visits: List<Visit>,
-  stamps: List<Moment>,
-  max_pause: Minutes,
-  sittings: List<Sitting>,
+pub type Desk {
+  pub readonly name: Text,
+  pub readonly visits: List<Visit>,
+  pub readonly stamps: List<Moment>,
+  pub readonly max_pause: Minutes,
+  pub readonly sittings: List<Sitting>,
 }
   where every i in 1..visits.size { visits[i - 1].arrived <= visits[i].arrived },
     every i in 1..stamps.size { stamps[i - 1] <= stamps[i] }
+  claim sittings.are_sittings_of(@sittings, @stamps, @max_pause)
+
+pub fn Desk.new(name: Str, visits: [Visit], stamps: [Moment], max_pause: Minutes) -> Desk {
+  in_order = stamps.sorted()
+  Desk {
+    name,
+    visits: visits.sorted_by(visit => visit.arrived),
+    max_pause,
+    sittings: sittings.find(in_order, max_pause),
+    stamps: in_order,
+  }
+}
 
 // Returns every desk that a scan names, in the order of their names.
 pub fn gather(all: [Journey], max_pause: Minutes) -> Map<Text, Desk> {
@@ -31,17 +43,51 @@ pub fn gather(all: [Journey], max_pause: Minutes) -> Map<Text, Desk> {
 
   var desks = Map<Text, Desk>()
   for name in visits.keys().sorted() {
-    in_order = stamps.get_or_insert(name, []).sorted()
-    desks[name] = Desk {
-      name,
-      visits: visits[name].sorted_by(visit => visit.arrived),
-      max_pause,
-      sittings: sittings.find(in_order, max_pause),
-      stamps: in_order,
-    }
+    desks[name] = Desk(name, visits[name], stamps.get_or_insert(name, []), max_pause)
   }
 
   desks
+}
+
+// Whether a folder that waited this long for a sitting had just missed one that ended at `stamp`.
+// It goes by the stamps alone: that one was the last before the folder came, a long pause followed,
+// and the folder came within `window` of it and then waited longer than it was late.
+pub spec fn Desk.is_near_miss(
+  self,
+  stamp: Moment,
+  arrived: Moment,
+  waited: Int,
+  window: Minutes,
+) -> Bool {
+  late = minutes_between(stamp, arrived)
+  sittings.is_last_before_pause(stamp, arrived, @stamps, @max_pause)
+    and late <= window
+    and late < waited
+    and late + waited > @max_pause
+}
+
+// Returns the minutes by which a folder just missed a sitting, or none if it didn't.
+pub fn Desk.just_missed_by(self, arrived: Moment, waited: Int, window: Minutes) -> Int? {
+  // Only a near miss is reported, and every one is.
+  claim if result is some(late) {
+    late >= 0 and any sitting in @sittings {
+      @is_near_miss(sitting.last, arrived, waited, window)
+        and late == minutes_between(sitting.last, arrived)
+    }
+  }
+
+  claim every stamp in @stamps {
+    if @is_near_miss(stamp, arrived, waited, window) { result == minutes_between(stamp, arrived) }
+  }
+
+  begun = @sittings.partition_point(sitting => sitting.first <= arrived)
+  latest = try @sittings[..begun].last()
+  late = minutes_between(latest.last, arrived)
+  proof sittings.latest_ends_before_pause(@sittings, begun - 1, arrived, @stamps, @max_pause)
+
+  // If the log stops before the pause is a long one, the official may still be at work.
+  has_ended = latest.last <= arrived and late + waited > @max_pause
+  if has_ended and late <= window and late < waited { late } else { none }
 }
 
 // Returns the folders in the tray once every scan up to `time` was made, oldest first.

@@ -30,3 +30,20 @@ test "a pile is measured before and after each sitting" {
   expect gather(journeys.rebuild(log), 30)["A"].pile_sizes()
     == [PileSizes { before: 2, after: 1 }, PileSizes { before: 1, after: 0 }]
 }
+
+fn stamping_at(minutes: [Int]) -> Desk { Desk("A", [], minutes.map(at), 30) }
+
+test "a sitting is just missed only in the window after its last stamp" {
+  desk = stamping_at([100, 120, 900])
+  missed =
+    [99, 110, 120, 121, 150, 151, 905].map(minute => desk.just_missed_by(at(minute), 500, 30))
+  expect missed == [none, none, 0, 1, 30, none, 5]
+  expect stamping_at([]).just_missed_by(at(0), 500, 30) is none
+}
+
+test "a folder that's nearer the next sitting didn't just miss the last" {
+  desk = stamping_at([100, 140])
+  expect desk.just_missed_by(at(119), 21, 30) == 19
+  expect desk.just_missed_by(at(120), 20, 30) is none
+  expect desk.just_missed_by(at(100), 0, 30) is none
+}

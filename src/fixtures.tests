@@ -2,7 +2,6 @@
 import ./desks { Desk }
 import ./journeys { Visit }
 import ./scans { Scan, Urgency }
-import ./sittings
 
 pub fn at(minute: Int) -> Moment { Moment.from_ms(minute * 60_000) }
 
@@ -20,12 +19,5 @@ pub fn stay(arrived: Int, stamped: Int, urgency: Urgency = :normal, desk: Str = 
 }
 
 pub fn desk_with(visits: [Visit]) -> Desk {
-  stamps = visits.filter(visit => visit.is_stamped).map(visit => visit.until).sorted()
-  Desk {
-    name: "A",
-    visits: visits.sorted_by(visit => visit.arrived),
-    max_pause: 30,
-    sittings: sittings.find(stamps, 30),
-    stamps,
-  }
+  Desk("A", visits, visits.filter(visit => visit.is_stamped).map(visit => visit.until), 30)
 }

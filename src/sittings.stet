@@ -1,4 +1,6 @@
 // Finds the sittings in which an official worked through a pile.
+part proofs/sittings
+
 import ./clock { Minutes, minutes_between }
 
 // `first` and `last` are the times of its first and last stamps.
@@ -83,26 +85,14 @@ pub fn find(stamps: [Moment], max_pause: Minutes) -> List<Sitting> {
   found
 }
 
-// Returns the minutes by which a folder just missed a sitting, or none if it didn't. It has to have
-// arrived within `window` of that sitting's end, and then waited longer than it was late.
-pub fn just_missed_by(
-  all: [Sitting],
-  arrived: Moment,
-  waited: Int,
-  window: Minutes,
+// Whether `stamp` is the last one up to `time`, and no other follows it without a long pause.
+pub spec fn is_last_before_pause(
+  stamp: Moment,
+  time: Moment,
+  stamps: [Moment],
   max_pause: Minutes,
-) -> Int? {
-  claim if result is some(late) {
-    0 <= late <= window and late < waited and any sitting in all {
-      sitting.last <= arrived and late == minutes_between(sitting.last, arrived)
-    }
+) -> Bool {
+  stamp <= time and every other in stamps {
+    other <= stamp or (time < other and minutes_between(stamp, other) > max_pause)
   }
-
-  begun = all.partition_point(sitting => sitting.first <= arrived)
-  latest = try all[..begun].last()
-  late = minutes_between(latest.last, arrived)
-
-  // If the log stops before the pause is a long one, the official may still be at work.
-  has_ended = latest.last <= arrived and late + waited > max_pause
-  if has_ended and late <= window and late < waited { late } else { none }
 }

@@ -2,12 +2,15 @@
 import ./clock { Minutes, minutes_between }
 import ./desks { Desk }
 import ./journeys { Journey, Visit }
-import ./sittings
 
 // Each part is in minutes.
 pub data Wait { courier: Int, for_sitting: Int, passed_over: Int }
 
-pub fn Wait.whole(self) -> Int { @courier + @for_sitting + @passed_over }
+pub fn Wait.whole(self) -> Int {
+  claim result == minutes_of(self)
+
+  @courier + @for_sitting + @passed_over
+}
 
 // A visit, and the trip that led to it. `times_passed` counts the stamps that others got meanwhile.
 // `missed_by` is in minutes, and is none unless the folder just missed a sitting.
@@ -19,7 +22,7 @@ pub fn after_just_missing(legs: [Leg]) -> Int {
 }
 
 pub fn total(legs: [Leg]) -> Wait {
-  claim result.whole() == legs.sum(leg => minutes_of(leg.wait))
+  claim minutes_of(result) == legs.sum(leg => minutes_of(leg.wait))
 
   Wait {
     courier: legs.sum(leg => leg.wait.courier),
@@ -86,8 +89,6 @@ fn divide_leg(sent: Moment, visit: Visit, desk: Desk, miss_window: Minutes) -> L
     passed_over: minutes_between(first_chance, visit.until),
   }
 
-  missed_by = sittings.just_missed_by(
-    desk.sittings, visit.arrived, wait.for_sitting, miss_window, desk.max_pause,
-  )
+  missed_by = desk.just_missed_by(visit.arrived, wait.for_sitting, miss_window)
   Leg { visit, wait, times_passed, missed_by }
 }

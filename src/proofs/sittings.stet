@@ -1,0 +1,68 @@
+part of sittings
+
+// Only the end of the latest sitting that had begun by `time` can be the last stamp before a long
+// pause, and it is if that sitting was over by then.
+pub proof fn latest_ends_before_pause(
+  all: [Sitting],
+  latest: Int,
+  time: Moment,
+  stamps: [Moment],
+  max_pause: Minutes,
+) {
+  require stamps.is_sorted(), are_sittings_of(all, stamps, max_pause)
+  require 0 <= latest < all.size, all[latest].first <= time
+  require latest + 1 == all.size or time < all[latest + 1].first
+
+  spec end = all[latest].last
+  claim if end <= time { is_last_before_pause(end, time, stamps, max_pause) }
+  claim every stamp in stamps {
+    if is_last_before_pause(stamp, time, stamps, max_pause) { stamp == end }
+  }
+
+  prove every i in 0..=latest { all[i].last <= end }
+  prove every i in latest + 1..all.size {
+    time < all[i].first and minutes_between(end, all[i].first) > max_pause
+  }
+
+  prove every other in stamps {
+    other <= end or (time < other and minutes_between(end, other) > max_pause)
+  } by {
+    i = all.find_where(sitting => sitting.first <= other <= sitting.last) else 0
+    prove all[i].first <= other <= all[i].last
+    prove if i <= latest { other <= end }
+    prove if i > latest { time < other and minutes_between(end, other) > max_pause }
+  }
+
+  prove every stamp in stamps {
+    if is_last_before_pause(stamp, time, stamps, max_pause) { stamp == end }
+  } by {
+    long_pause_ends_sitting(all, stamp, time, stamps, max_pause)
+    i = all.find_where(sitting => sitting.last == stamp) else 0
+    prove all[i].last == stamp
+    prove i <= latest
+    prove stamps.has(all[latest].first)
+    prove all[latest].first <= stamp
+    prove i >= latest
+  }
+}
+
+proof fn long_pause_ends_sitting(
+  all: [Sitting],
+  stamp: Moment,
+  time: Moment,
+  stamps: [Moment],
+  max_pause: Minutes,
+) {
+  require stamps.is_sorted(), are_sittings_of(all, stamps, max_pause)
+  require stamps.has(stamp), is_last_before_pause(stamp, time, stamps, max_pause)
+  claim any sitting in all { sitting.last == stamp }
+
+  if stamps.find_where(other => stamp < other) is some(next) {
+    prove next > 0 and stamps[next - 1] == stamp
+    prove minutes_between(stamps[next - 1], stamps[next]) > max_pause
+  } else {
+    i = all.find_where(sitting => sitting.first <= stamp <= sitting.last) else 0
+    prove stamps.has(all[i].last)
+    prove all[i].last == stamp
+  }
+}
