@@ -52,7 +52,7 @@ pub fn gather(all: [Journey], max_pause: Minutes) -> Map<Text, Desk> {
 // Whether a folder that waited this long for a sitting had just missed one that ended at `stamp`.
 // It goes by the stamps alone: that one was the last before the folder came, a long pause followed,
 // and the folder came within `window` of it and then waited longer than it was late.
-pub spec fn Desk.is_near_miss(
+spec fn Desk.is_near_miss(
   self,
   stamp: Moment,
   arrived: Moment,
@@ -66,19 +66,30 @@ pub spec fn Desk.is_near_miss(
     and late + waited > @max_pause
 }
 
-// Returns the minutes by which a folder just missed a sitting, or none if it didn't.
-pub fn Desk.just_missed_by(self, arrived: Moment, waited: Int, window: Minutes) -> Int? {
-  // Only a near miss is reported, and every one is.
-  claim if result is some(late) {
+// Whether `missed_by` reports only a near miss, and reports it if there was one.
+pub spec fn Desk.is_missed_by(
+  self,
+  missed_by: Int?,
+  arrived: Moment,
+  waited: Int,
+  window: Minutes,
+) -> Bool {
+  (if missed_by is some(late) {
     late >= 0 and any sitting in @sittings {
       @is_near_miss(sitting.last, arrived, waited, window)
         and late == minutes_between(sitting.last, arrived)
     }
-  }
+  })
+    and every stamp in @stamps {
+      if @is_near_miss(stamp, arrived, waited, window) {
+        missed_by == minutes_between(stamp, arrived)
+      }
+    }
+}
 
-  claim every stamp in @stamps {
-    if @is_near_miss(stamp, arrived, waited, window) { result == minutes_between(stamp, arrived) }
-  }
+// Returns the minutes by which a folder just missed a sitting, or none if it didn't.
+pub fn Desk.just_missed_by(self, arrived: Moment, waited: Int, window: Minutes) -> Int? {
+  claim @is_missed_by(result, arrived, waited, window)
 
   begun = @sittings.partition_point(sitting => sitting.first <= arrived)
   latest = try @sittings[..begun].last()

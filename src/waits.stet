@@ -16,6 +16,43 @@ pub fn Wait.whole(self) -> Int {
 // `missed_by` is in minutes, and is none unless the folder just missed a sitting.
 pub data Leg { visit: Visit, wait: Wait, times_passed: Int, missed_by: Int? }
 
+// Whether a leg keeps every rule, given the stamps of the desk where it waited.
+pub spec fn Leg.is_right_for(self, desk: Desk, miss_window: Minutes) -> Bool {
+  @has_sound_parts() and @is_passed_by(desk.stamps) and @has_near_miss_of(desk, miss_window)
+}
+
+spec fn Leg.has_sound_parts(self) -> Bool {
+  @wait.courier >= 0
+    and @wait.for_sitting >= 0
+    and @wait.passed_over >= 0
+    and @wait.for_sitting + @wait.passed_over == minutes_between(@visit.arrived, @visit.until)
+}
+
+// It's passed over once for each stamp that it sat through, and from the first of them on. No time
+// after such a stamp is put down to waiting for a sitting.
+spec fn Leg.is_passed_by(self, stamps: [Moment]) -> Bool {
+  @times_passed == stamps.count(stamp => sits_through(@visit, stamp))
+    and (if @wait.passed_over > 0 or @times_passed > 0 {
+      any stamp in stamps {
+        sits_through(@visit, stamp) and @wait.passed_over == minutes_between(stamp, @visit.until)
+      }
+    })
+    and every stamp in stamps {
+      if @visit.arrived < stamp { @wait.for_sitting <= minutes_between(@visit.arrived, stamp) }
+    }
+}
+
+// Whether the folder was in the tray before a stamp, and still there after it. Its own stamp isn't
+// one of these.
+pub spec fn sits_through(visit: Visit, stamp: Moment) -> Bool {
+  visit.arrived < stamp
+    and if visit.is_stamped { stamp < visit.until } else { stamp <= visit.until }
+}
+
+spec fn Leg.has_near_miss_of(self, desk: Desk, window: Minutes) -> Bool {
+  desk.is_missed_by(@missed_by, @visit.arrived, @wait.for_sitting, window)
+}
+
 // These minutes are among those spent waiting for a sitting, and aren't a fourth part.
 pub fn after_just_missing(legs: [Leg]) -> Int {
   legs.sum(leg => if leg.missed_by is none { 0 } else { leg.wait.for_sitting })
@@ -43,6 +80,23 @@ pub fn divide(journey: Journey, all_desks: Map<Text, Desk>, miss_window: Minutes
     leg.wait.courier >= 0 and leg.wait.for_sitting >= 0 and leg.wait.passed_over >= 0
   }
 
+  // Each visit has a leg, which is judged by the stamps of that visit's own desk.
+  claim result.size == journey.visits.size
+    and every i, leg in result { leg.visit == journey.visits[i] }
+  claim every leg in result {
+    all_desks.get(leg.visit.desk) is some(desk) and leg.is_right_for(desk, miss_window)
+  }
+
+  // Courier time runs from the stamp before.
+  claim every i, leg in result {
+    leg.wait.courier
+      == if i == 0 {
+        0
+      } else {
+        minutes_between(journey.visits[i - 1].until, leg.visit.arrived)
+      }
+  }
+
   // No scan shows the trip to the first tray, so that one takes no time.
   start = journey.visits[0].arrived
   var legs = List<Leg>(), sent = start
@@ -60,29 +114,21 @@ pub fn divide(journey: Journey, all_desks: Map<Text, Desk>, miss_window: Minutes
 // A folder waits for a sitting until the desk next stamps anything. From then until its own stamp,
 // it's being passed over.
 fn divide_leg(sent: Moment, visit: Visit, desk: Desk, miss_window: Minutes) -> Leg {
-  claim result.wait.courier == minutes_between(sent, visit.arrived)
-  claim result.wait.for_sitting + result.wait.passed_over
-    == minutes_between(visit.arrived, visit.until)
-  claim result.wait.for_sitting >= 0 and result.wait.passed_over >= 0
+  proved require sent <= visit.arrived
+  claim result.visit == visit and result.wait.courier == minutes_between(sent, visit.arrived)
+  claim result.is_right_for(desk, miss_window)
 
-  // It's passed over only if it was already in the tray at a stamp, and only from that stamp on.
-  claim if result.wait.passed_over > 0 or result.times_passed > 0 {
-    any stamp in desk.stamps {
-      visit.arrived < stamp <= visit.until
-        and result.wait.passed_over == minutes_between(stamp, visit.until)
-    }
-  }
-
-  // No time after such a stamp is put down to waiting for a sitting.
-  claim every stamp in desk.stamps {
-    if visit.arrived < stamp {
-      result.wait.for_sitting <= minutes_between(visit.arrived, stamp)
-    }
-  }
-
-  later = desk.stamps[desk.stamps.partition_point(stamp => stamp <= visit.arrived)..]
+  start = desk.stamps.partition_point(stamp => stamp <= visit.arrived)
+  later = desk.stamps[start..]
   times_passed = later.partition_point(stamp => visit.is_left_at(stamp))
+  prove every i, stamp in desk.stamps { (visit.arrived < stamp) == (start <= i) }
+  prove every i, stamp in later { sits_through(visit, stamp) == (i < times_passed) }
+  proof count_of_run(desk.stamps, start, start + times_passed, stamp => sits_through(visit, stamp))
   first_chance = if times_passed > 0 { later[0] } else { visit.until }
+  prove every stamp in desk.stamps {
+    if visit.arrived < stamp { first_chance <= stamp }
+  }
+
   wait = Wait {
     courier: minutes_between(sent, visit.arrived),
     for_sitting: minutes_between(visit.arrived, first_chance),
@@ -91,4 +137,15 @@ fn divide_leg(sent: Moment, visit: Visit, desk: Desk, miss_window: Minutes) -> L
 
   missed_by = desk.just_missed_by(visit.arrived, wait.for_sitting, miss_window)
   Leg { visit, wait, times_passed, missed_by }
+}
+
+proof fn count_of_run(stamps: [Moment], start: Int, end: Int, counts: fn(Moment) -> Bool) {
+  require 0 <= start <= end <= stamps.size
+  require every i, stamp in stamps { counts(stamp) == (start <= i < end) }
+  claim stamps.count(counts) == end - start
+
+  if stamps.size > 0 {
+    last = stamps.size - 1
+    count_of_run(stamps[..last], min(start, last), min(end, last), counts)
+  }
 }
