@@ -1,4 +1,6 @@
 // Follows each folder from tray to tray, pairing its entries with its stamps.
+part proofs/journeys
+
 import ./scans { Event, Scan, Urgency }
 
 // One stay of a folder in a desk's tray. `until` is when it was stamped, or if it wasn't, when the
@@ -31,21 +33,110 @@ pub data Journey { folder: Text, visits: List<Visit>, unpaired: List<Unpaired> }
 
 pub fn Journey.is_complete(self) -> Bool { @unpaired.is_empty() }
 
+// Whether a journey has nothing in it but its own folder's scans, and has something.
+pub spec fn Journey.is_true_to(self, log: [Scan]) -> Bool {
+  @visits.size + @unpaired.size > 0
+    and (every visit in @visits { visit.folder == @folder and visit.is_scanned_in(log) })
+    and (every i in 0..@visits.size - 1 { @visits[i].is_stamped })
+    and every half in @unpaired { is_scanned(log, @folder, half.desk, half.event, half.time) }
+}
+
+pub spec fn Visit.is_scanned_in(self, log: [Scan]) -> Bool {
+  is_scanned(log, @folder, @desk, :entry, @arrived)
+    and if @is_stamped {
+      is_scanned(log, @folder, @desk, :stamp, @until)
+    } else {
+      ends_at(log, @until)
+    }
+}
+
+pub spec fn is_scanned(log: [Scan], folder: Text, desk: Text, event: Event, time: Moment) -> Bool {
+  any scan in log {
+    scan.folder == folder and scan.desk == desk and scan.event == event and scan.time == time
+  }
+}
+
+spec fn ends_at(log: [Scan], end: Moment) -> Bool {
+  (any scan in log { scan.time == end }) and every scan in log { scan.time <= end }
+}
+
+// Whether a scan is part of this visit, or repeats a scan that is.
+pub spec fn Visit.explains(self, scan: Scan) -> Bool {
+  @desk == scan.desk and match scan.event {
+    :entry => @arrived <= scan.time <= @until
+    :stamp => @is_stamped and @until <= scan.time and scan.time - @until <= 5m
+  }
+}
+
+// Whether a scan is this one, or repeats it.
+pub spec fn Unpaired.explains(self, scan: Scan) -> Bool {
+  @desk == scan.desk
+    and @event == scan.event
+    and @time <= scan.time
+    and (@event is :entry or scan.time - @time <= 5m)
+}
+
+pub spec fn Journey.explains(self, scan: Scan) -> Bool {
+  @folder == scan.folder and is_explained(scan, @visits, @unpaired)
+}
+
 // Returns a journey for each folder, in the order of their names.
 pub fn rebuild(log: [Scan]) -> List<Journey> {
+  // No scan is lost, none is invented, and no folder has two journeys.
+  claim every scan in log {
+    any journey in result { journey.explains(scan) }
+  }
+
+  claim every journey in result { journey.is_true_to(log) }
+  claim result.all_distinct(journey => journey.folder)
+
   latest = log.max_by(scan => scan.time) else return []
-  var journeys =
-    log.group_by(scan => scan.folder).map((folder, own) => follow(folder, own, latest.time))
+  groups = log.group_by(scan => scan.folder)
+  var journeys = groups.map((folder, own) => follow(folder, own, latest.time))
+  spec entries = groups.entry_list()
+  prove ends_at(log, latest.time)
+  prove every i, journey in journeys {
+    journey.folder == entries[i].key and journey.is_made_of(entries[i].value, latest.time)
+  }
+
+  prove every i, journey in journeys { journey.is_true_to(log) } by {
+    is_true_to_whole_log(journey, entries[i].value, log, latest.time)
+  }
+
+  prove journeys.all_distinct(journey => journey.folder)
+  prove every scan in log {
+    any journey in journeys { journey.explains(scan) }
+  }
+
   journeys.sort_by(journey => journey.folder[..])
   journeys
 }
 
 fn follow(folder: Str, own: [Scan], log_end: Moment) -> Journey {
+  proved require own.size > 0, every scan in own { scan.folder == folder and scan.time <= log_end }
+  claim result.folder == folder and result.is_made_of(own, log_end)
+  claim every scan in own { result.explains(scan) }
+
   var trail = Trail {}
   by_time = own.sorted_by(scan => scan.time)
-  for together in by_time.chunks_by(scan => scan.time) { trail.add_simultaneous(together) }
-  if trail.open_visit(log_end, is_stamped: false) is some(visit) { trail.visits.push(visit) }
-  Journey { folder, visits: trail.visits, unpaired: trail.unpaired }
+  instants = by_time.chunks_by(scan => scan.time)
+  proof chunks_are_instants(by_time)
+  for index, together in instants {
+    invariant every scan in trail.seen { own.has(scan) }
+    invariant every i in 0..index {
+      every scan in instants[i] { trail.seen.has(scan) }
+    }
+
+    invariant every scan in trail.seen { index > 0 and scan.time <= instants[index - 1][0].time }
+
+    trail.add_simultaneous(together)
+  }
+
+  prove every scan in own { trail.seen.has(scan) }
+  still_open = trail.open_visit(log_end, is_stamped: false)
+  var visits = take trail.visits
+  if still_open is some(visit) { visits.push(visit) }
+  Journey { folder, visits, unpaired: trail.unpaired }
 }
 
 type Place = unseen | in_tray(entry: Scan, urgency: Urgency) | stamped(Scan)
@@ -56,12 +147,21 @@ type Trail {
   urgency: Urgency = :normal,
   visits: List<Visit> = [],
   unpaired: List<Unpaired> = [],
+  seen: ProofOnly<List<Scan>> = proof_only([]),
 }
+  claim every visit in @visits { visit.is_stamped and visit.is_scanned_in(@seen) }
+  claim every half in @unpaired { is_half_of(half, @seen) }
+  claim @place.agrees_with(@seen, @visits, @unpaired)
+  claim every scan in @seen { is_explained(scan, @visits, @unpaired) or @place.holds(scan) }
 
 // Scans that have the same time are taken in the order that makes a journey of them, and not in the
 // file's: the folder leaves its tray, passes any desks that stamp it on the spot, and enters a
 // tray.
 fn Trail.add_simultaneous(edit self, together: [Scan]) {
+  proved require every scan in together { comes_next(scan, @seen) and comes_next(scan, together) }
+  claim every scan in @seen { (old @seen).has(scan) or together.has(scan) }
+  claim (every scan in old @seen { @seen.has(scan) }) and every scan in together { @seen.has(scan) }
+
   marks = together.filter_map(scan => scan.urgency)
   if marks.max_by(mark => Int(mark)) is some(highest) { @urgency = highest }
 
@@ -73,7 +173,9 @@ fn Trail.add_simultaneous(edit self, together: [Scan]) {
     (stage, scan.desk[..], Int(scan.event))
   })
 
-  for scan in in_order {
+  for index, scan in in_order {
+    invariant identical(@seen, old @seen + in_order[..index])
+
     match scan.event {
       :entry => @enter(scan)
       :stamp => @stamp(scan)
@@ -82,16 +184,26 @@ fn Trail.add_simultaneous(edit self, together: [Scan]) {
 }
 
 fn Trail.enter(edit self, scan: Scan) {
-  if @is_in_tray(scan.desk) { return }  // It was scanned twice.
+  proved require scan.event is :entry, comes_next(scan, @seen)
+  claim identical(@seen, old @seen + [scan])
+
+  is_repeat = @is_in_tray(scan.desk)
+  @seen = proof_only(@seen + [scan])
+  if is_repeat { return }
 
   if @place is :in_tray(entry, _) { @unpaired.push(Unpaired(entry)) }
   @place = :in_tray(scan, @urgency)
 }
 
 fn Trail.stamp(edit self, scan: Scan) {
+  proved require scan.event is :stamp, comes_next(scan, @seen)
+  claim identical(@seen, old @seen + [scan])
+
+  closed = @open_visit(scan.time, is_stamped: true)
+  @seen = proof_only(@seen + [scan])
   if @place is :stamped(earlier) and is_double_scan(earlier, scan) { return }
 
-  if @open_visit(scan.time, is_stamped: true) is some(visit) and visit.desk == scan.desk {
+  if closed is some(visit) and visit.desk == scan.desk {
     @visits.push(visit)
   } else {
     if @place is :in_tray(entry, _) { @unpaired.push(Unpaired(entry)) }
