@@ -1,6 +1,6 @@
 // Gathers what happened at each desk, and rebuilds its pile at any moment.
 import ./clock { Minutes, minutes_between }
-import ./journeys { Journey, Visit }
+import ./journeys { Journey, Unpaired, Visit }
 import ./sittings { Sitting }
 
 // `stamps` also has those on folders whose entry was missed, since they show the official at work.
@@ -16,6 +16,9 @@ pub type Desk {
   claim sittings.are_sittings_of(@sittings, @stamps, @max_pause)
 
 pub fn Desk.new(name: Str, visits: [Visit], stamps: [Moment], max_pause: Minutes) -> Desk {
+  claim result.name == name and result.max_pause == max_pause
+  claim is_permutation(result.visits, visits) and is_permutation(result.stamps, stamps)
+
   in_order = stamps.sorted()
   Desk {
     name,
@@ -26,27 +29,127 @@ pub fn Desk.new(name: Str, visits: [Visit], stamps: [Moment], max_pause: Minutes
   }
 }
 
+// The times of all the stamps that a desk made, with a repeat for each that shares an instant.
+pub spec fn stamps_at(desk: Text, all: [Journey]) -> [Moment] {
+  all.flat_map(journey => paired_stamps(desk, journey.visits) + lone_stamps(desk, journey.unpaired))
+}
+
+spec fn paired_stamps(desk: Text, visits: [Visit]) -> [Moment] {
+  visits.filter(visit => visit.desk == desk and visit.is_stamped).map(visit => visit.until)
+}
+
+spec fn lone_stamps(desk: Text, unpaired: [Unpaired]) -> [Moment] {
+  unpaired.filter(scan => scan.desk == desk and scan.event is :stamp).map(scan => scan.time)
+}
+
+spec fn visits_at(desk: Text, all: [Journey]) -> [Visit] {
+  all.flat_map(journey => journey.visits.filter(visit => visit.desk == desk))
+}
+
 // Returns every desk that a scan names, in the order of their names.
 pub fn gather(all: [Journey], max_pause: Minutes) -> Map<Text, Desk> {
+  claim every journey in all {
+    (every visit in journey.visits { result.has(visit.desk) })
+      and every scan in journey.unpaired { result.has(scan.desk) }
+  }
+
+  // Each desk has all of its own visits and stamps, once each, and no others.
+  claim every name, desk in result {
+    desk.name == name
+      and desk.max_pause == max_pause
+      and is_permutation(desk.visits, visits_at(name, all))
+      and is_permutation(desk.stamps, stamps_at(name, all))
+  }
+
   var visits = Map<Text, List<Visit>>(), stamps = Map<Text, List<Moment>>()
-  for journey in all {
-    for visit in journey.visits {
-      visits.get_or_insert(visit.desk, []).push(visit)
-      if visit.is_stamped { stamps.get_or_insert(visit.desk, []).push(visit.until) }
+  for index, journey in all {
+    invariant every name: Text {
+      identical(listed(visits, name), visits_at(name, all[..index]))
     }
 
-    for scan in journey.unpaired {
-      _ = visits.get_or_insert(scan.desk, [])
-      if scan.event is :stamp { stamps.get_or_insert(scan.desk, []).push(scan.time) }
+    invariant every name: Text {
+      identical(listed(stamps, name), stamps_at(name, all[..index]))
     }
+
+    invariant every done in all[..index] {
+      (every visit in done.visits { visits.has(visit.desk) })
+        and every scan in done.unpaired { visits.has(scan.desk) }
+    }
+
+    add_journey(journey, edit visits, edit stamps)
   }
 
   var desks = Map<Text, Desk>()
   for name in visits.keys().sorted() {
-    desks[name] = Desk(name, visits[name], stamps.get_or_insert(name, []), max_pause)
+    desks[name] = Desk(name, visits[name], stamps.get(name) else [], max_pause)
   }
 
   desks
+}
+
+spec fn listed<T: Copy>(by_desk: Map<Text, List<T>>, name: Text) -> [T] {
+  by_desk.get(name) else []
+}
+
+fn add_journey(
+  journey: Journey,
+  edit visits: Map<Text, List<Visit>>,
+  edit stamps: Map<Text, List<Moment>>,
+) {
+  claim every name: Text {
+    identical(
+      listed(visits, name),
+      listed(old visits, name) + journey.visits.filter(visit => visit.desk == name),
+    )
+  }
+
+  claim every name: Text {
+    identical(
+      listed(stamps, name),
+      listed(old stamps, name)
+        + paired_stamps(name, journey.visits)
+        + lone_stamps(name, journey.unpaired),
+    )
+  }
+
+  claim (every name, _ in old visits { visits.has(name) })
+    and (every visit in journey.visits { visits.has(visit.desk) })
+    and every scan in journey.unpaired { visits.has(scan.desk) }
+
+  for index, visit in journey.visits {
+    invariant every name: Text {
+      identical(
+        listed(visits, name),
+        listed(old visits, name) + journey.visits[..index].filter(done => done.desk == name),
+      )
+    }
+
+    invariant every name: Text {
+      identical(
+        listed(stamps, name),
+        listed(old stamps, name) + paired_stamps(name, journey.visits[..index]),
+      )
+    }
+
+    visits.get_or_insert(visit.desk, []).push(visit)
+    if visit.is_stamped { stamps.get_or_insert(visit.desk, []).push(visit.until) }
+  }
+
+  spec paired = visits
+  for index, scan in journey.unpaired {
+    invariant every name: Text { identical(listed(visits, name), listed(paired, name)) }
+    invariant every name: Text {
+      identical(
+        listed(stamps, name),
+        listed(old stamps, name)
+          + paired_stamps(name, journey.visits)
+          + lone_stamps(name, journey.unpaired[..index]),
+      )
+    }
+
+    _ = visits.get_or_insert(scan.desk, [])
+    if scan.event is :stamp { stamps.get_or_insert(scan.desk, []).push(scan.time) }
+  }
 }
 
 // Whether a folder that waited this long for a sitting had just missed one that ended at `stamp`.
