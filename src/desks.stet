@@ -34,6 +34,10 @@ pub spec fn stamps_at(desk: Text, all: [Journey]) -> [Moment] {
   all.flat_map(journey => paired_stamps(desk, journey.visits) + lone_stamps(desk, journey.unpaired))
 }
 
+pub proof fn stamp_has_a_journey(desk: Text, all: [Journey], time: Moment) {
+  claim stamps_at(desk, all).has(time) == any journey in all { journey.is_stamped_at(desk, time) }
+}
+
 spec fn paired_stamps(desk: Text, visits: [Visit]) -> [Moment] {
   visits.filter(visit => visit.desk == desk and visit.is_stamped).map(visit => visit.until)
 }

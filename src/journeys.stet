@@ -80,6 +80,10 @@ pub spec fn Journey.explains(self, scan: Scan) -> Bool {
   @folder == scan.folder and is_explained(scan, @visits, @unpaired)
 }
 
+pub spec fn Journey.is_stamped_at(self, desk: Text, time: Moment) -> Bool {
+  has_stamp(@visits, @unpaired, desk, time)
+}
+
 // Returns a journey for each folder, in the order of their names.
 pub fn rebuild(log: [Scan]) -> List<Journey> {
   // No scan is lost, none is invented, and no folder has two journeys.

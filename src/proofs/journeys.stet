@@ -41,11 +41,11 @@ spec fn Place.agrees_with(self, seen: [Scan], visits: [Visit], unpaired: [Unpair
   match self {
     :unseen => true
     :in_tray(entry, _) => seen.has(entry) and entry.event is :entry
-    :stamped(stamp) => seen.has(stamp) and is_stamped_at(visits, unpaired, stamp.desk, stamp.time)
+    :stamped(stamp) => seen.has(stamp) and has_stamp(visits, unpaired, stamp.desk, stamp.time)
   }
 }
 
-spec fn is_stamped_at(visits: [Visit], unpaired: [Unpaired], desk: Text, time: Moment) -> Bool {
+spec fn has_stamp(visits: [Visit], unpaired: [Unpaired], desk: Text, time: Moment) -> Bool {
   (any visit in visits {
     visit.is_stamped and visit.desk == desk and visit.until == time
   })
