@@ -6,7 +6,7 @@ import ./desks { Desk }
 import ./habits { MinChoices }
 import ./journeys { Journey }
 import ./scans { Scan }
-import ./waits { Leg, sits_through }
+import ./waits { Leg, minutes_of, sits_through }
 
 pub data Thresholds { max_pause: Minutes, miss_window: Minutes, min_choices: MinChoices }
 
@@ -35,11 +35,27 @@ pub fn Study.new(log: [Scan], thresholds: Thresholds) -> Study {
     leg.visit.is_scanned_in(log) and is_passed_by_another(leg, log)
   }
 
+  // No folder is dropped, and only those with a missed scan are left out.
+  claim every scan in log { is_accounted_for(scan, result.legs, result.incomplete) }
+  claim result.incomplete == journeys.rebuild(log).filter(journey => journey.unpaired.size > 0)
+  claim every journey in journeys.rebuild(log) {
+    are_legs_of(legs_of(journey.folder, result.legs), journey)
+  }
+
+  // Each desk that's scanned is there, and its sittings are made of its own stamps.
+  claim every scan in log { result.desks.has(scan.desk) }
+  claim every name, desk in result.desks {
+    is_permutation(desk.stamps, desks.stamps_at(name, journeys.rebuild(log)))
+  }
+
   all = journeys.rebuild(log)
   spec rebuilt = all
   all_desks = desks.gather(all, thresholds.max_pause)
   var legs = List<Leg>(), incomplete = List<Journey>()
-  for journey in take all {
+  for index, journey in take all {
+    invariant identical(incomplete, rebuilt[..index].filter(done => done.unpaired.size > 0))
+    invariant every i in 0..index { are_legs_of(legs_of(rebuilt[i].folder, legs), rebuilt[i]) }
+    invariant every i in index..rebuilt.size { legs_of(rebuilt[i].folder, legs).size == 0 }
     invariant every leg in legs {
       all_desks.get(leg.visit.desk) is some(desk) and leg.is_right_for(desk, thresholds.miss_window)
     }
@@ -64,13 +80,54 @@ pub fn Study.new(log: [Scan], thresholds: Thresholds) -> Study {
         )
       }
 
+      prove every leg in own { leg.visit.folder == journey.folder }
+      prove every i, other in rebuilt {
+        identical(
+          legs_of(other.folder, legs + own),
+          if i == index { own } else { legs_of(other.folder, legs) },
+        )
+      } by {
+        legs_of_joined(other.folder, legs, own, journey.folder)
+      }
+
       legs.append(own)
     } else {
       incomplete.push(journey)
     }
   }
 
+  prove every scan in log { is_accounted_for(scan, legs, incomplete) } by {
+    if rebuilt.first_where(journey => journey.explains(scan)) is some(journey) {
+      if journey.is_complete() {
+        has_a_leg(scan, journey, legs)
+      } else {
+        prove incomplete.has(journey)
+      }
+    }
+  }
+
   Study { thresholds, period: period_of(log), desks: all_desks, legs, incomplete }
+}
+
+// Whether a scan belongs to a visit that's counted, or its folder is listed as left out.
+spec fn is_accounted_for(scan: Scan, legs: [Leg], incomplete: [Journey]) -> Bool {
+  (any leg in legs { leg.visit.folder == scan.folder and leg.visit.explains(scan) })
+    or any journey in incomplete { journey.folder == scan.folder }
+}
+
+spec fn legs_of(folder: Text, legs: [Leg]) -> [Leg] {
+  legs.filter(leg => leg.visit.folder == folder)
+}
+
+// A folder with a missed scan has no legs. Any other has one for each visit, and their parts add up
+// to its whole wait.
+spec fn are_legs_of(own: [Leg], journey: Journey) -> Bool {
+  if journey.unpaired.size > 0 { return own.size == 0 }
+
+  own.size > 0
+    and own.map(leg => leg.visit) == journey.visits
+    and own.sum(leg => minutes_of(leg.wait))
+      == minutes_between(own[0].visit.arrived, own[own.size - 1].visit.until)
 }
 
 // A folder is passed over only if it was already in the tray when that desk stamped another, and

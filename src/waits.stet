@@ -68,7 +68,7 @@ pub fn total(legs: [Leg]) -> Wait {
   }
 }
 
-spec fn minutes_of(wait: Wait) -> Int { wait.courier + wait.for_sitting + wait.passed_over }
+pub spec fn minutes_of(wait: Wait) -> Int { wait.courier + wait.for_sitting + wait.passed_over }
 
 pub fn divide(journey: Journey, all_desks: Map<Text, Desk>, miss_window: Minutes) -> List<Leg> {
   require journey.is_complete() and journey.visits.size > 0
@@ -81,8 +81,7 @@ pub fn divide(journey: Journey, all_desks: Map<Text, Desk>, miss_window: Minutes
   }
 
   // Each visit has a leg, which is judged by the stamps of that visit's own desk.
-  claim result.size == journey.visits.size
-    and every i, leg in result { leg.visit == journey.visits[i] }
+  claim result.map(leg => leg.visit) == journey.visits
   claim every leg in result {
     all_desks.get(leg.visit.desk) is some(desk) and leg.is_right_for(desk, miss_window)
   }

@@ -44,3 +44,21 @@ proof fn sits_through_no_own_stamp(
     every i in 0..j { journey.visits[i].until <= journey.visits[j].arrived }
   }
 }
+
+proof fn legs_of_joined(folder: Text, legs: [Leg], more: [Leg], owner: Text) {
+  require every leg in more { leg.visit.folder == owner }
+  claim identical(
+    legs_of(folder, legs + more),
+    if folder == owner { legs_of(folder, legs) + more } else { legs_of(folder, legs) },
+  )
+}
+
+proof fn has_a_leg(scan: Scan, journey: Journey, legs: [Leg]) {
+  require journey.explains(scan), journey.is_complete()
+  require are_legs_of(legs_of(journey.folder, legs), journey)
+  claim any leg in legs { leg.visit.folder == scan.folder and leg.visit.explains(scan) }
+
+  own = legs_of(journey.folder, legs)
+  i = journey.visits.find_where(visit => visit.explains(scan)) else 0
+  prove own[i].visit == journey.visits[i] and legs.has(own[i])
+}
