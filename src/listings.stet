@@ -153,6 +153,11 @@ pub fn trays(found: Study, time: Moment, local: Zone) -> Table {
 }
 
 pub fn gaps(found: Study, local: Zone) -> Table {
+  // Every folder that's left out of the waits is named here.
+  claim every journey in found.incomplete {
+    any row in result.rows { row.first() == journey.folder }
+  }
+
   var listing = Table([words("folder"), words("desk"), words("time"), words("problem")])
   for journey in found.incomplete {
     for scan in journey.unpaired {

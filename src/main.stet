@@ -45,6 +45,10 @@ Options is cli.Cli {
   command as "COMMAND"
 }
 
+// Findings are printed in just one way, which can't end the run before its warning.
+claim never uses Stdout except [present, cli.read, cli.report]
+claim never uses Stdout except [io.write_stdout, cli.read, cli.report]
+
 const closed_pipe_exit_code: u8 = 141  // A shell gives this for a command that SIGPIPE ended.
 
 // Why the run ends early.
@@ -109,10 +113,29 @@ fn print_output(output: Str) -> u8 {
 }
 
 fn warn_of_gaps(found: Study) {
-  if found.incomplete.is_empty() { return }
+  if not found.incomplete.is_empty() { io.print_error(gap_warning(found.incomplete.size)) }
+}
 
-  folders = found.incomplete.size.with_noun("folder", "folders")
-  io.print_error("piles: the waits leave out {folders} with a missed scan: see gaps")
+fn gap_warning(left_out: Int) -> Text {
+  folders = left_out.with_noun("folder", "folders")
+  "piles: the waits leave out {folders} with a missed scan: see gaps"
+}
+
+fn present(options: Options, found: Study, local: Zone) -> u8 {
+  // Once any figure may have been printed, the folders that it leaves out are warned of, however
+  // the printing went. Only `gaps`, which lists them, has no warning.
+  claim if found.incomplete.size > 0 and options.command is not some(:gaps) {
+    after io.write_stdout(_) returned _ {
+      io.print_error(gap_warning(found.incomplete.size)) called
+    }
+      and after io.write_stdout(_) failed _ {
+        io.print_error(gap_warning(found.incomplete.size)) called
+      }
+  }
+
+  exit_code = print_output(output_for(options, found, local))
+  if options.command is not some(:gaps) { warn_of_gaps(found) }
+  exit_code
 }
 
 fn run(options: Options) -> u8 {
@@ -124,10 +147,7 @@ fn run(options: Options) -> u8 {
     min_choices: options.min_choices,
   }
 
-  found = Study(read_log(options.file, local), thresholds)
-  exit_code = print_output(output_for(options, found, local))
-  if options.command is not some(:gaps) { warn_of_gaps(found) }
-  exit_code
+  present(options, Study(read_log(options.file, local), thresholds), local)
 }
 
 fn main() -> u8 {

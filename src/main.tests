@@ -17,7 +17,7 @@ const morning = """
   """
 
 const stray_stamp = "2027-01-04 11:40,F9,Mayor,stamp,\n"
-const gap_warning = "piles: the waits leave out 1 folder with a missed scan: see gaps\n"
+const one_left_out = "piles: the waits leave out 1 folder with a missed scan: see gaps\n"
 
 fn with_tool(scene: fn()) {
   scenarios.run(main, autostart: false, files: [("morning.csv", morning)], scene)
@@ -177,7 +177,7 @@ test "gaps lists the missed scans, and other commands warn of them" with scenari
       "sittings",
       "trays 2027-01-04T10:00",
     ] {
-      expect run_command("- {command}", input: morning + stray_stamp).stderr == gap_warning
+      expect run_command("- {command}", input: morning + stray_stamp).stderr == one_left_out
     }
   })
 }
@@ -243,6 +243,6 @@ test "a reader that goes away is still warned of missed scans" with scenarios {
     process = start_command("gap.csv folders")
     process.close_output()
     expect process.wait_for_exit(1m) == 141
-    expect process.stderr() == gap_warning
+    expect process.stderr() == one_left_out
   })
 }

@@ -24,6 +24,7 @@ pub type Study {
   claim every name, desk in @desks {
     desk.name == name and desk.max_pause == @thresholds.max_pause
   }
+  claim every journey in @incomplete { journey.unpaired.size > 0 }
   // Every leg keeps the rules for its own desk.
   claim every leg in @legs {
     @desks.get(leg.visit.desk) is some(desk) and leg.is_right_for(desk, @thresholds.miss_window)

@@ -7,7 +7,7 @@ pub data Column { heading: Text, align: Align }
 pub fn words(heading: Str) -> Column { Column { heading, align: :left } }
 pub fn numbers(heading: Str) -> Column { Column { heading, align: :right } }
 
-pub type Table { alignments: List<Align>, rows: List<List<Text>> }
+pub type Table { alignments: List<Align>, pub readonly rows: List<List<Text>> }
 
 pub fn Table.new(columns: [Column]) -> Table {
   Table {
