@@ -25,6 +25,7 @@ pub type Study {
     desk.name == name and desk.max_pause == @thresholds.max_pause
   }
   claim every journey in @incomplete { journey.unpaired.size > 0 }
+  claim are_grouped(@legs)
   // Every leg keeps the rules for its own desk.
   claim every leg in @legs {
     @desks.get(leg.visit.desk) is some(desk) and leg.is_right_for(desk, @thresholds.miss_window)
@@ -54,6 +55,7 @@ pub fn Study.new(log: [Scan], thresholds: Thresholds) -> Study {
   all_desks = desks.gather(all, thresholds.max_pause)
   var legs = List<Leg>(), incomplete = List<Journey>()
   for index, journey in take all {
+    invariant are_grouped(legs)
     invariant identical(incomplete, rebuilt[..index].filter(done => done.unpaired.size > 0))
     invariant every i in 0..index { are_legs_of(legs_of(rebuilt[i].folder, legs), rebuilt[i]) }
     invariant every i in index..rebuilt.size { legs_of(rebuilt[i].folder, legs).size == 0 }
@@ -91,6 +93,7 @@ pub fn Study.new(log: [Scan], thresholds: Thresholds) -> Study {
         legs_of_joined(other.folder, legs, own, journey.folder)
       }
 
+      proof stay_grouped(legs, own, journey.folder)
       legs.append(own)
     } else {
       incomplete.push(journey)
@@ -152,9 +155,41 @@ fn period_of(log: [Scan]) -> Period? {
 
 // Every desk has an entry, even if all of its folders were left out.
 pub fn Study.legs_by_desk(self) -> Map<Text, List<Leg>> {
+  claim every name, _ in @desks { result.has(name) }
+  claim every name, own in result { own == @legs.filter(leg => leg.visit.desk == name) }
+
   var groups = Map.of(@desks.keys(), name => (name, List<Leg>()))
-  for leg in @legs { groups[leg.visit.desk].push(leg) }
+  for index, leg in @legs {
+    invariant every name, own in groups {
+      identical(own, @legs[..index].filter(done => done.visit.desk == name))
+    }
+
+    groups[leg.visit.desk].push(leg)
+  }
+
   groups
 }
 
-pub fn Study.legs_by_folder(self) -> List<[Leg]> { @legs.chunks_by(leg => leg.visit.folder[..]) }
+pub fn Study.legs_by_folder(self) -> List<[Leg]> {
+  // No leg is dropped or repeated, and no folder's wait is split between two groups.
+  claim result.flat_map(own => own) == @legs
+  claim every own in result {
+    own.size > 0 and identical(own, legs_of(own[0].visit.folder, @legs))
+  }
+
+  proof runs_are_folders(@legs)
+  @legs.chunks_by(folder_of)
+}
+
+fn folder_of(leg: Leg) -> Str { leg.visit.folder }
+
+// Whether each folder's legs are next to one another.
+spec fn are_grouped(legs: [Leg]) -> Bool {
+  every j in 1..legs.size {
+    every i in 0..j {
+      if legs[i].visit.folder == legs[j].visit.folder {
+        legs[j - 1].visit.folder == legs[j].visit.folder
+      }
+    }
+  }
+}

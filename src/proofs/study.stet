@@ -62,3 +62,53 @@ proof fn has_a_leg(scan: Scan, journey: Journey, legs: [Leg]) {
   i = journey.visits.find_where(visit => visit.explains(scan)) else 0
   prove own[i].visit == journey.visits[i] and legs.has(own[i])
 }
+
+proof fn stay_grouped(legs: [Leg], more: [Leg], owner: Text) {
+  require are_grouped(legs), legs_of(owner, legs).size == 0
+  require every leg in more { leg.visit.folder == owner }
+  claim are_grouped(legs + more)
+
+  prove every leg in legs { leg.visit.folder != owner }
+}
+
+proof fn runs_are_folders(legs: [Leg]) {
+  require are_grouped(legs)
+
+  spec runs = legs.chunks_by(folder_of)
+  claim identical(runs.flat_map(own => own), legs)
+  claim every own in runs {
+    own.size > 0 and identical(own, legs_of(own[0].visit.folder, legs))
+  }
+
+  decreases legs.size
+
+  if legs.size == 0 { return }
+
+  first = runs[0]
+  rest = legs[first.size..]
+  owner = legs[0].visit.folder
+  prove identical(legs, first + rest)
+  prove identical(runs, [first] + rest.chunks_by(folder_of))
+  prove every leg in first { leg.visit.folder == owner }
+  prove if rest.size > 0 { rest[0].visit.folder != owner }
+  never_returns(legs, first.size)
+  prove every leg in rest { leg.visit.folder != owner }
+  prove are_grouped(rest)
+  runs_are_folders(rest)
+  prove identical(legs_of(owner, legs), first)
+  prove every own in runs[1..] {
+    identical(legs_of(own[0].visit.folder, legs), legs_of(own[0].visit.folder, rest))
+  } by {
+    prove rest.has(own[0])
+    prove legs_of(own[0].visit.folder, first).size == 0
+  }
+}
+
+proof fn never_returns(legs: [Leg], end: Int) {
+  require are_grouped(legs), 0 < end <= legs.size
+  require end == legs.size or legs[end].visit.folder != legs[0].visit.folder
+  claim every i in end..legs.size { legs[i].visit.folder != legs[0].visit.folder }
+  decreases legs.size
+
+  if end + 1 < legs.size { never_returns(legs[..legs.size - 1], end) }
+}
