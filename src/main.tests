@@ -156,6 +156,12 @@ test "habits names a habit only on enough choices" with scenarios {
     expect run_command("- habits", input: stack) == printed(expected)
     expect run_command("- habits --min-choices 11", input: stack)
       == printed(expected.replace("0  newest first", "0  too few choices"))
+    for command in ["", "desks"] {
+      expect run_command("- {command}", input: stack).stdout.contains("\nA     newest first  ")
+      expect run_command("- {command} --min-choices 11", input: stack).stdout
+        .contains("\nA     too few choices  ")
+    }
+
     expect run_command("- habits --min-choices 0", input: stack).exit_code == 2
   })
 }
@@ -197,14 +203,25 @@ test "bad scans exit with 1, and bad requests with 2" with scenarios {
 
 type Name = a | b | c
 type Minute = Int where 0 <= it <= 9
-data Row { minute: Minute, folder: Name, desk: Name, is_stamp: Bool, urgency: scans.Urgency? }
+
+data Row {
+  minute: Minute,
+  is_half_past: Bool,
+  folder: Name,
+  desk: Name,
+  is_stamp: Bool,
+  urgency: scans.Urgency?,
+}
 
 fn log_of(rows: [Row]) -> Text {
   var log = "time,folder,desk,event,urgency\n"
   for row in rows {
     event = if row.is_stamp { "stamp" } else { "in" }
     urgency = row.urgency?.name else ""
-    log.add("2027-01-04 09:0{row.minute},{row.folder.name},{row.desk.name},{event},{urgency}\n")
+    seconds = if row.is_half_past { ":30" } else { "" }
+    log.add(
+      "2027-01-04 09:0{row.minute}{seconds},{row.folder.name},{row.desk.name},{event},{urgency}\n"
+    )
   }
 
   log
@@ -227,6 +244,52 @@ test "every command copes with a muddled log, in either order" (rows: List<Row>,
     forward = run_command(arguments, input: log_of(rows))
     expect forward.exit_code == 0
     expect run_command(arguments, input: log_of(rows.reversed())) == forward
+  })
+}
+
+// The cells of a command's table, without its headings. No name in these logs needs quotes.
+fn cells_of(command: Str, log: Str) -> List<List<Text>> {
+  lines =
+    run_command("- {command} --pause 1 --csv", input: log).stdout.lines().map(line => "{line}")
+  lines[1..].map(line => line.split(',').map(cell => "{cell}"))
+}
+
+// The minutes, courier, for sitting, (just missed) and passed over, added up over some rows.
+fn wait_in(listed: [List<Text>]) -> List<Int> {
+  List.filled_by(
+    5,
+    i => listed.sum(row => row[row.size - 5 + i].to_int() else panic("it's a number")),
+  )
+}
+
+test "each folder of a muddled log is printed with its whole wait, or as a gap" (rows: List<Row>)
+    with scenarios {
+  with_tool(() => {
+    folders = cells_of("folders", log_of(rows))
+    left_out = Set.of(cells_of("gaps", log_of(rows)).map(row => row[0]))
+    expect (folders.map(row => row[0]) + left_out.keys()).sorted()
+      == Set.of(rows.map(row => "{row.folder.name}")).keys().sorted()
+    expect run_command("-", input: log_of(rows)).stderr.contains("leave out {left_out.size} folder")
+      == (left_out.size > 0)
+
+    for listed in folders {
+      own = rows.filter(row => row.folder.name == listed[0])
+      first = own.map(row => row.minute).min() else panic("it was scanned")
+      log_end = rows.map(row => row.minute).max() else panic("it was scanned")
+      last = if listed[2] == "not yet" {
+        log_end
+      } else {
+        listed[2].last_bytes(2).to_int() else panic("it's a time")
+      }
+
+      [whole, courier, for_sitting, just_missed, passed_over] =
+        wait_in([listed]) else panic("it has five")
+      expect whole == last - first and courier + for_sitting + passed_over == whole
+      expect 0 <= just_missed <= for_sitting
+    }
+
+    expect wait_in(cells_of("desks", log_of(rows))) == wait_in(folders)
+    expect wait_in(cells_of("visits", log_of(rows))) == wait_in(folders)
   })
 }
 

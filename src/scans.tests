@@ -49,3 +49,33 @@ test "a damaged file is read or refused, and never crashes" (position: u16, new_
 
   expect scans.size <= 1
 }
+
+const awkward_names: List<Text> = [
+  "F1", "#2", "Parks, Roads", "a;b;c;d;e;f", "a|b", "a\tb", "12\" box", "two\nlines", "Büro",
+]
+
+data Written { second: u16, folder: u8, desk: u8, event: Event, urgency: Urgency? }
+
+// The separator is guessed from the first rows, so what's in those mustn't change how any is read.
+test "every row is read back, whatever its separator and its names" (
+  rows: List<Written>,
+  pick: u8,
+) {
+  written = rows.map(row => Scan {
+    time: Moment.from_seconds(row.second),
+    folder: awkward_names[Int(row.folder) % awkward_names.size],
+    desk: awkward_names[Int(row.desk) % awkward_names.size],
+    event: row.event,
+    urgency: row.urgency,
+  })
+
+  separators: List<csv.Separator> = [',', ';', '\t', '|']
+  var writer = csv.Writer.for_programs(separators[Int(pick) % separators.size])
+  writer.write_row(["folder", "desk", "time", "event", "urgency"])
+  for scan in written {
+    event = if scan.event is :entry { "in" } else { "stamp" }
+    writer.write_row([scan.folder, scan.desk, "{scan.time}", event, scan.urgency?.name else ""])
+  }
+
+  expect parse_utc(writer.take_text()) == written
+}
