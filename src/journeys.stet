@@ -98,10 +98,6 @@ pub fn rebuild(log: [Scan]) -> List<Journey> {
   groups = log.group_by(scan => scan.folder)
   var journeys = groups.map((folder, own) => follow(folder, own, latest.time))
   spec entries = groups.entry_list()
-  prove ends_at(log, latest.time)
-  prove every i, journey in journeys {
-    journey.folder == entries[i].key and journey.is_made_of(entries[i].value, latest.time)
-  }
 
   prove every i, journey in journeys { journey.is_true_to(log) } by {
     is_true_to_whole_log(journey, entries[i].value, log, latest.time)

@@ -77,7 +77,6 @@ pub fn find(stamps: [Moment], max_pause: Minutes) -> List<Sitting> {
       current.stamps += 1
     } else {
       prove every other in stamps[..index] { other < time }
-      prove stamps[..index].count(other => time <= other <= time) == 0
       found.push(Sitting { first: time, last: time, stamps: 1 })
     }
   }

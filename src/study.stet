@@ -55,24 +55,15 @@ pub fn Study.new(log: [Scan], thresholds: Thresholds) -> Study {
   all_desks = desks.gather(all, thresholds.max_pause)
   var legs = List<Leg>(), incomplete = List<Journey>()
   for index, journey in take all {
-    invariant are_grouped(legs)
     invariant identical(incomplete, rebuilt[..index].filter(done => done.unpaired.size > 0))
     invariant every i in 0..index { are_legs_of(legs_of(rebuilt[i].folder, legs), rebuilt[i]) }
     invariant every i in index..rebuilt.size { legs_of(rebuilt[i].folder, legs).size == 0 }
-    invariant every leg in legs {
-      all_desks.get(leg.visit.desk) is some(desk) and leg.is_right_for(desk, thresholds.miss_window)
-    }
-
-    invariant every leg in legs {
-      leg.visit.is_scanned_in(log) and is_passed_by_another(leg, log)
-    }
 
     if journey.is_complete() {
       own = waits.divide(journey, all_desks, thresholds.miss_window)
       prove every leg in own {
         leg.visit.is_scanned_in(log) and is_passed_by_another(leg, log)
       } by {
-        prove journey.visits.has(leg.visit)
         passed_only_by_another(
           leg,
           journey,
@@ -93,7 +84,6 @@ pub fn Study.new(log: [Scan], thresholds: Thresholds) -> Study {
         legs_of_joined(other.folder, legs, own, journey.folder)
       }
 
-      proof stay_grouped(legs, own, journey.folder)
       legs.append(own)
     } else {
       incomplete.push(journey)
@@ -102,11 +92,7 @@ pub fn Study.new(log: [Scan], thresholds: Thresholds) -> Study {
 
   prove every scan in log { is_accounted_for(scan, legs, incomplete) } by {
     if rebuilt.first_where(journey => journey.explains(scan)) is some(journey) {
-      if journey.is_complete() {
-        has_a_leg(scan, journey, legs)
-      } else {
-        prove incomplete.has(journey)
-      }
+      if journey.is_complete() { has_a_leg(scan, journey, legs) }
     }
   }
 

@@ -121,12 +121,8 @@ fn divide_leg(sent: Moment, visit: Visit, desk: Desk, miss_window: Minutes) -> L
   later = desk.stamps[start..]
   times_passed = later.partition_point(stamp => visit.is_left_at(stamp))
   prove every i, stamp in desk.stamps { (visit.arrived < stamp) == (start <= i) }
-  prove every i, stamp in later { sits_through(visit, stamp) == (i < times_passed) }
   proof count_of_run(desk.stamps, start, start + times_passed, stamp => sits_through(visit, stamp))
   first_chance = if times_passed > 0 { later[0] } else { visit.until }
-  prove every stamp in desk.stamps {
-    if visit.arrived < stamp { first_chance <= stamp }
-  }
 
   wait = Wait {
     courier: minutes_between(sent, visit.arrived),

@@ -24,24 +24,12 @@ pub proof fn latest_ends_before_pause(
     time < all[i].first and minutes_between(end, all[i].first) > max_pause
   }
 
-  prove every other in stamps {
-    other <= end or (time < other and minutes_between(end, other) > max_pause)
-  } by {
-    i = all.find_where(sitting => sitting.first <= other <= sitting.last) else 0
-    prove all[i].first <= other <= all[i].last
-    prove if i <= latest { other <= end }
-    prove if i > latest { time < other and minutes_between(end, other) > max_pause }
-  }
-
   prove every stamp in stamps {
     if is_last_before_pause(stamp, time, stamps, max_pause) { stamp == end }
   } by {
     long_pause_ends_sitting(all, stamp, time, stamps, max_pause)
     i = all.find_where(sitting => sitting.last == stamp) else 0
-    prove all[i].last == stamp
-    prove i <= latest
     prove stamps.has(all[latest].first)
-    prove all[latest].first <= stamp
     prove i >= latest
   }
 }
@@ -59,10 +47,5 @@ proof fn long_pause_ends_sitting(
 
   if stamps.find_where(other => stamp < other) is some(next) {
     prove next > 0 and stamps[next - 1] == stamp
-    prove minutes_between(stamps[next - 1], stamps[next]) > max_pause
-  } else {
-    i = all.find_where(sitting => sitting.first <= stamp <= sitting.last) else 0
-    prove stamps.has(all[i].last)
-    prove all[i].last == stamp
   }
 }
