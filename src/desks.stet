@@ -1,4 +1,6 @@
 // Gathers what happened at each desk, and rebuilds its pile at any moment.
+part proofs/desks
+
 import ./clock { Minutes, minutes_between }
 import ./journeys { Journey, Unpaired, Visit }
 import ./sittings { Sitting }
@@ -32,10 +34,6 @@ pub fn Desk.new(name: Str, visits: [Visit], stamps: [Moment], max_pause: Minutes
 // The times of all the stamps that a desk made, with a repeat for each that shares an instant.
 pub spec fn stamps_at(desk: Text, all: [Journey]) -> [Moment] {
   all.flat_map(journey => paired_stamps(desk, journey.visits) + lone_stamps(desk, journey.unpaired))
-}
-
-pub proof fn stamp_has_a_journey(desk: Text, all: [Journey], time: Moment) {
-  claim stamps_at(desk, all).has(time) == any journey in all { journey.is_stamped_at(desk, time) }
 }
 
 spec fn paired_stamps(desk: Text, visits: [Visit]) -> [Moment] {
@@ -89,10 +87,6 @@ pub fn gather(all: [Journey], max_pause: Minutes) -> Map<Text, Desk> {
   }
 
   desks
-}
-
-spec fn listed<T: Copy>(by_desk: Map<Text, List<T>>, name: Text) -> [T] {
-  by_desk.get(name) else []
 }
 
 fn add_journey(

@@ -141,7 +141,7 @@ fn follow(folder: Str, own: [Scan], log_end: Moment) -> Journey {
 
 type Place = unseen | in_tray(entry: Scan, urgency: Urgency) | stamped(Scan)
 
-// What's known of one folder, partway through its scans.
+// What's known of one folder, partway through its scans. `seen` has those taken so far.
 type Trail {
   place: Place = :unseen,
   urgency: Urgency = :normal,
@@ -165,10 +165,10 @@ fn Trail.add_simultaneous(edit self, together: [Scan]) {
   marks = together.filter_map(scan => scan.urgency)
   if marks.max_by(mark => Int(mark)) is some(highest) { @urgency = highest }
 
-  seen = Set.of(together.map(scan => (scan.desk, scan.event)))
+  scanned = Set.of(together.map(scan => (scan.desk, scan.event)))
   in_order = together.sorted_by(scan => {
     is_on_the_spot =
-      not @is_in_tray(scan.desk) and Event.all.all(event => seen.has((scan.desk, event)))
+      not @is_in_tray(scan.desk) and Event.all.all(event => scanned.has((scan.desk, event)))
     stage = if is_on_the_spot { 1 } else if scan.event is :stamp { 0 } else { 2 }
     (stage, scan.desk[..], Int(scan.event))
   })
@@ -189,7 +189,7 @@ fn Trail.enter(edit self, scan: Scan) {
 
   is_repeat = @is_in_tray(scan.desk)
   @seen = proof_only(@seen + [scan])
-  if is_repeat { return }
+  if is_repeat { return }  // It was scanned twice.
 
   if @place is :in_tray(entry, _) { @unpaired.push(Unpaired(entry)) }
   @place = :in_tray(scan, @urgency)

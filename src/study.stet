@@ -33,6 +33,8 @@ pub type Study {
 
 pub fn Study.new(log: [Scan], thresholds: Thresholds) -> Study {
   claim result.thresholds == thresholds
+
+  // Each visit was really scanned, and only a stamp on another folder passes it over.
   claim every leg in result.legs {
     leg.visit.is_scanned_in(log) and is_passed_by_another(leg, log)
   }
@@ -40,6 +42,8 @@ pub fn Study.new(log: [Scan], thresholds: Thresholds) -> Study {
   // No folder is dropped, and only those with a missed scan are left out.
   claim every scan in log { is_accounted_for(scan, result.legs, result.incomplete) }
   claim result.incomplete == journeys.rebuild(log).filter(journey => journey.unpaired.size > 0)
+
+  // Each of the others has a leg for every visit, and its parts add up.
   claim every journey in journeys.rebuild(log) {
     are_legs_of(legs_of(journey.folder, result.legs), journey)
   }
@@ -61,25 +65,11 @@ pub fn Study.new(log: [Scan], thresholds: Thresholds) -> Study {
 
     if journey.is_complete() {
       own = waits.divide(journey, all_desks, thresholds.miss_window)
-      prove every leg in own {
-        leg.visit.is_scanned_in(log) and is_passed_by_another(leg, log)
-      } by {
-        passed_only_by_another(
-          leg,
-          journey,
-          rebuilt,
-          all_desks[leg.visit.desk],
-          log,
-          thresholds.miss_window,
-        )
-      }
-
+      proof are_scanned_and_passed(own, journey, rebuilt, all_desks, log, thresholds.miss_window)
       prove every leg in own { leg.visit.folder == journey.folder }
       prove every i, other in rebuilt {
-        identical(
-          legs_of(other.folder, legs + own),
-          if i == index { own } else { legs_of(other.folder, legs) },
-        )
+        earlier = legs_of(other.folder, legs)
+        identical(legs_of(other.folder, legs + own), if i == index { own } else { earlier })
       } by {
         legs_of_joined(other.folder, legs, own, journey.folder)
       }

@@ -1,4 +1,6 @@
 // Divides each folder's wait into courier time, waiting for a sitting and being passed over.
+part proofs/waits
+
 import ./clock { Minutes, minutes_between }
 import ./desks { Desk }
 import ./journeys { Journey, Visit }
@@ -132,15 +134,4 @@ fn divide_leg(sent: Moment, visit: Visit, desk: Desk, miss_window: Minutes) -> L
 
   missed_by = desk.just_missed_by(visit.arrived, wait.for_sitting, miss_window)
   Leg { visit, wait, times_passed, missed_by }
-}
-
-proof fn count_of_run(stamps: [Moment], start: Int, end: Int, counts: fn(Moment) -> Bool) {
-  require 0 <= start <= end <= stamps.size
-  require every i, stamp in stamps { counts(stamp) == (start <= i < end) }
-  claim stamps.count(counts) == end - start
-
-  if stamps.size > 0 {
-    last = stamps.size - 1
-    count_of_run(stamps[..last], min(start, last), min(end, last), counts)
-  }
 }

@@ -1,5 +1,30 @@
 part of study
 
+proof fn are_scanned_and_passed(
+  own: [Leg],
+  journey: Journey,
+  all: [Journey],
+  all_desks: Map<Text, Desk>,
+  log: [Scan],
+  miss_window: Minutes,
+) {
+  require all.has(journey), all.all_distinct(other => other.folder)
+  require every other in all { other.is_true_to(log) }
+  require journey.is_complete(), own.map(leg => leg.visit) == journey.visits
+  require every name, desk in all_desks { is_permutation(desk.stamps, desks.stamps_at(name, all)) }
+  require every leg in own {
+    all_desks.get(leg.visit.desk) is some(desk) and leg.is_right_for(desk, miss_window)
+  }
+
+  claim every leg in own {
+    leg.visit.is_scanned_in(log) and is_passed_by_another(leg, log)
+  } by {
+    passed_only_by_another(leg, journey, all, all_desks[leg.visit.desk], log, miss_window)
+  }
+}
+
+// The stamp that passed it over is in some journey, and so in the log. That journey can't be its
+// own, whose visits never overlap.
 proof fn passed_only_by_another(
   leg: Leg,
   journey: Journey,
