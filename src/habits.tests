@@ -30,6 +30,27 @@ test "what luck would explain is no habit" {
   expect verdict(times(30, Trial { ..kept, chance: 0.95 }), 10) == :no_clear_habit
   expect verdict(times(6, kept), 1) == :no_clear_habit  // One time in 64.
   expect verdict(times(7, kept), 1) == :named(:oldest)  // One time in 128.
+  expect verdict(times(7, Trial { ..kept, chance: 0.519 }), 1) == :no_clear_habit  // One in 99.
+  expect verdict(times(7, Trial { ..kept, chance: 0.517 }), 1) == :named(:oldest)  // One in 101.
+}
+
+// The exact chance that blind picks from piles of these sizes hit at least `wanted` times.
+fn chance_of_hits(piles: [PileSize], wanted: Int) -> F64 {
+  if wanted <= 0 { return 1.0 }
+  size = piles.first() else return 0.0
+  hit = 1.0 / F64(size)
+  hit * chance_of_hits(piles[1..], wanted - 1) + (1.0 - hit) * chance_of_hits(piles[1..], wanted)
+}
+
+type PileSize = Int where 2 <= it <= 6
+type Piles = List<PileSize> where it.size <= 10
+
+test "luck is never understated" (piles: Piles) {
+  by_chance = piles.map(size => 1.0 / F64(size)).sum()
+  for followed in 0..=piles.size {
+    seen = Evidence { choices: piles.size, followed, by_chance }
+    expect seen.luck() >= chance_of_hits(piles, followed) - 1e-12
+  }
 }
 
 test "two habits that both fit are told apart only where they disagree" {
@@ -37,6 +58,10 @@ test "two habits that both fit are told apart only where they disagree" {
   expect verdict(agreed + times(4, broke, kept), 10).describe() == "can't tell oldest from urgent"
   expect verdict(agreed + times(5, broke, kept), 10) == :named(:urgent)
   expect verdict(agreed + times(5, kept, broke), 10) == :named(:oldest)
+
+  disputed = agreed + times(3, kept, broke)
+  expect verdict(disputed + times(7, broke, kept), 10) == :cannot_tell([:oldest, :urgent])
+  expect verdict(disputed + times(8, broke, kept), 10) == :named(:urgent)
 }
 
 // Forty days at a desk that gets five folders each morning. An official with no habit picks

@@ -72,6 +72,21 @@ test "a folder keeps its urgency until a scan changes it" {
   expect rebuild(log)[0].visits.map(visit => visit.urgency) == [:normal, :urgent, :urgent, :low]
 }
 
+test "a folder in a tray keeps the urgency that it entered with" {
+  log = [
+    entry(0, "F", "A", :low),
+    entry(1, "F", "A", :high),
+    stamp(2, "F", "A"),
+    entry(3, "F", "B"),
+  ]
+  expect rebuild(log)[0].visits.map(visit => visit.urgency) == [:low, :high]
+}
+
+test "the most urgent wins when scans at one instant disagree" {
+  log = [entry(0, "F", "A", :low), entry(0, "F", "A", :urgent), entry(0, "F", "A", :high)]
+  expect rebuild(log)[0].visits.map(visit => visit.urgency) == [:urgent]
+}
+
 type Name = a | b | c
 type Minute = Int where 0 <= it <= 5
 data Row { minute: Minute, folder: Name, desk: Name, event: Event, urgency: Urgency? }

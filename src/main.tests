@@ -72,6 +72,46 @@ test "the summary copes with a log that has no waits" with scenarios {
   })
 }
 
+// F2 waits longer than F1, and mostly for the courier. F3 and F4 each had a scan missed.
+const slow_courier = """
+  time,folder,desk,event
+  2027-01-04 08:00,F1,A,in
+  2027-01-04 08:00,F1,A,stamp
+  2027-01-04 08:00,F2,A,in
+  2027-01-04 08:10,F2,A,stamp
+  2027-01-04 09:40,F2,B,in
+  2027-01-04 09:40,F2,B,stamp
+  2027-01-04 09:00,F3,C,in
+  2027-01-04 09:30,F3,A,in
+  2027-01-04 09:00,F4,C,stamp
+
+  """
+
+test "the longest waits come first, and a delay of no minutes isn't listed" with scenarios {
+  delays = """
+    The largest delays          minutes  share
+    with the courier to B            90    90%
+    waiting for a sitting at A       10    10%
+    """
+  with_tool(() => {
+    expect run_command("-", input: slow_courier).stdout.contains("\n\n{delays}\n\n")
+    expect cells_of("folders", slow_courier).map(row => row[0]) == ["F2", "F1"]
+  })
+}
+
+test "both kinds of missed scan are counted and explained" with scenarios {
+  expected = """
+    folder  desk  time              problem
+    F3      C     2027-01-04 09:00  scanned in, but left without a stamp
+    F4      C     2027-01-04 09:00  stamped, but never scanned in
+    """
+  with_tool(() => {
+    expect run_command("- gaps", input: slow_courier) == printed(expected)
+    expect run_command("-", input: slow_courier).stdout
+      .contains("\nIt leaves out 2 with a missed scan.\n")
+  })
+}
+
 test "trays shows the piles at a time" with scenarios {
   expected = """
     desk    folder  urgency  arrived           minutes
