@@ -8,6 +8,8 @@
   scans don't give opening hours.
 - **How many real choices are enough, and what is "just" missing?** The spec gives no numbers, so
   the ones in README.md were chosen here.
+- **Can a folder just miss a sitting as the log ends?** Here it can't if that sitting's last stamp
+  is within `--pause` of the log's last scan, since the official may still be at work.
 - **Can a folder be withdrawn, or put on hold?** No scan says so. It looks passed over for as long
   as it has no stamp.
 
@@ -26,8 +28,6 @@
 - Courier time is listed under the desk that the folder was going to.
 - Seconds decide the order of scans, but are dropped from each time before minutes are counted.
 - A stamp at the instant that a folder arrives, or is itself stamped, doesn't pass it over.
-- A sitting whose last stamp is within `--pause` of the log's last scan may still be going on, so no
-  folder has just missed it.
 - Folders that are stamped at the same instant are one choice, and those that arrive in the same
   minute are equally old.
 - A folder that's never stamped is evidence of a habit only in the first sitting that leaves it.

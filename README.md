@@ -58,8 +58,8 @@ A command follows the file, as in `out/piles examples/town-hall.csv visits F012`
 | `--min-choices N` | 10 | the fewest real choices on which a habit is named |
 | `--csv` | | prints a command's table as CSV |
 
-It exits with 1 for bad scans, with 2 for a bad command line or a file that can't be read, and with
-3 if output was lost.
+It exits with 1 for bad scans, with 2 for a bad command line or a file that can't be read, with 3
+if output was lost, and with 141 if its reader stopped early, as `head` does.
 
 ## What the words mean
 - **Courier** time runs from one desk's stamp until the folder enters the next tray.
@@ -74,18 +74,38 @@ It exits with 1 for bad scans, with 2 for a bad command line or a file that can'
   where they disagree.
 
 ## What's proved, and what's tested
-Proved, given each folder's visits and each desk's stamps and choices:
-- A folder's three parts add up to its whole wait in minutes, and none is negative.
-- Time passed over starts at the desk's first stamp after the folder was already in the tray.
-- A habit is named only on enough real choices, of which four in five followed it.
-- Every stamp falls in a sitting, sittings don't overlap, and a long pause lies between them.
-- A folder is said to have just missed a sitting only if one ended within the window before it came.
+Proved for any scans, from when they've been read until the figures go into a table:
+- Every scan is part of a visit that's counted, or repeats a scan that is, or its folder is listed
+  as having a missed scan. Every visit that's counted starts at a real entry, and ends at a real
+  stamp or at the log's last scan.
+- A folder's three parts add up to its whole wait in minutes, and none is negative. The rows of
+  `folders` and `desks` are made from all of their own visits, and no others.
+- A folder is passed over only if the log has a stamp at that desk, on another folder, made while
+  this one was already in the tray. The time runs from the desk's first such stamp.
 
-It's checked at run time that a folder's visits are in order and never overlap.
+Those leave open just how scans are paired into visits, and which count as repeats or as missed.
+That's only tested. Given the pairing, it's proved that:
+- Each desk has all of its own visits and stamps, and no others.
+- "Times passed" is the number of its desk's stamps that a folder sat through.
+- Every stamp is in exactly one sitting. Every long pause ends a sitting, and nothing else divides
+  two.
+- A folder is said to have just missed a sitting exactly when the desk's last stamp before it came
+  was within the window, a long pause followed, and it waited longer than it was late.
 
-The rest is only tested: reading the scans, pairing them into visits, gathering each desk's stamps,
-judging which choices were real, the test against luck, and the printing. So is the fact that every
-long pause, near miss and true habit is found. Waits, piles and choices are compared with a
-minute-by-minute model, and habits are recovered from simulated officials.
+Two more proofs stand by themselves:
+- A habit is named only on enough real choices, of which four in five followed it. Judging which
+  choices were real, the test against luck, and finding a true habit are only tested.
+- If any folder is left out, every command but `gaps` follows its figures with a warning, even if
+  printing them fails. The table for `gaps` has a row for each such folder.
+
+It's checked at run time that a folder's visits are in order and never overlap. The proofs rely on
+that, and don't say that the program never crashes.
+
+The rest is only tested: reading the file and the options, urgencies, the pile at a given time, the
+minutes shown as "(just missed)", the wording and layout of what's printed, and that the order of
+the rows changes nothing. Waits, near misses, sittings, piles, choices and gaps are compared with a
+slow model, on logs that have seconds, missed scans and double scans. Those logs leave out scans
+that could be paired in two ways, which have examples of their own. Habits are recovered from
+simulated officials.
 
 A million scans take about two seconds and up to 500 MB.
