@@ -28,9 +28,7 @@ pub proof fn latest_ends_before_pause(
     if is_last_before_pause(stamp, time, stamps, max_pause) { stamp == end }
   } by {
     long_pause_ends_sitting(all, stamp, time, stamps, max_pause)
-    i = all.find_where(sitting => sitting.last == stamp) else 0
     prove stamps.has(all[latest].first)
-    prove i >= latest
   }
 }
 
