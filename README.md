@@ -78,8 +78,8 @@ Proved for any scans, from when they've been read until the figures go into a ta
 - Every scan is part of a visit that's counted, or repeats a scan that is, or its folder is listed
   as having a missed scan. Every visit that's counted starts at a real entry, and ends at a real
   stamp or at the log's last scan.
-- A folder's three parts add up to its whole wait in minutes, and none is negative. The rows of
-  `folders` and `desks` are made from all of their own visits, and no others.
+- A folder's three parts add up to its whole wait in minutes, and none is negative. Grouping the
+  visits by folder or by desk loses none, and puts none in the wrong group.
 - A folder is passed over only if the log has a stamp at that desk, on another folder, made while
   this one was already in the tray. The time runs from the desk's first such stamp.
 
@@ -87,8 +87,8 @@ Those leave open just how scans are paired into visits, and which count as repea
 That's only tested. Given the pairing, it's proved that:
 - Each desk has all of its own visits and stamps, and no others.
 - "Times passed" is the number of its desk's stamps that a folder sat through.
-- Every stamp is in exactly one sitting. Every long pause ends a sitting, and nothing else divides
-  two.
+- Every stamp is in exactly one sitting. Every long pause ends a sitting, and only a long pause
+  separates two.
 - A folder is said to have just missed a sitting exactly when the desk's last stamp before it came
   was within the window, a long pause followed, and it waited longer than it was late.
 
@@ -102,10 +102,10 @@ It's checked at run time that a folder's visits are in order and never overlap. 
 that, and don't say that the program never crashes.
 
 The rest is only tested: reading the file and the options, urgencies, the pile at a given time, the
-minutes shown as "(just missed)", the wording and layout of what's printed, and that the order of
-the rows changes nothing. Waits, near misses, sittings, piles, choices and gaps are compared with a
-slow model, on logs that have seconds, missed scans and double scans. Those logs leave out scans
-that could be paired in two ways, which have examples of their own. Habits are recovered from
-simulated officials.
+minutes shown as "(just missed)", filling in and printing the tables, and that the order of the rows
+changes nothing. Waits, near misses, sittings, piles, choices and gaps are compared with a slow
+model, on logs that have seconds, missed scans and double scans. Those logs leave out scans that
+could be paired in two ways, which have examples of their own. Habits are recovered from simulated
+officials.
 
 A million scans take about two seconds and up to 500 MB.
