@@ -241,6 +241,20 @@ test "bad scans exit with 1, and bad requests with 2" with scenarios {
   })
 }
 
+test "ditto marks can't make a folder vanish" with scenarios {
+  log = """
+    time,folder,desk,event,note
+    2027-01-04 08:00,F1,A,in,permit
+    2027-01-04 08:01,F2,A,in,"
+    2027-01-04 08:02,F3,A,in,"
+
+    """
+  with_tool(() => {
+    expect run_command("- folders", input: log)
+      == refused(1, "line 3: a quote mark opens a cell that has other scans inside it")
+  })
+}
+
 type Name = a | b | c
 type Minute = Int where 0 <= it <= 9
 
