@@ -79,3 +79,39 @@ test "every row is read back, whatever its separator and its names" (
 
   expect parse_utc(writer.take_text()) == written
 }
+
+const typed_marks: List<Text> = ["\"", "\"see above", "12\"", "\"\"", ""]
+
+// A mark is typed over one column of some lines, where line 0 has the headings.
+data Scribble { column: u8, marks: List<(u8, u8)> }
+
+test "whatever is typed into a file, it's refused or each of its lines is a scan" (
+  scribbles: List<Scribble>,
+  pick: u8,
+) {
+  var lines: List<List<Text>> = [["clerk", "time", "folder", "note", "desk", "event", "remark"]]
+  for i in 1..=4 {
+    lines.push(["Ann", "2027-01-04 09:0{i}", "F{i}", "", "A", "in", "permit"])
+  }
+
+  for scribble in scribbles.first_items(2) {
+    for (line, mark) in scribble.marks.first_items(3) {
+      lines[Int(line) % 5][Int(scribble.column) % 7] = typed_marks[Int(mark) % typed_marks.size]
+    }
+  }
+
+  separator = [",", ";", "\t", "|"][Int(pick) % 4]
+  text = lines.map(cells => cells.join(separator)).join(each("\n", "\r\n"))
+  scans = parse_utc(text) catch _ { return }
+  expect scans.size == 4
+}
+
+test "a note may run over several lines, and mention times and stamps" {
+  note = each(
+    "lacks:\nplan, deed, photo, fee, map\nstamp, seal",
+    "rang at\n2027-01-04 10:00, no answer\nin",
+    "\n\n",
+  )
+  text = "time,folder,desk,event,\"clerk's\nnote\"\n2027-01-04 09:00,F1,A,in,\"{note}\"\n"
+  expect parse_utc(text).map(scan => scan.folder) == ["F1"]
+}
