@@ -41,4 +41,7 @@
 - Names of folders and desks are matched exactly, apart from spaces around them. Headings, events
   and urgencies may be in any case, and other columns are ignored.
 - Cells may be separated by commas, semicolons, tabs or bars. One bad row refuses the whole file.
+- A quoted cell may run over several lines. It's refused if that joins two lines that look like
+  scans, as a pair of ditto marks does, or joins one to the headings. A line looks like a scan if it
+  has any two of these: a time, an event, and a cell for every column.
 - A local time that a change of the clocks skips or repeats is refused.

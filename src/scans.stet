@@ -15,6 +15,8 @@ pub data BadLine { line: Int, reason: Text }
 
 const required_columns: List<Text> = ["time", "folder", "desk", "event"]
 
+const stray_quote = "a quote mark opens a cell that has other scans inside it"
+
 pub fn parse(text: Str, local: Zone) -> List<Scan> {
   read_rows(text, local) catch csv.ParseError(e) {
     fail BadLine { line: e.line, reason: "{e.kind.message()}" }
@@ -22,7 +24,9 @@ pub fn parse(text: Str, local: Zone) -> List<Scan> {
 }
 
 fn read_rows(text: Str, local: Zone) -> List<Scan> {
-  var reader = csv.named_reader(text, csv.guess_separator(text))
+  separator = csv.guess_separator(text)
+  var reader = csv.named_reader(text, separator)
+  if scans_within(reader.names, separator) > 0 { fail bad_line(reader, stray_quote) }
   reader.rename_columns(name => name.trim().lower_ascii())
   for column in required_columns {
     if not reader.names.has(column) { fail bad_line(reader, "there's no column called {column}") }
@@ -30,11 +34,33 @@ fn read_rows(text: Str, local: Zone) -> List<Scan> {
 
   var scans = List<Scan>()
   while reader.next() {
+    if scans_within(reader.row, separator) > 1 { fail bad_line(reader, stray_quote) }
+
     // A spreadsheet saves an empty row as a line of separators.
     if not reader.row.all(value => value.is_blank()) { scans.push(read_scan(reader, local)) }
   }
 
   scans
+}
+
+// Two stray quotes, such as ditto marks, make one valid row of all the lines from one to the other.
+// This counts the lines that look like scans in a row that has several. A real note adds none.
+fn scans_within(row: [Text], separator: csv.Separator) -> Int {
+  if not row.any(value => value.has('\n')) { return 0 }
+
+  row.join("{Char(separator)}").lines().count(line => {
+    looks_like_scan(line.split(separator).map(value => unicode.trim(value)), row.size)
+  })
+}
+
+// Any two signs will do, since the line may have a mistake of its own.
+fn looks_like_scan(values: [Str], columns: Int) -> Bool {
+  signs = [
+    values.size >= columns,
+    values.any(value => zone.parse_iso8601(value) is not none),
+    values.any(value => event_called(value) is not none),
+  ]
+  signs.count(is_shown => is_shown) >= 2
 }
 
 fn read_scan(reader: csv.Reader, local: Zone) -> Scan {
@@ -54,10 +80,14 @@ fn read_time(reader: csv.Reader, local: Zone) -> Moment {
 
 fn read_event(reader: csv.Reader) -> Event {
   word = required_cell(reader, "event")
+  event_called(word) else fail bad_line(reader, "the event \"{word}\" isn't in or stamp")
+}
+
+fn event_called(word: Str) -> Event? {
   match word.lower_ascii() {
     "in" => :entry
     "stamp" => :stamp
-    else => fail bad_line(reader, "the event \"{word}\" isn't in or stamp")
+    else => none
   }
 }
 
