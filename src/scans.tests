@@ -13,6 +13,11 @@ test "columns are found by name, however a spreadsheet saved them" {
     == [Scan { time, folder: "F1", desk: "Parks; Roads", event: :entry, urgency: :high }]
 }
 
+test "a heading may have any kind of space around it" {
+  text = "time,folder,desk,event,urgency\u{a0}\n2027-01-04 09:00,F1,A,in,urgent\u{a0}\n"
+  expect parse_utc(text)[0].urgency == :urgent
+}
+
 test "urgency may be left out" {
   expect parse_utc("time,folder,desk,event\n2027-01-04 09:00,F1,A,stamp")[0].urgency is none
   expect refusal("2027-01-04 09:00,F1,A,in,") == "accepted"
