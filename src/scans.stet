@@ -27,7 +27,7 @@ fn read_rows(text: Str, local: Zone) -> List<Scan> {
   separator = csv.guess_separator(text)
   var reader = csv.named_reader(text, separator)
   if scans_within(reader.names, separator) > 0 { fail bad_line(reader, stray_quote) }
-  reader.rename_columns(name => name.trim().lower_ascii())
+  reader.rename_columns(name => unicode.trim(name).lower_ascii())
   for column in required_columns {
     if not reader.names.has(column) { fail bad_line(reader, "there's no column called {column}") }
   }
