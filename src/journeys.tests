@@ -59,6 +59,19 @@ test "a folder can go straight back into the same tray" {
   expect rebuild(log)[0].visits == [stay(0, 5), stay(5, 9)]
 }
 
+test "an entry that's repeated as the folder is stamped isn't another visit" {
+  log = [entry(0, "F", "A"), entry(1, "F", "A"), stamp(1, "F", "A")]
+  expect rebuild(log + [entry(999, "G", "B")])[0].visits == [stay(0, 1)]
+  expect rebuild(log + [entry(9, "F", "B")])[0].is_complete()
+}
+
+test "a scan from another desk at the same instant doesn't break a visit" {
+  other = each("A", "C")
+  stray = each(entry(0, "F", other), stamp(5, "F", other))
+  expect rebuild([entry(0, "F", "B"), stamp(5, "F", "B"), stray])
+    == [Journey { folder: "F", visits: [stay(0, 5, desk: "B")], unpaired: [Unpaired(stray)] }]
+}
+
 test "a folder keeps its urgency until a scan changes it" {
   log = [
     entry(0, "F", "A"),
