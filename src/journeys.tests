@@ -72,6 +72,11 @@ test "a scan from another desk at the same instant doesn't break a visit" {
     == [Journey { folder: "F", visits: [stay(0, 5, desk: "B")], unpaired: [Unpaired(stray)] }]
 }
 
+test "a folder that's scanned into two trays at once is in the one that stamps it" {
+  log = [entry(0, "F", "B"), entry(5, "F", "B"), entry(5, "F", each("A", "C")), stamp(9, "F", "B")]
+  expect rebuild(log)[0].visits == [stay(5, 9, desk: "B")]
+}
+
 test "a folder keeps its urgency until a scan changes it" {
   log = [
     entry(0, "F", "A"),
@@ -122,4 +127,80 @@ test "every folder has a visit or a missed scan" (rows: List<Row>) {
   expect Set.of(journeys.map(journey => journey.folder))
     == Set.of(scans_of(rows).map(scan => scan.folder))
   expect journeys.all(journey => journey.visits.size + journey.unpaired.size > 0)
+}
+
+// A folder's real route is drawn, and has to be recovered from its scans, however they tie.
+type Office = a | b | c | d | e
+data Step { desk: Office, is_trip_instant: Bool, is_stay_instant: Bool }
+
+// A step that would give a desk two entries or two stamps at one instant is skipped, since those
+// are the scans of a double scan.
+fn route_of(steps: [Step]) -> List<Visit> {
+  var route = List<Visit>(), sent = 0
+  for step in steps.first_items(6) {
+    arrived = if step.is_trip_instant { sent } else { sent + 3 }
+    stamped = if step.is_stay_instant { arrived } else { arrived + 9 }
+    visit = stay(arrived, stamped, desk: step.desk.name)
+    same_desk = route.filter(other => other.desk == visit.desk)
+    if same_desk.any(other => other.arrived == visit.arrived or other.until == visit.until) {
+      continue
+    }
+
+    route.push(visit)
+    sent = stamped
+  }
+
+  route
+}
+
+fn entry_of(visit: Visit) -> Scan { Scan { ..entry(0, "F", visit.desk), time: visit.arrived } }
+fn stamp_of(visit: Visit) -> Scan { Scan { ..stamp(0, "F", visit.desk), time: visit.until } }
+fn log_of(route: [Visit]) -> List<Scan> { route.map(entry_of) + route.map(stamp_of) }
+
+// No scan tells the order of desks that a folder passed in one instant.
+fn in_any_order(visits: [Visit]) -> Set<(Text, Moment, Moment, Bool)> {
+  Set.of(visits.map(visit => (visit.desk, visit.arrived, visit.until, visit.is_stamped)))
+}
+
+fn expect_journey(log: [Scan], visits: [Visit], unpaired: [Scan] = []) {
+  journey = rebuild(log)[0]
+  expect journey.unpaired == unpaired.map(scan => Unpaired(scan))
+  expect journey.visits.size == visits.size and in_any_order(journey.visits) == in_any_order(visits)
+}
+
+test "a route is recovered from its scans" (first: Step, rest: List<Step>) {
+  route = route_of([first] + rest)
+  expect_journey(log_of(route), route)
+}
+
+// At a desk that's visited twice, a slip can give the very scans of another route.
+fn route_with_no_return(steps: [Step]) -> List<Visit> {
+  route_of(steps.group_by(step => step.desk).map((_, own) => own[0]))
+}
+
+test "a double scan never changes a route" (steps: List<Step>) {
+  route = route_with_no_return(steps)
+  for i, visit in route {
+    moved_on = route.get(i + 1)?.arrived else visit.until + 5m
+    for time in [visit.arrived, visit.until] {
+      expect_journey(log_of(route) + [Scan { ..entry_of(visit), time }], route)
+    }
+
+    for time in [visit.until, moved_on] {
+      expect_journey(log_of(route) + [Scan { ..stamp_of(visit), time }], route)
+    }
+  }
+}
+
+test "a missed scan costs a route only its own visit" (steps: List<Step>) {
+  route = route_with_no_return(steps)
+  for visit in route {
+    others = route.filter(other => other != visit)
+    expect_journey(log_of(others) + [stamp_of(visit)], others, [stamp_of(visit)])
+
+    // With no later scan, the folder may as well still be in this tray.
+    if others.any(other => other.until > visit.arrived) {
+      expect_journey(log_of(others) + [entry_of(visit)], others, [entry_of(visit)])
+    }
+  }
 }
