@@ -10,6 +10,10 @@
   the ones in README.md were chosen here.
 - **Can a folder just miss a sitting as the log ends?** Here it can't if that sitting's last stamp
   is within `--pause` of the log's last scan, since the official may still be at work.
+- **Can a folder go straight back into the tray that it was stamped from?** If it's scanned in at
+  the instant of its stamp, it did so only if that desk's stamp is its next scan. Otherwise that's
+  taken for a double scan, so a real return isn't counted while it's still waiting. Counting every
+  one would turn a double scan into a wait that lasts to the end of the log.
 - **Can a folder be withdrawn, or put on hold?** No scan says so. It looks passed over for as long
   as it has no stamp.
 
@@ -32,6 +36,9 @@
   minute are equally old.
 - A folder that's never stamped is evidence of a habit only in the first sitting that leaves it.
 - A folder that's scanned into the tray that it's already in keeps its first arrival.
+- A folder's scans at one instant are taken as a journey: it leaves its tray, passes any desks that
+  stamp it on the spot, and ends up at the desk that stamps it next. Where that leaves the order of
+  desks open, they go by name.
 - A second stamp by the same desk within five minutes, with no entry between, is a double scan, and
   is ignored.
 - A folder with a missed scan is left out of the waits. Its stamps still count toward sittings and

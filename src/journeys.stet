@@ -129,7 +129,7 @@ fn follow(folder: Str, own: [Scan], log_end: Moment) -> Journey {
 
     invariant every scan in trail.seen { index > 0 and scan.time <= instants[index - 1][0].time }
 
-    trail.add_simultaneous(together)
+    trail.add_simultaneous(together, instants.get(index + 1) else [])
   }
 
   prove every scan in own { trail.seen.has(scan) }
@@ -154,10 +154,8 @@ type Trail {
   claim @place.agrees_with(@seen, @visits, @unpaired)
   claim every scan in @seen { is_explained(scan, @visits, @unpaired) or @place.holds(scan) }
 
-// Scans that have the same time are taken in the order that makes a journey of them, and not in the
-// file's: the folder leaves its tray, passes any desks that stamp it on the spot, and enters a
-// tray.
-fn Trail.add_simultaneous(edit self, together: [Scan]) {
+// `next` has the folder's scans at the next instant that has any.
+fn Trail.add_simultaneous(edit self, together: [Scan], next: [Scan]) {
   proved require every scan in together { comes_next(scan, @seen) and comes_next(scan, together) }
   claim every scan in @seen { (old @seen).has(scan) or together.has(scan) }
   claim (every scan in old @seen { @seen.has(scan) }) and every scan in together { @seen.has(scan) }
@@ -165,14 +163,7 @@ fn Trail.add_simultaneous(edit self, together: [Scan]) {
   marks = together.filter_map(scan => scan.urgency)
   if marks.max_by(mark => Int(mark)) is some(highest) { @urgency = highest }
 
-  scanned = Set.of(together.map(scan => (scan.desk, scan.event)))
-  in_order = together.sorted_by(scan => {
-    is_on_the_spot =
-      not @is_in_tray(scan.desk) and Event.all.all(event => scanned.has((scan.desk, event)))
-    stage = if is_on_the_spot { 1 } else if scan.event is :stamp { 0 } else { 2 }
-    (stage, scan.desk[..], Int(scan.event))
-  })
-
+  in_order = @in_journey_order(together, next)
   for index, scan in in_order {
     invariant identical(@seen, old @seen + in_order[..index])
 
@@ -181,6 +172,40 @@ fn Trail.add_simultaneous(edit self, together: [Scan]) {
       :stamp => @stamp(scan)
     }
   }
+}
+
+// The steps that a folder can take in one instant, in order.
+type Stage = leaving | passing_through | entering
+
+// Scans that have the same time are taken in the order that makes a journey of them, and not in the
+// file's. The folder ends up at the desk that stamps it next, if it can. Names only settle a tie.
+fn Trail.in_journey_order(self, together: [Scan], next: [Scan]) -> List<Scan> {
+  claim is_permutation(result, together)
+
+  entered = desks_with(:entry, together)
+  stamped = desks_with(:stamp, together)
+  stamped_next = desks_with(:stamp, next)
+  is_moving_on =
+    stamped_next.any(desk => not @is_in_tray(desk) and entered.has(desk) and not stamped.has(desk))
+  together.sorted_by(scan => {
+    is_due = stamped_next.has(scan.desk)
+    stage: Stage = if @is_in_tray(scan.desk) {
+      // Another entry here is a double scan, unless a later stamp shows that the folder came back.
+      if scan.event is :entry and is_due and not is_moving_on { :entering } else { :leaving }
+    } else if not entered.has(scan.desk) and @repeats_stamp(scan) {
+      :leaving
+    } else if stamped.has(scan.desk) {
+      :passing_through
+    } else {
+      :entering
+    }
+
+    (Int(stage), is_due, scan.desk[..], Int(scan.event))
+  })
+}
+
+fn desks_with(event: Event, scans: [Scan]) -> Set<Text> {
+  Set.of(scans.filter_map(scan => if scan.event == event { scan.desk } else { none }))
 }
 
 fn Trail.enter(edit self, scan: Scan) {
@@ -200,8 +225,9 @@ fn Trail.stamp(edit self, scan: Scan) {
   claim identical(@seen, old @seen + [scan])
 
   closed = @open_visit(scan.time, is_stamped: true)
+  is_repeat = @repeats_stamp(scan)
   @seen = proof_only(@seen + [scan])
-  if @place is :stamped(earlier) and is_double_scan(earlier, scan) { return }
+  if is_repeat { return }
 
   if closed is some(visit) and visit.desk == scan.desk {
     @visits.push(visit)
@@ -214,8 +240,8 @@ fn Trail.stamp(edit self, scan: Scan) {
 }
 
 // A stamp that comes later than this is from another visit, whose entry was missed.
-fn is_double_scan(earlier: Scan, later: Scan) -> Bool {
-  later.desk == earlier.desk and later.time - earlier.time <= 5m
+fn Trail.repeats_stamp(self, scan: Scan) -> Bool {
+  @place is :stamped(earlier) and scan.desk == earlier.desk and scan.time - earlier.time <= 5m
 }
 
 fn Trail.is_in_tray(self, desk: Str) -> Bool { @place is :in_tray(entry, _) and entry.desk == desk }
