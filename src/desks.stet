@@ -44,7 +44,7 @@ spec fn lone_stamps(desk: Text, unpaired: [Unpaired]) -> [Moment] {
   unpaired.filter(scan => scan.desk == desk and scan.event is :stamp).map(scan => scan.time)
 }
 
-spec fn visits_at(desk: Text, all: [Journey]) -> [Visit] {
+pub spec fn visits_at(desk: Text, all: [Journey]) -> [Visit] {
   all.flat_map(journey => journey.visits.filter(visit => visit.desk == desk))
 }
 

@@ -122,6 +122,8 @@ fn gap_warning(left_out: Int) -> Text {
 }
 
 fn present(options: Options, found: Study, local: Zone) -> u8 {
+  claim if succeeds { io.write_stdout called }
+
   // Once any figure may have been printed, the folders that it leaves out are warned of, however
   // the printing went. Only `gaps`, which lists them, has no warning.
   claim if found.incomplete.size > 0 and options.command is not some(:gaps) {

@@ -48,10 +48,11 @@ pub fn Study.new(log: [Scan], thresholds: Thresholds) -> Study {
     are_legs_of(legs_of(journey.folder, result.legs), journey)
   }
 
-  // Each desk that's scanned is there, and its sittings are made of its own stamps.
+  // Each desk that's scanned is there, with its own stamps for sittings and visits for piles.
   claim every scan in log { result.desks.has(scan.desk) }
   claim every name, desk in result.desks {
     is_permutation(desk.stamps, desks.stamps_at(name, journeys.rebuild(log)))
+      and is_permutation(desk.visits, desks.visits_at(name, journeys.rebuild(log)))
   }
 
   all = journeys.rebuild(log)

@@ -63,6 +63,10 @@ pub fn after_just_missing(legs: [Leg]) -> Int {
 pub fn total(legs: [Leg]) -> Wait {
   claim minutes_of(result) == legs.sum(leg => minutes_of(leg.wait))
 
+  // No minute moves to another cause.
+  claim result.courier == legs.sum(leg => leg.wait.courier)
+    and result.passed_over == legs.sum(leg => leg.wait.passed_over)
+
   Wait {
     courier: legs.sum(leg => leg.wait.courier),
     for_sitting: legs.sum(leg => leg.wait.for_sitting),
