@@ -1,6 +1,10 @@
 # Notes
 
 ## Open questions
+- **Should folders that are never stamped count against a habit for longer?** Here each is evidence
+  only in the first sitting that leaves it, so that a withdrawn one can't hide a habit. But a desk
+  that leaves 30 old folders for 20 days, and stamps only each day's urgent ones in order, is then
+  called "oldest first". Counting them throughout would call it "most urgent first".
 - **Is a folder passed over when an older one is stamped ahead of it?** Here it is: any stamp on
   another folder counts, once this one is in the tray. So a desk that takes the oldest first, but
   never finishes its pile, shows much time passed over.
@@ -15,7 +19,10 @@
   taken for a double scan, so a real return isn't counted while it's still waiting. Counting every
   one would turn a double scan into a wait that lasts to the end of the log.
 - **Can a folder be withdrawn, or put on hold?** No scan says so. It looks passed over for as long
-  as it has no stamp.
+  as it has no stamp. If it's stamped in the end, it was in every pile until then, so one held
+  folder can make a desk that gets the others one at a time look "newest first".
+- **What should `trays` show for a time after the log's last scan?** Here it shows the piles as the
+  log left them, with minutes counted up to that time. It could refuse, or warn.
 
 ## Rules that must always hold
 1. The parts of a folder's wait add up to its whole wait in minutes, and none is negative.
@@ -34,7 +41,6 @@
 - A stamp at the instant that a folder arrives, or is itself stamped, doesn't pass it over.
 - Folders that are stamped at the same instant are one choice, and those that arrive in the same
   minute are equally old.
-- A folder that's never stamped is evidence of a habit only in the first sitting that leaves it.
 - A folder that's scanned into the tray that it's already in keeps its first arrival.
 - A folder's scans at one instant are taken as a journey: it leaves its tray, passes any desks that
   stamp it on the spot, and ends up at the desk that stamps it next. Where that leaves the order of
@@ -46,7 +52,8 @@
 - A folder is of normal urgency until a scan says otherwise. In a tray, it keeps the urgency that it
   entered with. If scans at one instant disagree, the most urgent wins.
 - Names of folders and desks are matched exactly, apart from spaces around them. Headings, events
-  and urgencies may be in any case, and other columns are ignored.
+  and urgencies may be in any case, and other columns are ignored. No two columns may have the same
+  heading, even ignored ones.
 - Cells may be separated by commas, semicolons, tabs or bars. One bad row refuses the whole file.
 - A quoted cell may run over several lines. It's refused if that joins two lines that look like
   scans, as a pair of ditto marks does, or joins one to the headings. A line looks like a scan if it

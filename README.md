@@ -65,13 +65,13 @@ if output was lost, and with 141 if its reader stopped early, as `head` does.
 - **Courier** time runs from one desk's stamp until the folder enters the next tray.
 - It's then **waiting for a sitting** until that desk next stamps anything.
 - If that stamp is on another folder, it's **passed over** from then until its own stamp.
-- It **just missed** a sitting if it arrived soon after the last stamp, and then waited longer than
-  it was late. Those minutes are among the ones spent waiting for a sitting.
+- It **just missed** a sitting if it arrived soon after the last stamp, and then waited longer for
+  the next sitting than it was late. Those minutes are among the ones spent waiting for a sitting.
 - A stamp was a **real choice** for a habit if something stayed in the pile, and the habit doesn't
   rank the whole pile alike.
 - A **habit** is named if it had enough real choices, at least four in five followed it, and blind
-  picking would do as well at most one time in 100. If two fit, one has to be five choices ahead
-  where they disagree.
+  picking would do as well at most one time in 100, by an estimate that errs toward luck. If two
+  fit, one has to be five choices ahead where they disagree.
 
 ## What's proved, and what's tested
 Proved for any scans, from when they've been read until the figures go into a table:
@@ -79,7 +79,8 @@ Proved for any scans, from when they've been read until the figures go into a ta
   as having a missed scan. Every visit that's counted starts at a real entry, and ends at a real
   stamp or at the log's last scan.
 - A folder's three parts add up to its whole wait in minutes, and none is negative. Grouping the
-  visits by folder or by desk loses none, and puts none in the wrong group.
+  visits by folder or by desk loses none, and puts none in the wrong group. Adding them up moves no
+  minute to another cause.
 - A folder is passed over only if the log has a stamp at that desk, on another folder, made while
   this one was already in the tray. The time runs from the desk's first such stamp.
 
@@ -90,7 +91,7 @@ That's only tested. Given the pairing, it's proved that:
 - Every stamp is in exactly one sitting. Every long pause ends a sitting, and only a long pause
   separates two.
 - A folder is said to have just missed a sitting exactly when the desk's last stamp before it came
-  was within the window, a long pause followed, and it waited longer than it was late.
+  was within the window, a long pause followed, and it waited longer for a sitting than it was late.
 
 Two more proofs stand by themselves:
 - A habit is named only on enough real choices, of which four in five followed it. Judging which
@@ -105,7 +106,8 @@ The rest is only tested: reading the file and the options, urgencies, the pile a
 minutes shown as "(just missed)", filling in and printing the tables, and that the order of the rows
 changes nothing. Waits, near misses, sittings, piles, choices and gaps are compared with a slow
 model, on logs that have seconds, missed scans and double scans. Those logs leave out scans that
-could be paired in two ways, which have examples of their own. Habits are recovered from simulated
-officials.
+could be paired in two ways. For scans at one instant, drawn routes are recovered with any one scan
+doubled or missed. Files with stray quotes are refused, or lose no scan. Habits are recovered from
+simulated officials.
 
 A million scans take about two seconds and up to 500 MB.
