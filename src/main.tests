@@ -16,6 +16,7 @@ const morning = """
 
   """
 
+const headings = "time,folder,desk,event,urgency\n"
 const stray_stamp = "2027-01-04 11:40,F9,Mayor,stamp,\n"
 const one_left_out = "piles: the waits leave out 1 folder with a missed scan: see gaps\n"
 
@@ -57,7 +58,6 @@ test "the summary says where the time went" with scenarios {
 }
 
 test "the summary copes with a log that has no waits" with scenarios {
-  header = "time,folder,desk,event,urgency\n"
   expected = """
     From 2027-01-04 11:40 to 2027-01-04 11:40, 0 folders waited 0 minutes in all.
     It leaves out 1 with a missed scan.
@@ -67,8 +67,8 @@ test "the summary copes with a log that has no waits" with scenarios {
 
     """
   with_tool(() => {
-    expect run_command("-", input: header) == printed("There are no scans.")
-    expect run_command("-", input: header + stray_stamp).stdout == expected
+    expect run_command("-", input: headings) == printed("There are no scans.")
+    expect run_command("-", input: headings + stray_stamp).stdout == expected
   })
 }
 
@@ -204,6 +204,78 @@ test "habits names a habit only on enough choices" with scenarios {
 
     expect run_command("- habits --min-choices 0", input: stack).exit_code == 2
   })
+}
+
+// The scans of one visit to desk A. Its times are in January 2027, as in "04 08:30".
+fn visit_rows(folder: Str, arrived: Str, stamped: Text?, urgency: Str = "") -> Text {
+  entry = "2027-01-{arrived},{folder},A,in,{urgency}\n"
+  if stamped is some(time) { entry + "2027-01-{time},{folder},A,stamp,\n" } else { entry }
+}
+
+// Each habit has its real choices, how many followed it, and how many would by chance.
+fn expect_habits(rows: Str, verdict: Str, oldest: Str, newest: Str, urgent: Str) {
+  expected = """
+    desk,habit,real choices,followed,by chance,desk's verdict
+    A,oldest first,{oldest},{verdict}
+    A,newest first,{newest},{verdict}
+    A,most urgent first,{urgent},{verdict}
+    """
+  expect run_command("- habits --csv", input: headings + rows) == printed(expected)
+}
+
+test "a desk that leaves its old folders for urgent ones isn't called oldest first" with scenarios {
+  var rows = ""
+  for i in 0..30 { rows.add(visit_rows("N{i}", "04 07:{i.zero_pad(2)}", none)) }
+  for i in 4..24 {
+    day = i.zero_pad(2)
+    rows.add(visit_rows("U{day}a", "{day} 09:00", "{day} 10:00", "urgent"))
+    rows.add(visit_rows("U{day}b", "{day} 09:10", "{day} 10:02", "urgent"))
+  }
+
+  with_tool(() => expect_habits(rows, "most urgent first", "35,5,5.3", "35,15,5.3", "30,30,4.0"))
+}
+
+test "one held folder gives a quiet desk no habit, and keeps its whole wait" with scenarios {
+  var rows = visit_rows("H", "04 08:00", "16 10:00")
+  for i in 4..16 {
+    day = i.zero_pad(2)
+    rows.add(visit_rows("F{day}", "{day} 09:00", "{day} 10:00"))
+  }
+
+  with_tool(() => {
+    expect run_command("- visits H --csv", input: headings + rows).stdout
+      .ends_with("\nH,A,2027-01-04 08:00,2027-01-16 10:00,,12,17400,0,120,0,17280\n")
+    expect_habits(rows, "too few choices", "1,0,0.5", "1,1,0.5", "0,0,0.0")
+  })
+}
+
+test "one held folder doesn't hide an oldest-first habit" with scenarios {
+  var rows = visit_rows("H", "04 08:00", "09 10:00")
+  for day in 4..9 {
+    for i in 0..4 {
+      rows.add(visit_rows("F{day}{i}", "0{day} 09:{i}0", "0{day} 10:0{2 * i}"))
+    }
+  }
+
+  with_tool(() => expect_habits(rows, "oldest first", "15,14,5.4", "15,0,5.4", "0,0,0.0"))
+}
+
+test "the most urgent of the overtaken folders is set aside" with scenarios {
+  rows = visit_rows("P", "04 08:00", "04 10:02")
+    + visit_rows("Q", "04 08:10", "04 10:08", "urgent")
+    + visit_rows("R", "04 08:20", "04 10:04")
+    + visit_rows("S", "04 08:25", "04 10:06")
+    + visit_rows("T", "04 08:30", "04 10:00")
+  with_tool(() => expect_habits(rows, "too few choices", "3,2,1.0", "3,1,1.0", "1,0,0.2"))
+}
+
+test "a folder that's stamped with one that was set aside is judged without it" with scenarios {
+  rows = visit_rows("P", "04 08:00", "04 10:02")
+    + visit_rows("Q", "04 08:10", "04 10:06")
+    + visit_rows("R", "04 08:20", "04 10:04")
+    + visit_rows("S", "04 08:25", "04 10:02")
+    + visit_rows("T", "04 08:30", "04 10:00")
+  with_tool(() => expect_habits(rows, "too few choices", "2,0,0.5", "2,2,0.5", "0,0,0.0"))
 }
 
 test "gaps lists the missed scans, and other commands warn of them" with scenarios {
