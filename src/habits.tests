@@ -3,6 +3,7 @@ import ./choices { Trial }
 import ./desks { Desk }
 import ./fixtures { at, desk_with, stay }
 import ./journeys { Visit }
+import ./scans { Urgency }
 
 const kept = Trial { is_followed: true, chance: 0.5 }
 const broke = Trial { is_followed: false, chance: 0.5 }
@@ -117,4 +118,48 @@ test "a desk that only gets to its urgent folders takes the most urgent first" {
   }
 
   expect verdict(choices.made_at(desk_with(visits)), 10) == :named(:urgent)
+}
+
+type Minute = Int where 0 <= it < 40 * 1440
+
+// A folder that lies in the tray past its turn. It's stamped this long afterward, or never.
+data Held { urgency: Urgency, delay: Minute? }
+
+fn Held.visit(self, arrived: Int, turn: Int) -> Visit {
+  delay = @delay else return Visit { ..stay(arrived, 90 * 1440, @urgency), is_stamped: false }
+  stay(arrived, turn + delay, @urgency)
+}
+
+fn times_broken(habit: Habit, visits: [Visit]) -> Int {
+  seen = evidence(choices.made_at(desk_with(visits)), habit)
+  seen.choices - seen.followed
+}
+
+test "each held folder costs a strict oldest-first desk at most one choice" (
+  seed: u32,
+  held: List<(Minute, Held)>,
+) {
+  var visits = copy simulated_desk(:oldest, seed).visits
+  for (arrived, folder) in held {
+    // Its turn comes with the last stamp on any folder that's older.
+    older = visits.filter(visit => visit.is_stamped and visit.arrived < at(arrived))
+    turn = older.map(visit => visit.until.seconds() / 60).max() else 0
+    visits.push(folder.visit(arrived, max(arrived, turn)))
+  }
+
+  expect times_broken(:oldest, visits) <= held.size
+}
+
+type Days = Int where 0 <= it <= 20
+
+test "each folder that a quiet desk leaves lying is the ground for one choice" (
+  held: List<Held>,
+  days: Days,
+) {
+  // They arrive together, and lie there while one folder a day comes and goes.
+  lying = held.map(folder => folder.visit(0, days * 1440))
+  daily = List.filled_by(days, day => stay(day * 1440 + 60, day * 1440 + 120))
+  made = choices.made_at(desk_with(lying + daily))
+  expect evidence(made, :newest).followed == min(held.size, days)
+  expect times_broken(:oldest, lying + daily) == min(held.size, days)
 }

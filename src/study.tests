@@ -187,27 +187,26 @@ fn prefers(habit: Habit, one: Stay, other: Stay) -> Bool {
   }
 }
 
-fn is_alternative(stay: Stay, hall: Hall, tick: Int) -> Bool {
-  if stay.arrived >= tick { return false }
-  if stay.stamped is some(later) { return tick < later }
-
-  not hall.sitting_ends(stay.desk).any(end => stay.arrived < end < tick)
-}
-
 // Returns the number of real choices, and how many followed the habit.
 fn model_choices(hall: Hall, desk: Str, habit: Habit) -> (Int, Int) {
-  here = hall.piled_stays(desk)
-  var real = 0, followed = 0
-  for tick in Set.of(here.filter_map(stay => stay.stamped)) {
-    taken = here.filter(stay => stay.stamped == tick)
-    left = here.filter(stay => is_alternative(stay, hall, tick))
+  var counted = hall.piled_stays(desk), real = 0, followed = 0
+  for tick in 0..=hall.log_end() {
+    taken = counted.filter(stay => stay.stamped == tick)
+    left = counted.filter(stay => stay.arrived < tick < (stay.stamped else Int.max_value()))
+    if taken.is_empty() or left.is_empty() { continue }
+
     pile = taken + left
-    if left.is_empty() or not pile.any(one => pile.any(other => prefers(habit, one, other))) {
-      continue
+    if pile.any(one => pile.any(other => prefers(habit, one, other))) {
+      real += 1
+      if not left.any(one => taken.any(other => prefers(habit, one, other))) { followed += 1 }
     }
 
-    real += 1
-    if not left.any(one => taken.any(other => prefers(habit, one, other))) { followed += 1 }
+    overtaken =
+      left.filter(one => taken.any(other => minute_of(one.arrived) < minute_of(other.arrived)))
+    if overtaken.min_by(stay => (-Int(stay.urgency), stay.arrived, stay.folder[..]))
+        is some(aside) {
+      counted.retain(stay => stay != aside)
+    }
   }
 
   (real, followed)
