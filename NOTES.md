@@ -1,10 +1,6 @@
 # Notes
 
 ## Open questions
-- **Should folders that are never stamped count against a habit for longer?** Here each is evidence
-  only in the first sitting that leaves it, so that a withdrawn one can't hide a habit. But a desk
-  that leaves 30 old folders for 20 days, and stamps only each day's urgent ones in order, is then
-  called "oldest first". Counting them throughout would call it "most urgent first".
 - **Is a folder passed over when an older one is stamped ahead of it?** Here it is: any stamp on
   another folder counts, once this one is in the tray. So a desk that takes the oldest first, but
   never finishes its pile, shows much time passed over.
@@ -19,8 +15,7 @@
   taken for a double scan, so a real return isn't counted while it's still waiting. Counting every
   one would turn a double scan into a wait that lasts to the end of the log.
 - **Can a folder be withdrawn, or put on hold?** No scan says so. It looks passed over for as long
-  as it has no stamp. If it's stamped in the end, it was in every pile until then, so one held
-  folder can make a desk that gets the others one at a time look "newest first".
+  as it has no stamp.
 - **What should `trays` show for a time after the log's last scan?** Here it shows the piles as the
   log left them, with minutes counted up to that time. It could refuse, or warn.
 
@@ -32,6 +27,10 @@
 5. A wait is blamed on just missing a sitting only if that sitting had just ended.
 6. The order of the rows in the file never changes a finding.
 7. No folder is left out of the figures without my being told.
+8. A choice sets aside at most one folder, and only one that it overtook. On that visit, the folder
+   is never again evidence for or against a habit.
+9. Setting a folder aside changes no minute of any wait, no sitting and no pile that `trays` or
+   `sittings` shows.
 
 ## Other rules
 - A folder's whole wait runs from its first entry to its last stamp, or to the log's last scan if

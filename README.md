@@ -68,10 +68,32 @@ if output was lost, and with 141 if its reader stopped early, as `head` does.
 - It **just missed** a sitting if it arrived soon after the last stamp, and then waited longer for
   the next sitting than it was late. Those minutes are among the ones spent waiting for a sitting.
 - A stamp was a **real choice** for a habit if something stayed in the pile, and the habit doesn't
-  rank the whole pile alike.
+  rank the whole pile alike. Folders that have been set aside, as below, don't count.
 - A **habit** is named if it had enough real choices, at least four in five followed it, and blind
   picking would do as well at most one time in 100, by an estimate that errs toward luck. If two
   fit, one has to be five choices ahead where they disagree.
+
+## Folders that lie in a tray
+The scans can't say whether a folder was held, withdrawn or just left, so one rule covers them all.
+- A choice **overtakes** each folder that it leaves in the pile and that arrived in an earlier
+  minute than a folder that it stamps.
+- After each choice that overtakes any, exactly one of those is **set aside**: the most urgent, then
+  the first to arrive (seconds count), then the first by name.
+- That folder counted in the choice just made. For the rest of that visit it's no part of the pile
+  on which any habit is judged, whether or not it's stamped in the end. Its own stamp is no choice,
+  and overtakes nothing. Others that are stamped at the same instant are judged without it.
+- Every other folder is evidence until it's stamped or the log ends.
+
+Only the evidence for habits is affected. The folder goes on waiting, and stays in the piles that
+`trays` and `sittings` show.
+
+The rule has limits:
+- A desk that often overtakes needs a longer log. One that takes the newest first gives about half
+  as many real choices as it makes stamps.
+- Many held folders can still look like a habit, since each is overtaken until it's set aside. Ten
+  of them can make a desk that gets its other folders one at a time look "newest first".
+- A few folders that are left on purpose soon stop counting. A desk that leaves three old ones, and
+  for weeks stamps only urgent ones in order, is called "oldest first".
 
 ## What's proved, and what's tested
 Proved for any scans, from when they've been read until the figures go into a table:

@@ -3,6 +3,7 @@ import sorted { SortedMap }
 import ./clock { minutes_between }
 import ./desks { Desk }
 import ./journeys { Visit }
+import ./overtaking
 
 pub table Habit | title: Str {
   oldest        | "oldest first"
@@ -36,12 +37,24 @@ pub fn Choice.trial(self, habit: Habit) -> Trial? {
 }
 
 pub fn made_at(desk: Desk) -> List<Choice> {
-  by_stamp = desk.visits.filter(visit => visit.is_stamped).sorted_by(visit => visit.until)
-  batches = by_stamp.chunks_by(visit => visit.until)
+  // A visit that's set aside ends there as evidence, whether or not it's stamped later.
+  var stamped = List<Visit>(), set_aside = List<Visit>()
+  for index, time in overtaking.set_aside_times(desk) {
+    visit = desk.visits[index]
+    if time is some(until) {
+      set_aside.push(Visit { ..visit, until, is_stamped: false })
+    } else if visit.is_stamped {
+      stamped.push(visit)
+    }
+  }
 
-  oldest = replay(:oldest, desk, batches)
-  newest = replay(:newest, desk, batches)
-  urgent = replay(:urgent, desk, batches)
+  stamped.sort_by(visit => visit.until)
+  set_aside.sort_by(visit => visit.until)
+  batches = stamped.chunks_by(visit => visit.until)
+
+  oldest = replay(:oldest, desk, batches, set_aside)
+  newest = replay(:newest, desk, batches, set_aside)
+  urgent = replay(:urgent, desk, batches, set_aside)
   List.filled_by(batches.size, i => Choice {
     oldest: oldest[i],
     newest: newest[i],
@@ -49,27 +62,18 @@ pub fn made_at(desk: Desk) -> List<Choice> {
   })
 }
 
-// A folder that's never stamped is evidence only in the first sitting that leaves it. If it counted
-// forever, one that was withdrawn would hide an oldest-first habit. If it never counted, a desk
-// that only gets to its urgent folders would seem to take the oldest first.
-fn is_stale(unstamped: Visit, desk: Desk, now: Moment) -> Bool {
-  next = desk.sittings.partition_point(sitting => sitting.last <= unstamped.arrived)
-  desk.sittings[next].last < now
-}
-
-fn replay(habit: Habit, desk: Desk, batches: [[Visit]]) -> List<Trial?> {
-  var pile = Pile {}, unstamped = Deque<Visit>(), trials = List<Trial?>(), next = 0
+fn replay(habit: Habit, desk: Desk, batches: [[Visit]], set_aside: [Visit]) -> List<Trial?> {
+  var pile = Pile {}, trials = List<Trial?>(), next = 0, next_aside = 0
   for batch in batches {
     now = batch[0].until
     while desk.visits.get(next) is some(visit) and visit.arrived < now {
       if visit.arrived < visit.until { pile.add(habit.rank(visit)) }
-      if not visit.is_stamped { unstamped.push_back(visit) }
       next += 1
     }
 
-    while unstamped.first() is some(visit) and is_stale(visit, desk, now) {
+    while set_aside.get(next_aside) is some(visit) and visit.until < now {
       pile.remove(habit.rank(visit))
-      _ = unstamped.pop_front()
+      next_aside += 1
     }
 
     // A folder that's stamped as it arrives is in the pile for just that choice.
@@ -92,7 +96,7 @@ fn Pile.add(edit self, rank: Int) {
 }
 
 fn Pile.remove(edit self, rank: Int) {
-  edit count = @counts.get(rank) else panic("a folder joins the pile before it's stamped")
+  edit count = @counts.get(rank) else panic("a folder joins the pile before it leaves")
   count -= 1
   if count == 0 { _ = @counts.remove(rank) }
   @size -= 1

@@ -1,4 +1,5 @@
-import ./fixtures { desk_with, stay }
+import ./fixtures { at, desk_with, stay }
+import ./scans { Urgency }
 
 // Describes each choice, with its chance in percent.
 fn judged(habit: Habit, visits: [Visit]) -> Text {
@@ -13,9 +14,9 @@ fn describe(outcome: Trial?) -> Text {
 
 test "each stamp is judged against the pile at that time" {
   visits = [stay(0, 10), stay(1, 12), stay(2, 11, :urgent)]
-  expect judged(:oldest, visits) == "followed 33, broke 50, no choice"
-  expect judged(:newest, visits) == "broke 33, followed 50, no choice"
-  expect judged(:urgent, visits) == "broke 33, followed 50, no choice"
+  expect judged(:oldest, visits) == "followed 33, broke 50"
+  expect judged(:newest, visits) == "broke 33, followed 50"
+  expect judged(:urgent, visits) == "broke 33, followed 50"
 }
 
 test "folders that are alike, alone or all stamped at once offer no choice" {
@@ -25,13 +26,37 @@ test "folders that are alike, alone or all stamped at once offer no choice" {
   expect judged(habit, [stay(0, 10), stay(1, 10, :urgent)]) == "no choice"
 }
 
-test "a folder that's never stamped is evidence for one sitting" {
-  visits = [Visit { ..stay(0, 99), is_stamped: false }, stay(5, 10), stay(11, 12), stay(50, 60)]
-  expect judged(:oldest, visits) == "broke 50, broke 50, no choice"
+test "a folder that's never stamped is evidence until it's set aside" {
+  lying = Visit { ..stay(0, 99), is_stamped: false }
+  visits = [lying, stay(5, 10), stay(11, 12), stay(50, 60)]
+  expect judged(:oldest, visits) == "broke 50, no choice, no choice"
+  expect judged(:urgent, [lying, stay(0, 10, :high), stay(0, 50, :high), stay(60, 90, :high)])
+    == "followed 67, followed 50, followed 50"
+}
+
+type Minute = Int where 0 <= it <= 9
+
+test "what becomes of a folder once it's set aside changes no choice" (
+  drawn: List<(Minute, Minute, Urgency)>,
+  delay: Minute?,
+) {
+  desk =
+    desk_with(drawn.map(((arrived, length, urgency)) => stay(arrived, arrived + length, urgency)))
+  for index, time in overtaking.set_aside_times(desk) {
+    choice = time else continue
+    var changed = copy desk.visits
+    changed[index] = if delay is some(minutes) {
+      Visit { ..changed[index], until: choice + 1m * (1 + minutes) }
+    } else {
+      Visit { ..changed[index], until: at(99), is_stamped: false }
+    }
+
+    expect made_at(desk_with(changed)) == made_at(desk)
+  }
 }
 
 test "a folder that's stamped on the spot is the newest" {
-  expect judged(:newest, [stay(0, 10), stay(5, 5)]) == "followed 50, no choice"
+  expect judged(:newest, [stay(0, 10), stay(5, 5)]) == "followed 50"
 }
 
 test "folders that are stamped together are one choice" {

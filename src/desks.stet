@@ -5,6 +5,7 @@ import ./clock { Minutes, minutes_between }
 import ./journeys { Journey, Unpaired, Visit }
 import ./sittings { Sitting }
 
+// `visits` are in the order of their arrival, and then of their folders' names.
 // `stamps` also has those on folders whose entry was missed, since they show the official at work.
 pub type Desk {
   pub readonly name: Text,
@@ -24,7 +25,7 @@ pub fn Desk.new(name: Str, visits: [Visit], stamps: [Moment], max_pause: Minutes
   in_order = stamps.sorted()
   Desk {
     name,
-    visits: visits.sorted_by(visit => visit.arrived),
+    visits: visits.sorted_by(visit => (visit.arrived, visit.folder[..])),
     max_pause,
     sittings: sittings.find(in_order, max_pause),
     stamps: in_order,

@@ -182,20 +182,22 @@ test "the window for just missing a sitting can be set" with scenarios {
 
 test "habits names a habit only on enough choices" with scenarios {
   var stack = "time,folder,desk,event\n"
-  for i in 10..=20 {
+  for i in 10..=30 {
     stack.add("2027-01-04 08:{i},F{i},A,in\n2027-01-04 09:{40 - i},F{i},A,stamp\n")
   }
 
   expected = """
     desk  habit              real choices  followed  by chance  desk's verdict
-    A     oldest first                 10         0        2.0  newest first
-    A     newest first                 10        10        2.0  newest first
+    A     oldest first                 10         0        1.2  newest first
+    A     newest first                 10        10        1.2  newest first
     A     most urgent first             0         0        0.0  newest first
     """
+  too_few = expected
+    .replace("1.2  newest first", "1.2  too few choices")
+    .replace("0.0  newest first", "0.0  too few choices")
   with_tool(() => {
     expect run_command("- habits", input: stack) == printed(expected)
-    expect run_command("- habits --min-choices 11", input: stack)
-      == printed(expected.replace("0  newest first", "0  too few choices"))
+    expect run_command("- habits --min-choices 11", input: stack) == printed(too_few)
     for command in ["", "desks"] {
       expect run_command("- {command}", input: stack).stdout.contains("\nA     newest first  ")
       expect run_command("- {command} --min-choices 11", input: stack).stdout
