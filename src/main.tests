@@ -126,6 +126,26 @@ test "trays shows the piles at a time" with scenarios {
   })
 }
 
+fn scans_end_at(time: Str) -> Text {
+  "piles: the scans end at {time}, so later changes to the piles aren't shown\n"
+}
+
+test "trays warns that the scans ended before the time that was asked for" with scenarios {
+  log = """
+    time,folder,desk,event,urgency
+    2027-01-04 08:00,F1,A,in,
+    2027-01-04 08:10,F2,A,in,
+    2027-01-04 09:00,F1,A,stamp,
+
+    """
+  with_tool(() => {
+    expect run_command("- trays 2027-03-04T09:00 --csv", input: log) == CommandResult {
+      stdout: "desk,folder,urgency,arrived,minutes\nA,F2,normal,2027-01-04 08:10,85010\n",
+      stderr: scans_end_at("2027-01-04 09:00"),
+    }
+  })
+}
+
 test "sittings lists each sitting with its pile" with scenarios {
   expected = """
     desk    first stamp       last stamp        pile before  stamps  pile after
