@@ -395,6 +395,27 @@ test "every command copes with a muddled log, in either order" (rows: List<Row>,
   })
 }
 
+test "trays warns exactly when its time is after the last scan of any kind" (rows: List<Row>)
+    with scenarios {
+  log = log_of(rows)
+  nine_in_berlin = clock.parse("2027-01-04T08:00Z", Zone.new_utc())
+  last_scan = rows.map(row => 60 * row.minute + if row.is_half_past { 30 } else { 0 }).max()
+  with_tool(() => {
+    of_gaps = run_command("- desks", input: log).stderr
+    for offset in [-1, 0, 1, 3000] {
+      time = nine_in_berlin + 1s * ((last_scan else 0) + offset)
+      of_end = if last_scan is some(second) and offset > 0 {
+        scans_end_at("2027-01-04 09:0{second / 60}")
+      } else {
+        ""
+      }
+
+      ran = run_command("- trays {time} --zone Europe/Berlin", input: log)
+      expect (ran.exit_code, ran.stderr) == (0, of_gaps + of_end)
+    }
+  })
+}
+
 // The cells of a command's table, without its headings. No name in these logs needs quotes.
 fn cells_of(command: Str, log: Str) -> List<List<Text>> {
   lines =
@@ -455,5 +476,14 @@ test "a reader that goes away is still warned of missed scans" with scenarios {
     process.close_output()
     expect process.wait_for_exit(1m) == 141
     expect process.stderr() == one_left_out
+  })
+}
+
+test "a reader that goes away is still warned that the scans ended" with scenarios {
+  with_tool(() => {
+    process = start_command("morning.csv trays 2027-01-05T12:00")
+    process.close_output()
+    expect process.wait_for_exit(1m) == 141
+    expect process.stderr() == scans_end_at("2027-01-04 12:00")
   })
 }
