@@ -16,8 +16,6 @@
   one would turn a double scan into a wait that lasts to the end of the log.
 - **Can a folder be withdrawn, or put on hold?** No scan says so. It looks passed over for as long
   as it has no stamp.
-- **What should `trays` show for a time after the log's last scan?** Here it shows the piles as the
-  log left them, with minutes counted up to that time. It could refuse, or warn.
 
 ## Rules that must always hold
 1. The parts of a folder's wait add up to its whole wait in minutes, and none is negative.
@@ -50,6 +48,9 @@
   pass others over, and its paired visits are still in the piles.
 - A folder is of normal urgency until a scan says otherwise. In a tray, it keeps the urgency that it
   entered with. If scans at one instant disagree, the most urgent wins.
+- For a time after the log's last scan, even by a second, `trays` shows the piles as the log left
+  them, with minutes counted up to that time, and exits with 0. It then says on standard error when
+  the scans end, after any warning of missed scans. A log with no scans gets no such warning.
 - Names of folders and desks are matched exactly, apart from spaces around them. Headings, events
   and urgencies may be in any case, and other columns are ignored. No two columns may have the same
   heading, even ignored ones.

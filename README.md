@@ -47,7 +47,7 @@ A command follows the file, as in `out/piles examples/town-hall.csv visits F012`
 | `visits [FOLDER]` | the same at each desk, with the minutes by which a sitting was just missed |
 | `habits` | the evidence for each habit at each desk |
 | `sittings [DESK]` | each sitting, with the size of the pile before and after it |
-| `trays TIME` | every pile as it stood at a time, such as `2026-11-05T12:00` |
+| `trays TIME` | every pile as it stood at a time, such as `2026-11-05T12:00`, with a warning if the scans end before it |
 | `gaps` | scans whose other half was missed. The waits leave out their folders, with a warning |
 
 | Option | Default | What it sets |

@@ -63,6 +63,10 @@ fn read_log(file: cli.FileOrDash, local: Zone) -> List<scans.Scan> {
   scans.parse(text, local) catch e { fail bad_scans("line {e.line}: {e.reason}") }
 }
 
+fn read_time(text: Str, local: Zone) -> Moment {
+  clock.parse(text, local) catch e { fail bad_request("\"{text}\" {e.message}") }
+}
+
 fn legs_of(folder: Str, found: Study) -> List<Leg> {
   if found.incomplete.any(journey => journey.folder == folder) {
     fail bad_scans("the wait of \"{folder}\" can't be divided, since a scan was missed: see gaps")
@@ -87,10 +91,7 @@ fn table_for(command: Command, found: Study, local: Zone) -> Table {
 
       listings.sittings(found, desk, local)
     }
-    :trays(text) => {
-      time = clock.parse(text, local) catch e { fail bad_request("\"{text}\" {e.message}") }
-      listings.trays(found, time, local)
-    }
+    :trays(text) => listings.trays(found, read_time(text, local), local)
     :gaps => listings.gaps(found, local)
   }
 }
@@ -121,6 +122,15 @@ fn gap_warning(left_out: Int) -> Text {
   "piles: the waits leave out {folders} with a missed scan: see gaps"
 }
 
+// Returns a warning if the piles are asked for at a time after the last scan.
+fn end_warning(options: Options, found: Study, local: Zone) -> Text? {
+  some(:trays(text)) = options.command else return none
+  end = try found.period?.end
+  if read_time(text, local) <= end { return none }
+
+  "piles: the scans end at {clock.show(end, local)}, so later changes to the piles aren't shown"
+}
+
 fn present(options: Options, found: Study, local: Zone) -> u8 {
   claim if succeeds { io.write_stdout called }
 
@@ -135,8 +145,10 @@ fn present(options: Options, found: Study, local: Zone) -> u8 {
       }
   }
 
+  of_end = end_warning(options, found, local)
   exit_code = print_output(output_for(options, found, local))
   if options.command is not some(:gaps) { warn_of_gaps(found) }
+  if of_end is some(warning) { io.print_error(warning) }
   exit_code
 }
 

@@ -21,6 +21,7 @@ expect_text() {
 printf 'time,folder,desk,event\n2027-01-04 09:00,F1,Mayor,in\n' > scans.csv
 expect_exit 0 "$PROGRAM" - trays '2027-01-04 10:00' --csv < scans.csv
 expect_text out 'Mayor,F1,normal,2027-01-04 09:00,60'
+expect_text err 'the scans end at 2027-01-04 09:00'
 
 if [ -w /dev/full ]; then
   expect_exit 3 sh -c '"$PROGRAM" scans.csv folders > /dev/full'
