@@ -114,6 +114,8 @@ That's only tested. Given the pairing, it's proved that:
   separates two.
 - A folder is said to have just missed a sitting exactly when the desk's last stamp before it came
   was within the window, a long pause followed, and it waited longer for a sitting than it was late.
+- A choice that overtakes any folders sets aside exactly one of them, the one that the rule names,
+  and no other folder is set aside. That it's then left out of the evidence is only tested.
 
 Two more proofs stand by themselves:
 - A habit is named only on enough real choices, of which four in five followed it. Judging which

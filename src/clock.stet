@@ -34,4 +34,4 @@ pub fn minutes_between(start: Moment, end: Moment) -> Int {
 }
 
 // Which minute a clock shows, counting from 1970.
-spec fn minute_of(time: Moment) -> Int { time.micros().floor_div(60_000_000) }
+pub spec fn minute_of(time: Moment) -> Int { time.micros().floor_div(60_000_000) }

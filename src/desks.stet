@@ -17,6 +17,11 @@ pub type Desk {
   where every i in 1..visits.size { visits[i - 1].arrived <= visits[i].arrived },
     every i in 1..stamps.size { stamps[i - 1] <= stamps[i] }
   claim sittings.are_sittings_of(@sittings, @stamps, @max_pause)
+  claim every j in 0..@visits.size {
+    every i in 0..j {
+      (@visits[i].arrived, @visits[i].folder[..]) <= (@visits[j].arrived, @visits[j].folder[..])
+    }
+  }
 
 pub fn Desk.new(name: Str, visits: [Visit], stamps: [Moment], max_pause: Minutes) -> Desk {
   claim result.name == name and result.max_pause == max_pause

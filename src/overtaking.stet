@@ -4,19 +4,89 @@
 // counted at every choice, one such folder could make a habit or hide one. If they were all dropped
 // together, a desk that only gets to its urgent folders would seem to take the oldest first. So a
 // choice that overtakes any folders sets aside just one.
-import ./clock { minutes_between }
+import ./clock { minute_of, minutes_between }
 import ./desks { Desk }
 import ./journeys { Visit }
 import ./scans { Urgency }
 
 // Returns, for each of the desk's visits, the time of the choice that set it aside, if any did.
 pub fn set_aside_times(desk: Desk) -> List<Moment?> {
+  claim result.size == desk.visits.size
+
+  // A choice sets aside only a folder that it overtook, and at most one.
+  claim every i, time in result {
+    if time is some(choice) {
+      any j, taken in desk.visits {
+        taken.until == choice and overtakes(j, i, desk.visits, result)
+      }
+    }
+  }
+
+  claim every i, time in result {
+    every j, other in result {
+      if time is not none and time == other { i == j }
+    }
+  }
+
+  // If it overtook any, it does set one aside, and none of them should have gone before that one.
+  claim every j, taken in desk.visits {
+    every i, left in desk.visits {
+      if overtakes(j, i, desk.visits, result) {
+        any k, chosen in desk.visits { result[k] == taken.until and not goes_before(left, chosen) }
+      }
+    }
+  }
+
   visits = desk.visits
   var times = List<Moment?>.filled(visits.size, none), last_choice: Moment? = none
 
   // For each urgency, every visit before this position has been stamped or set aside.
   var fronts = List.filled(Urgency.all.size, 0)
-  for index in in_stamp_order(visits) {
+  order = in_stamp_order(visits)
+  for done, index in order {
+    invariant times.size == visits.size and fronts.size == Urgency.all.size
+    invariant every front in fronts { 0 <= front <= visits.size }
+    invariant if last_choice is some(last) {
+      every n in done..order.size { last <= visits[order[n]].until }
+    }
+
+    invariant every i, time in times {
+      if time is some(choice) {
+        last_choice is some(last) and choice <= last and i < fronts[Int(visits[i].urgency)]
+      }
+    }
+
+    invariant every i, visit in visits {
+      if i < fronts[Int(visit.urgency)] {
+        times[i] is not none
+          or (last_choice is some(last) and visit.is_stamped and visit.until <= last)
+      }
+    }
+
+    invariant every i, time in times {
+      if time is some(choice) {
+        any j, taken in visits { taken.until == choice and overtakes(j, i, visits, times) }
+      }
+    }
+
+    invariant every i, time in times {
+      every j, other in times {
+        if time is not none and time == other { i == j }
+      }
+    }
+
+    invariant every n in 0..done {
+      times[order[n]] is not none or (last_choice is some(last) and visits[order[n]].until <= last)
+    }
+
+    invariant every j, taken in visits {
+      every i, left in visits {
+        if last_choice is some(last) and taken.until <= last and overtakes(j, i, visits, times) {
+          any k, chosen in visits { times[k] == taken.until and not goes_before(left, chosen) }
+        }
+      }
+    }
+
     taken = visits[index]
     if times[index] is not none or last_choice == taken.until { continue }
 
@@ -35,16 +105,40 @@ pub fn set_aside_times(desk: Desk) -> List<Moment?> {
   times
 }
 
+// Whether the stamp on visit `taken` is a choice, and overtakes visit `left`. A folder that's set
+// aside still counts in the choice that does so.
+spec fn overtakes(taken: Int, left: Int, visits: [Visit], times: [Moment?]) -> Bool {
+  now = visits[taken].until
+  visits[taken].is_stamped
+    and times[taken] is none
+    and minute_of(visits[left].arrived) < minute_of(visits[taken].arrived)
+    and not (visits[left].is_stamped and visits[left].until <= now)
+    and not (times[left] is some(earlier) and earlier < now)
+}
+
+// The most urgent goes first, then the first to arrive, then the first by name.
+spec fn goes_before(one: Visit, other: Visit) -> Bool {
+  if one.urgency != other.urgency { return Int(one.urgency) > Int(other.urgency) }
+  if one.arrived != other.arrived { one.arrived < other.arrived } else { one.folder < other.folder }
+}
+
 // Returns the positions of the stamped visits. Of those that were stamped together, the last to
 // arrive comes first, since it overtakes every folder that the others do.
 fn in_stamp_order(visits: [Visit]) -> List<Int> {
-  var order = List<Int>()
-  for index, visit in reverse visits {
-    if visit.is_stamped { order.push(index) }
+  claim every index in result { 0 <= index < visits.size and visits[index].is_stamped }
+  claim every index, visit in visits {
+    if visit.is_stamped { result.has(index) }
   }
 
-  order.sort_by(index => visits[index].until)
-  order
+  claim every i in 0..result.size {
+    every j in i..result.size {
+      visits[result[i]].until < visits[result[j]].until
+        or (visits[result[i]].until == visits[result[j]].until and result[i] >= result[j])
+    }
+  }
+
+  stamped = List.filled_by(visits.size, index => index).filter(index => visits[index].is_stamped)
+  stamped.sorted_by(index => (visits[index].until, -index))
 }
 
 // Returns the first position from `start` on whose visit has this urgency and isn't stamped by
