@@ -117,11 +117,13 @@ That's only tested. Given the pairing, it's proved that:
 - A choice that overtakes any folders sets aside exactly one of them, the one that the rule names,
   and no other folder is set aside. That it's then left out of the evidence is only tested.
 
-Two more proofs stand by themselves:
+Three more proofs stand by themselves:
 - A habit is named only on enough real choices, of which four in five followed it. Judging which
   choices were real, the test against luck, and finding a true habit are only tested.
 - If any folder is left out, every command but `gaps` follows its figures with a warning, even if
   printing them fails. The table for `gaps` has a row for each such folder.
+- `trays` gives one more warning exactly when its time is after the log's last scan. Reading that
+  time, and the words of the warning, are only tested.
 
 It's checked at run time that a folder's visits are in order and never overlap. The proofs rely on
 that, and don't say that the program never crashes.
@@ -132,6 +134,7 @@ changes nothing. Waits, near misses, sittings, piles, choices and gaps are compa
 model, on logs that have seconds, missed scans and double scans. Those logs leave out scans that
 could be paired in two ways. For scans at one instant, drawn routes are recovered with any one scan
 doubled or missed. Files with stray quotes are refused, or lose no scan. Habits are recovered from
-simulated officials.
+simulated officials, and each held folder costs a strict oldest-first one a choice at most. Once a
+folder is set aside, stamping it later or never changes no choice.
 
 A million scans take about two seconds and up to 500 MB.

@@ -56,7 +56,7 @@ pub spec fn is_scanned(log: [Scan], folder: Text, desk: Text, event: Event, time
   }
 }
 
-spec fn ends_at(log: [Scan], end: Moment) -> Bool {
+pub spec fn ends_at(log: [Scan], end: Moment) -> Bool {
   (any scan in log { scan.time == end }) and every scan in log { scan.time <= end }
 }
 

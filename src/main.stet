@@ -124,6 +124,13 @@ fn gap_warning(left_out: Int) -> Text {
 
 // Returns a warning if the piles are asked for at a time after the last scan.
 fn end_warning(options: Options, found: Study, local: Zone) -> Text? {
+  claim if succeeds {
+    (result is not none)
+      == (options.command is some(:trays(text))
+        and found.period is some(period)
+        and period.end < clock.parse(text, local))
+  }
+
   some(:trays(text)) = options.command else return none
   end = try found.period?.end
   if read_time(text, local) <= end { return none }
@@ -143,6 +150,11 @@ fn present(options: Options, found: Study, local: Zone) -> u8 {
       and after io.write_stdout(_) failed _ {
         io.print_error(gap_warning(found.incomplete.size)) called
       }
+  }
+
+  // So is the end of the scans, if the piles were asked for after it.
+  claim if succeeds and end_warning(options, found, local) is some(warning) {
+    io.print_error(warning) called
   }
 
   of_end = end_warning(options, found, local)

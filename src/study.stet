@@ -33,6 +33,11 @@ pub type Study {
 
 pub fn Study.new(log: [Scan], thresholds: Thresholds) -> Study {
   claim result.thresholds == thresholds
+  claim if result.period is some(period) {
+    journeys.ends_at(log, period.end)
+  } else {
+    log.size == 0
+  }
 
   // Each visit was really scanned, and only a stamp on another folder passes it over.
   claim every leg in result.legs {
