@@ -1,21 +1,9 @@
 # Notes
 
 ## Open questions
-- **Is a folder passed over when an older one is stamped ahead of it?** Here it is: any stamp on
-  another folder counts, once this one is in the tray. So a desk that takes the oldest first, but
-  never finishes its pile, shows much time passed over.
-- **Do nights and weekends count?** Here they do, since the applicant waits through them, and the
-  scans don't give opening hours.
-- **How many real choices are enough, and what is "just" missing?** The spec gives no numbers, so
-  the ones in README.md were chosen here.
-- **Can a folder just miss a sitting as the log ends?** Here it can't if that sitting's last stamp
-  is within `--pause` of the log's last scan, since the official may still be at work.
-- **Can a folder go straight back into the tray that it was stamped from?** If it's scanned in at
-  the instant of its stamp, it did so only if that desk's stamp is its next scan. Otherwise that's
-  taken for a double scan, so a real return isn't counted while it's still waiting. Counting every
-  one would turn a double scan into a wait that lasts to the end of the log.
-- **Can a folder be withdrawn, or put on hold?** No scan says so. It looks passed over for as long
-  as it has no stamp.
+- **Should a held folder that's never overtaken be set aside too?** Here it isn't, so one folder can
+  still give a desk a habit. If 150 folders are scanned in within a minute, and one that came later
+  is held while they're stamped one by one, the desk is called "oldest first".
 
 ## Rules that must always hold
 1. The parts of a folder's wait add up to its whole wait in minutes, and none is negative.
@@ -33,6 +21,12 @@
 ## Other rules
 - A folder's whole wait runs from its first entry to its last stamp, or to the log's last scan if
   it's still in a tray.
+- Nights and weekends count, since the applicant waits through them.
+- A folder with no stamp goes on waiting, and can be passed over, even if it was withdrawn or held.
+- Any stamp on another folder passes one over once it's in the tray, even if the other is older.
+- The thresholds for naming a habit and for just missing a sitting are the ones in README.md.
+- A folder can't just miss a sitting whose last stamp is within `--pause` of the log's last scan,
+  since the official may still be at work.
 - Courier time is listed under the desk that the folder was going to.
 - Seconds decide the order of scans, but are dropped from each time before minutes are counted.
 - A stamp at the instant that a folder arrives, or is itself stamped, doesn't pass it over.
@@ -42,6 +36,9 @@
 - A folder's scans at one instant are taken as a journey: it leaves its tray, passes any desks that
   stamp it on the spot, and ends up at the desk that stamps it next. Where that leaves the order of
   desks open, they go by name.
+- A folder that's scanned in at the instant of its stamp at the same desk has come back only if that
+  desk's stamp is its next scan. Otherwise it's a double scan, so a real return isn't counted while
+  it's still waiting.
 - A second stamp by the same desk within five minutes, with no entry between, is a double scan, and
   is ignored.
 - A folder with a missed scan is left out of the waits. Its stamps still count toward sittings and

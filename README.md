@@ -94,6 +94,7 @@ The rule has limits:
   of them can make a desk that gets its other folders one at a time look "newest first".
 - A few folders that are left on purpose soon stop counting. A desk that leaves three old ones, and
   for weeks stamps only urgent ones in order, is called "oldest first".
+- A held folder counts for as long as nothing overtakes it, as while older ones are stamped.
 
 ## What's proved, and what's tested
 Proved for any scans, from when they've been read until the figures go into a table:
