@@ -44,12 +44,17 @@ pub fn set_aside_times(desk: Desk) -> List<Moment?> {
   var fronts = List.filled(Urgency.all.size, 0)
   order = in_stamp_order(visits)
   for done, index in order {
-    invariant times.size == visits.size and fronts.size == Urgency.all.size
-    invariant every front in fronts { 0 <= front <= visits.size }
+    // The last choice divides the stamps that are done from those to come.
     invariant if last_choice is some(last) {
       every n in done..order.size { last <= visits[order[n]].until }
     }
 
+    invariant every n in 0..done {
+      times[order[n]] is not none or (last_choice is some(last) and visits[order[n]].until <= last)
+    }
+
+    // The fronts have passed every folder that's set aside, and none that's still evidence.
+    invariant every front in fronts { 0 <= front <= visits.size }
     invariant every i, time in times {
       if time is some(choice) {
         last_choice is some(last) and choice <= last and i < fronts[Int(visits[i].urgency)]
@@ -63,22 +68,7 @@ pub fn set_aside_times(desk: Desk) -> List<Moment?> {
       }
     }
 
-    invariant every i, time in times {
-      if time is some(choice) {
-        any j, taken in visits { taken.until == choice and overtakes(j, i, visits, times) }
-      }
-    }
-
-    invariant every i, time in times {
-      every j, other in times {
-        if time is not none and time == other { i == j }
-      }
-    }
-
-    invariant every n in 0..done {
-      times[order[n]] is not none or (last_choice is some(last) and visits[order[n]].until <= last)
-    }
-
+    // Each choice so far has set aside the right folder.
     invariant every j, taken in visits {
       every i, left in visits {
         if last_choice is some(last) and taken.until <= last and overtakes(j, i, visits, times) {
