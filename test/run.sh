@@ -37,3 +37,9 @@ expect_text err 'no such file or folder'
 
 expect_exit 0 "$PROGRAM" --help
 expect_text out usage
+
+expect_exit 0 "$PROGRAM" - desks --csv < "$(dirname "$0")/../examples/town-hall.csv"
+expect_text out 'Intake,oldest first,'
+expect_text out 'Mayor,most urgent first,'
+expect_text out 'Planning,newest first,'
+expect_text out 'Treasury,no clear habit,'
