@@ -123,8 +123,8 @@ Three more proofs stand by themselves:
   choices were real, the test against luck, and finding a true habit are only tested.
 - If any folder is left out, every command but `gaps` follows its figures with a warning, even if
   printing them fails. The table for `gaps` has a row for each such folder.
-- `trays` gives one more warning exactly when its time is after the log's last scan. Reading that
-  time, and the words of the warning, are only tested.
+- If its time is after the log's last scan, `trays` gives a warning. Reading that time, the words of
+  the warning, and that it's printed at no other time are only tested.
 
 It's checked at run time that a folder's visits are in order and never overlap. The proofs rely on
 that, and don't say that the program never crashes.
