@@ -1,12 +1,11 @@
 # Notes
 
 ## Open questions
-- **Should a held folder that's never overtaken be set aside too?** Here it isn't, so one folder can
-  still give a desk a habit. If 150 folders are scanned in within a minute, and one that came later
-  is held while they're stamped one by one, the desk is called "oldest first".
+None.
 
 ## Rules that must always hold
-1. The parts of a folder's wait add up to its whole wait in minutes, and none is negative.
+1. A folder's four parts add up to its whole wait in minutes, and none is negative. It's on hold
+   only from an `out` until its next entry.
 2. A folder is passed over only if it was already in the tray when another was stamped.
 3. A desk's habit is named only when its piles offered enough real choices.
 4. Every stamp belongs to exactly one sitting, and only a long pause ends a sitting.
@@ -17,19 +16,28 @@
    is never again evidence for or against a habit.
 9. Setting a folder aside changes no minute of any wait, no sitting and no pile that `trays` or
    `sittings` shows.
+10. A folder is stuck only if later arrivals were stamped ahead of it in enough sittings.
+11. A log with no `out` keeps every figure that it had before there was such an event, unless I ask
+    for `--skip-stuck`.
 
 ## Other rules
-- A folder's whole wait runs from its first entry to its last stamp, or to the log's last scan if
-  it's still in a tray.
+- A folder's whole wait runs from its first entry to its last stamp or `out`, or to the log's last
+  scan if it's still in a tray.
 - Nights and weekends count, since the applicant waits through them.
-- A folder with no stamp goes on waiting, and can be passed over, even if it was withdrawn or held.
+- A folder with no stamp goes on waiting, and can be passed over, until it's scanned `out`.
+- A held folder that's never overtaken isn't set aside, so it can give a desk a habit until it's
+  scanned `out`.
 - Any stamp on another folder passes one over once it's in the tray, even if the other is older.
 - The thresholds for naming a habit and for just missing a sitting are the ones in README.md.
 - A folder can't just miss a sitting whose last stamp is within `--pause` of the log's last scan,
-  since the official may still be at work.
+  since the official may still be at work. One that's taken out can just miss a sitting like any
+  other, however soon the `out` comes, if it waited longer than it was late.
 - Courier time is listed under the desk that the folder was going to.
 - Seconds decide the order of scans, but are dropped from each time before minutes are counted.
-- A stamp at the instant that a folder arrives, or is itself stamped, doesn't pass it over.
+- A stamp at the instant that a folder arrives, is itself stamped or is taken out doesn't pass it
+  over.
+- A folder that's taken out at the instant of a stamp is no part of that choice, and isn't overtaken
+  by it. If that stamp begins a sitting, the folder still counts in the pile before.
 - Folders that are stamped at the same instant are one choice, and those that arrive in the same
   minute are equally old.
 - A folder that's scanned into the tray that it's already in keeps its first arrival.
@@ -41,18 +49,27 @@
   it's still waiting.
 - A second stamp by the same desk within five minutes, with no entry between, is a double scan, and
   is ignored.
+- Scans are paired as if an `out` were a stamp, so one that comes within five minutes of that desk's
+  stamp or `out` is a double scan. But a stamp is never a double of an `out`, and an `out` is ignored
+  if that desk stamps the folder at that instant.
 - A folder with a missed scan is left out of the waits. Its stamps still count toward sittings and
   pass others over, and its paired visits are still in the piles.
 - A folder is of normal urgency until a scan says otherwise. In a tray, it keeps the urgency that it
-  entered with. If scans at one instant disagree, the most urgent wins.
+  entered with. If scans at one instant disagree, the most urgent wins. A scan that's ignored in the
+  pairing still gives its urgency.
+- A sitting counts toward a stuck folder only by a stamp that's paired with an entry, since otherwise
+  the scans don't say when the stamped folder came. That folder may have missed a scan elsewhere.
+- If no folder is stuck, `--skip-stuck` changes nothing, and gives no warning.
 - For a time after the log's last scan, even by a second, `trays` shows the piles as the log left
   them, with minutes counted up to that time, and exits with 0. It then says on standard error when
-  the scans end, after any warning of missed scans. A log with no scans gets no such warning.
+  the scans end, after any warnings of folders that are left out. A log with no scans gets no such
+  warning.
 - Names of folders and desks are matched exactly, apart from spaces around them. Headings, events
   and urgencies may be in any case, and other columns are ignored. No two columns may have the same
   heading, even ignored ones.
 - Cells may be separated by commas, semicolons, tabs or bars. One bad row refuses the whole file.
 - A quoted cell may run over several lines. It's refused if that joins two lines that look like
   scans, as a pair of ditto marks does, or joins one to the headings. A line looks like a scan if it
-  has any two of these: a time, an event, and a cell for every column.
+  has any two of these: a time, an event, and a cell for every column. The word "out" counts only in
+  the event's own column, so that older logs' notes are still read.
 - A local time that a change of the clocks skips or repeats is refused.
