@@ -42,8 +42,8 @@ pub fn made_at(desk: Desk) -> List<Choice> {
   for index, time in overtaking.set_aside_times(desk) {
     visit = desk.visits[index]
     if time is some(until) {
-      set_aside.push(Visit { ..visit, until, is_stamped: false })
-    } else if visit.is_stamped {
+      set_aside.push(Visit { ..visit, until, ending: :still_in_tray })
+    } else if visit.is_stamped() {
       stamped.push(visit)
     }
   }

@@ -27,7 +27,7 @@ test "folders that are alike, alone or all stamped at once offer no choice" {
 }
 
 test "a folder that's never stamped is evidence until it's set aside" {
-  lying = Visit { ..stay(0, 99), is_stamped: false }
+  lying = Visit { ..stay(0, 99), ending: :still_in_tray }
   visits = [lying, stay(5, 10), stay(11, 12), stay(50, 60)]
   expect judged(:oldest, visits) == "broke 50, no choice, no choice"
   expect judged(:urgent, [lying, stay(0, 10, :high), stay(0, 50, :high), stay(60, 90, :high)])
@@ -48,7 +48,7 @@ test "what becomes of a folder once it's set aside changes no choice" (
     changed[index] = if delay is some(minutes) {
       Visit { ..changed[index], until: choice + 1m * (1 + minutes) }
     } else {
-      Visit { ..changed[index], until: at(99), is_stamped: false }
+      Visit { ..changed[index], until: at(99), ending: :still_in_tray }
     }
 
     expect made_at(desk_with(changed)) == made_at(desk)

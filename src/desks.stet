@@ -43,7 +43,7 @@ pub spec fn stamps_at(desk: Text, all: [Journey]) -> [Moment] {
 }
 
 spec fn paired_stamps(desk: Text, visits: [Visit]) -> [Moment] {
-  visits.filter(visit => visit.desk == desk and visit.is_stamped).map(visit => visit.until)
+  visits.filter(visit => visit.desk == desk and visit.is_stamped()).map(visit => visit.until)
 }
 
 spec fn lone_stamps(desk: Text, unpaired: [Unpaired]) -> [Moment] {
@@ -136,7 +136,7 @@ fn add_journey(
     }
 
     visits.get_or_insert(visit.desk, []).push(visit)
-    if visit.is_stamped { stamps.get_or_insert(visit.desk, []).push(visit.until) }
+    if visit.is_stamped() { stamps.get_or_insert(visit.desk, []).push(visit.until) }
   }
 
   spec paired = visits
@@ -210,7 +210,7 @@ pub fn Desk.just_missed_by(self, arrived: Moment, waited: Int, window: Minutes) 
 
 // Returns the folders in the tray once every scan up to `time` was made, oldest first.
 pub fn Desk.pile_at(self, time: Moment) -> List<Visit> {
-  @visits.filter(visit => visit.arrived <= time and not (visit.is_stamped and visit.until <= time))
+  @visits.filter(visit => visit.arrived <= time and not visit.is_over_by(time))
 }
 
 // How many folders lay in the tray before a sitting's first stamp, and after its last.
@@ -218,7 +218,7 @@ pub data PileSizes { before: Int, after: Int }
 
 // Returns the sizes for each sitting. It counts, since rebuilding each pile would be quadratic.
 pub fn Desk.pile_sizes(self) -> List<PileSizes> {
-  departures = @visits.filter(visit => visit.is_stamped).map(visit => visit.until).sorted()
+  departures = @visits.filter(visit => not visit.is_open()).map(visit => visit.until).sorted()
   @sittings.map(sitting => PileSizes {
     before: @visits.partition_point(visit => visit.arrived < sitting.first)
       - departures.partition_point(time => time < sitting.first),

@@ -15,9 +15,9 @@ pub fn stamp(minute: Int, folder: Str, desk: Str) -> Scan {
 
 // A visit that ends in a stamp.
 pub fn stay(arrived: Int, stamped: Int, urgency: Urgency = :normal, desk: Str = "A") -> Visit {
-  Visit { folder: "F", desk, urgency, arrived: at(arrived), until: at(stamped), is_stamped: true }
+  Visit { folder: "F", desk, urgency, arrived: at(arrived), until: at(stamped), ending: :stamped }
 }
 
 pub fn desk_with(visits: [Visit]) -> Desk {
-  Desk("A", visits, visits.filter(visit => visit.is_stamped).map(visit => visit.until), 30)
+  Desk("A", visits, visits.filter(visit => visit.is_stamped()).map(visit => visit.until), 30)
 }

@@ -99,7 +99,9 @@ test "a simulated official's habit is recovered, and none is pinned on a blind o
   expect verdict(choices.made_at(simulated_desk(none, seed)), 10) == :no_clear_habit
 }
 
-fn never_stamped(arrived: Int) -> Visit { Visit { ..stay(arrived, 40 * 1440), is_stamped: false } }
+fn never_stamped(arrived: Int) -> Visit {
+  Visit { ..stay(arrived, 40 * 1440), ending: :still_in_tray }
+}
 
 test "a withdrawn folder doesn't hide an oldest-first habit" {
   desk = desk_with(simulated_desk(:oldest, 1).visits + [never_stamped(0)])
@@ -126,7 +128,7 @@ type Minute = Int where 0 <= it < 40 * 1440
 data Held { urgency: Urgency, delay: Minute? }
 
 fn Held.visit(self, arrived: Int, turn: Int) -> Visit {
-  delay = @delay else return Visit { ..stay(arrived, 90 * 1440, @urgency), is_stamped: false }
+  delay = @delay else return Visit { ..stay(arrived, 90 * 1440, @urgency), ending: :still_in_tray }
   stay(arrived, turn + delay, @urgency)
 }
 
@@ -142,7 +144,7 @@ test "each held folder costs a strict oldest-first desk at most one choice" (
   var visits = copy simulated_desk(:oldest, seed).visits
   for (arrived, folder) in held {
     // Its turn comes with the last stamp on any folder that's older.
-    older = visits.filter(visit => visit.is_stamped and visit.arrived < at(arrived))
+    older = visits.filter(visit => visit.is_stamped() and visit.arrived < at(arrived))
     turn = older.map(visit => visit.until.seconds() / 60).max() else 0
     visits.push(folder.visit(arrived, max(arrived, turn)))
   }

@@ -3,7 +3,9 @@ part proofs/journeys
 
 import ./scans { Event, Scan, Urgency }
 
-// One stay of a folder in a desk's tray. `until` is when it was stamped, or if it wasn't, when the
+pub type Ending = stamped | still_in_tray
+
+// One stay of a folder in a desk's tray. `until` is when it left, or if it's still there, when the
 // log ends.
 pub data Visit {
   folder: Text,
@@ -11,13 +13,19 @@ pub data Visit {
   urgency: Urgency,
   arrived: Moment,
   until: Moment,
-  is_stamped: Bool,
+  ending: Ending,
 } where arrived <= until
+
+pub fn Visit.is_stamped(self) -> Bool { @ending is :stamped }
+pub fn Visit.is_open(self) -> Bool { @ending is :still_in_tray }
+
+// Whether the folder is gone from the tray once every scan up to `time` was made.
+pub fn Visit.is_over_by(self, time: Moment) -> Bool { not @is_open() and @until <= time }
 
 // Whether the folder was already in the tray at a stamp, and stayed there. Scans that have the same
 // time don't say which came first, so a stamp at its arrival, or with its own, doesn't leave it.
 pub fn Visit.is_left_at(self, stamp: Moment) -> Bool {
-  @arrived < stamp and (stamp < @until or (stamp == @until and not @is_stamped))
+  @arrived < stamp and (stamp < @until or (stamp == @until and @is_open()))
 }
 
 // A scan whose other half was missed: a stamp with no entry before it, or an entry with no stamp
@@ -37,13 +45,13 @@ pub fn Journey.is_complete(self) -> Bool { @unpaired.is_empty() }
 pub spec fn Journey.is_true_to(self, log: [Scan]) -> Bool {
   @visits.size + @unpaired.size > 0
     and (every visit in @visits { visit.folder == @folder and visit.is_scanned_in(log) })
-    and (every i in 0..@visits.size - 1 { @visits[i].is_stamped })
+    and (every i in 0..@visits.size - 1 { not @visits[i].is_open() })
     and every half in @unpaired { is_scanned(log, @folder, half.desk, half.event, half.time) }
 }
 
 pub spec fn Visit.is_scanned_in(self, log: [Scan]) -> Bool {
   is_scanned(log, @folder, @desk, :entry, @arrived)
-    and if @is_stamped {
+    and if @is_stamped() {
       is_scanned(log, @folder, @desk, :stamp, @until)
     } else {
       ends_at(log, @until)
@@ -64,7 +72,7 @@ pub spec fn ends_at(log: [Scan], end: Moment) -> Bool {
 pub spec fn Visit.explains(self, scan: Scan) -> Bool {
   @desk == scan.desk and match scan.event {
     :entry => @arrived <= scan.time <= @until
-    :stamp => @is_stamped and @until <= scan.time and scan.time - @until <= 5m
+    :stamp => @is_stamped() and @until <= scan.time and scan.time - @until <= 5m
   }
 }
 
@@ -133,7 +141,7 @@ fn follow(folder: Str, own: [Scan], log_end: Moment) -> Journey {
   }
 
   prove every scan in own { trail.seen.has(scan) }
-  still_open = trail.open_visit(log_end, is_stamped: false)
+  still_open = trail.open_visit(log_end, ending: :still_in_tray)
   var visits = take trail.visits
   if still_open is some(visit) { visits.push(visit) }
   Journey { folder, visits, unpaired: trail.unpaired }
@@ -149,7 +157,7 @@ type Trail {
   unpaired: List<Unpaired> = [],
   seen: ProofOnly<List<Scan>> = proof_only([]),
 }
-  claim every visit in @visits { visit.is_stamped and visit.is_scanned_in(@seen) }
+  claim every visit in @visits { not visit.is_open() and visit.is_scanned_in(@seen) }
   claim every half in @unpaired { is_half_of(half, @seen) }
   claim @place.agrees_with(@seen, @visits, @unpaired)
   claim every scan in @seen { is_explained(scan, @visits, @unpaired) or @place.holds(scan) }
@@ -224,7 +232,7 @@ fn Trail.stamp(edit self, scan: Scan) {
   proved require scan.event is :stamp, comes_next(scan, @seen)
   claim identical(@seen, old @seen + [scan])
 
-  closed = @open_visit(scan.time, is_stamped: true)
+  closed = @open_visit(scan.time, ending: :stamped)
   is_repeat = @repeats_stamp(scan)
   @seen = proof_only(@seen + [scan])
   if is_repeat { return }
@@ -247,7 +255,7 @@ fn Trail.repeats_stamp(self, scan: Scan) -> Bool {
 fn Trail.is_in_tray(self, desk: Str) -> Bool { @place is :in_tray(entry, _) and entry.desk == desk }
 
 // Returns none if the folder isn't in a tray.
-fn Trail.open_visit(self, until: Moment, is_stamped: Bool) -> Visit? {
+fn Trail.open_visit(self, until: Moment, ending: Ending) -> Visit? {
   :in_tray(entry, urgency) = @place else return none
-  Visit { folder: entry.folder, desk: entry.desk, urgency, arrived: entry.time, until, is_stamped }
+  Visit { folder: entry.folder, desk: entry.desk, urgency, arrived: entry.time, until, ending }
 }

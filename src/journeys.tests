@@ -17,7 +17,7 @@ test "entries are paired with stamps, even when a folder comes back" {
 
 test "an unstamped folder stays until the log ends" {
   journeys = rebuild([entry(50, "G", "B"), entry(0, "F", "A")])
-  expect journeys[0].visits == [Visit { ..stay(0, 50), is_stamped: false }]
+  expect journeys[0].visits == [Visit { ..stay(0, 50), ending: :still_in_tray }]
   expect journeys[0].is_complete()
 }
 
@@ -158,8 +158,8 @@ fn stamp_of(visit: Visit) -> Scan { Scan { ..stamp(0, "F", visit.desk), time: vi
 fn log_of(route: [Visit]) -> List<Scan> { route.map(entry_of) + route.map(stamp_of) }
 
 // No scan tells the order of desks that a folder passed in one instant.
-fn in_any_order(visits: [Visit]) -> Set<(Text, Moment, Moment, Bool)> {
-  Set.of(visits.map(visit => (visit.desk, visit.arrived, visit.until, visit.is_stamped)))
+fn in_any_order(visits: [Visit]) -> Set<(Text, Moment, Moment, Ending)> {
+  Set.of(visits.map(visit => (visit.desk, visit.arrived, visit.until, visit.ending)))
 }
 
 fn expect_journey(log: [Scan], visits: [Visit], unpaired: [Scan] = []) {

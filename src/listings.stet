@@ -28,7 +28,10 @@ fn wait_cells(legs: [Leg]) -> List<Text> {
 }
 
 fn stamp_cell(visit: Visit, local: Zone) -> Text {
-  if visit.is_stamped { clock.show(visit.until, local) } else { "not yet" }
+  match visit.ending {
+    :stamped => clock.show(visit.until, local)
+    :still_in_tray => "not yet"
+  }
 }
 
 pub fn desks(found: Study) -> Table {

@@ -40,7 +40,7 @@ pub fn set_aside_times(desk: Desk) -> List<Moment?> {
   visits = desk.visits
   var times = List<Moment?>.filled(visits.size, none), last_choice: Moment? = none
 
-  // For each urgency, every visit before this position has been stamped or set aside.
+  // For each urgency, every visit before this position has left the tray or been set aside.
   var fronts = List.filled(Urgency.all.size, 0)
   order = in_stamp_order(visits)
   for done, index in order {
@@ -63,8 +63,7 @@ pub fn set_aside_times(desk: Desk) -> List<Moment?> {
 
     invariant every i, visit in visits {
       if i < fronts[Int(visit.urgency)] {
-        times[i] is not none
-          or (last_choice is some(last) and visit.is_stamped and visit.until <= last)
+        times[i] is not none or (last_choice is some(last) and visit.is_over_by(last))
       }
     }
 
@@ -99,10 +98,10 @@ pub fn set_aside_times(desk: Desk) -> List<Moment?> {
 // aside still counts in the choice that does so.
 spec fn overtakes(taken: Int, left: Int, visits: [Visit], times: [Moment?]) -> Bool {
   now = visits[taken].until
-  visits[taken].is_stamped
+  visits[taken].is_stamped()
     and times[taken] is none
     and minute_of(visits[left].arrived) < minute_of(visits[taken].arrived)
-    and not (visits[left].is_stamped and visits[left].until <= now)
+    and (visits[left].ending is :still_in_tray or now < visits[left].until)
     and not (times[left] is some(earlier) and earlier < now)
 }
 
@@ -115,9 +114,9 @@ spec fn goes_before(one: Visit, other: Visit) -> Bool {
 // Returns the positions of the stamped visits. Of those that were stamped together, the last to
 // arrive comes first, since it overtakes every folder that the others do.
 fn in_stamp_order(visits: [Visit]) -> List<Int> {
-  claim every index in result { 0 <= index < visits.size and visits[index].is_stamped }
+  claim every index in result { 0 <= index < visits.size and visits[index].is_stamped() }
   claim every index, visit in visits {
-    if visit.is_stamped { result.has(index) }
+    if visit.is_stamped() { result.has(index) }
   }
 
   claim every i in 0..result.size {
@@ -127,16 +126,16 @@ fn in_stamp_order(visits: [Visit]) -> List<Int> {
     }
   }
 
-  stamped = List.filled_by(visits.size, index => index).filter(index => visits[index].is_stamped)
+  stamped = List.filled_by(visits.size, index => index).filter(index => visits[index].is_stamped())
   stamped.sorted_by(index => (visits[index].until, -index))
 }
 
-// Returns the first position from `start` on whose visit has this urgency and isn't stamped by
+// Returns the first position from `start` on whose visit has this urgency and isn't over by
 // `now`, or else the end of the list.
 fn first_waiting(visits: [Visit], start: Int, urgency: Urgency, now: Moment) -> Int {
   for index in start..visits.size {
     visit = visits[index]
-    if visit.urgency == urgency and not (visit.is_stamped and visit.until <= now) { return index }
+    if visit.urgency == urgency and not visit.is_over_by(now) { return index }
   }
 
   visits.size

@@ -15,9 +15,9 @@ pub fn summary(found: Study, local: Zone) -> Text {
 
   var opening = "From {clock.show(period.start, local)} to {clock.show(period.end, local)}, "
     + "{folders} waited {in_words(whole)} in all.\n"
-  unstamped = found.legs.count(leg => not leg.visit.is_stamped)
-  if unstamped > 0 {
-    opening.add("That includes {unstamped} still in a tray, counted up to the last scan.\n")
+  waiting = found.legs.count(leg => leg.visit.is_open())
+  if waiting > 0 {
+    opening.add("That includes {waiting} still in a tray, counted up to the last scan.\n")
   }
 
   if not found.incomplete.is_empty() {

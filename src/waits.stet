@@ -48,7 +48,7 @@ spec fn Leg.is_passed_by(self, stamps: [Moment]) -> Bool {
 // one of these.
 pub spec fn sits_through(visit: Visit, stamp: Moment) -> Bool {
   visit.arrived < stamp
-    and if visit.is_stamped { stamp < visit.until } else { stamp <= visit.until }
+    and if visit.ending is :still_in_tray { stamp <= visit.until } else { stamp < visit.until }
 }
 
 spec fn Leg.has_near_miss_of(self, desk: Desk, window: Minutes) -> Bool {

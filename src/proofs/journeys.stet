@@ -20,7 +20,7 @@ spec fn Journey.is_made_of(self, own: [Scan], log_end: Moment) -> Bool {
     and (every i, visit in @visits {
       visit.folder == @folder
         and is_scanned(own, @folder, visit.desk, :entry, visit.arrived)
-        and if visit.is_stamped {
+        and if visit.is_stamped() {
           is_scanned(own, @folder, visit.desk, :stamp, visit.until)
         } else {
           i == @visits.size - 1 and visit.until == log_end
@@ -47,7 +47,7 @@ spec fn Place.agrees_with(self, seen: [Scan], visits: [Visit], unpaired: [Unpair
 
 spec fn has_stamp(visits: [Visit], unpaired: [Unpaired], desk: Text, time: Moment) -> Bool {
   (any visit in visits {
-    visit.is_stamped and visit.desk == desk and visit.until == time
+    visit.is_stamped() and visit.desk == desk and visit.until == time
   })
     or any half in unpaired {
       half.event is :stamp and half.desk == desk and half.time == time
