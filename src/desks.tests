@@ -1,4 +1,4 @@
-import ./fixtures { at, entry, stamp }
+import ./fixtures { at, entry, out, stamp }
 
 test "a pile holds the folders that are in and not yet stamped, oldest first" {
   desks = gather(journeys.rebuild([entry(0, "G", "A"), entry(5, "F", "A"), stamp(9, "G", "A")]), 30)
@@ -29,6 +29,13 @@ test "a pile is measured before and after each sitting" {
   ]
   expect gather(journeys.rebuild(log), 30)["A"].pile_sizes()
     == [PileSizes { before: 2, after: 1 }, PileSizes { before: 1, after: 0 }]
+}
+
+test "a folder that's taken out leaves the pile, and makes no sitting" {
+  log = [entry(0, "F", "A"), entry(1, "G", "A"), out(9, "F", "A"), out(50, "never in", "A")]
+  desk = gather(journeys.rebuild(log), 30)["A"]
+  expect [8, 9].map(minute => desk.pile_at(at(minute)).size) == [2, 1]
+  expect desk.sittings == []
 }
 
 fn stamping_at(minutes: [Int]) -> Desk { Desk("A", [], minutes.map(at), 30) }

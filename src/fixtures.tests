@@ -13,10 +13,16 @@ pub fn stamp(minute: Int, folder: Str, desk: Str) -> Scan {
   Scan { ..entry(minute, folder, desk), event: :stamp }
 }
 
+pub fn out(minute: Int, folder: Str, desk: Str) -> Scan {
+  Scan { ..entry(minute, folder, desk), event: :out }
+}
+
 // A visit that ends in a stamp.
 pub fn stay(arrived: Int, stamped: Int, urgency: Urgency = :normal, desk: Str = "A") -> Visit {
   Visit { folder: "F", desk, urgency, arrived: at(arrived), until: at(stamped), ending: :stamped }
 }
+
+pub fn taken_out(visit: Visit) -> Visit { Visit { ..visit, ending: :taken_out } }
 
 pub fn desk_with(visits: [Visit]) -> Desk {
   Desk("A", visits, visits.filter(visit => visit.is_stamped()).map(visit => visit.until), 30)

@@ -1,9 +1,9 @@
-// Follows each folder from tray to tray, pairing its entries with its stamps.
+// Follows each folder from tray to tray, pairing each entry with its exit: a stamp or an `out`.
 part proofs/journeys
 
 import ./scans { Event, Scan, Urgency }
 
-pub type Ending = stamped | still_in_tray
+pub type Ending = stamped | taken_out | still_in_tray
 
 // One stay of a folder in a desk's tray. `until` is when it left, or if it's still there, when the
 // log ends.
@@ -23,12 +23,12 @@ pub fn Visit.is_open(self) -> Bool { @ending is :still_in_tray }
 pub fn Visit.is_over_by(self, time: Moment) -> Bool { not @is_open() and @until <= time }
 
 // Whether the folder was already in the tray at a stamp, and stayed there. Scans that have the same
-// time don't say which came first, so a stamp at its arrival, or with its own, doesn't leave it.
+// time don't say which came first, so a stamp at its arrival or its exit doesn't leave it.
 pub fn Visit.is_left_at(self, stamp: Moment) -> Bool {
   @arrived < stamp and (stamp < @until or (stamp == @until and @is_open()))
 }
 
-// A scan whose other half was missed: a stamp with no entry before it, or an entry with no stamp
+// A scan whose other half was missed: an exit with no entry before it, or an entry with no exit
 // before the folder turned up elsewhere.
 pub data Unpaired { time: Moment, desk: Text, event: Event }
 
@@ -50,12 +50,11 @@ pub spec fn Journey.is_true_to(self, log: [Scan]) -> Bool {
 }
 
 pub spec fn Visit.is_scanned_in(self, log: [Scan]) -> Bool {
-  is_scanned(log, @folder, @desk, :entry, @arrived)
-    and if @is_stamped() {
-      is_scanned(log, @folder, @desk, :stamp, @until)
-    } else {
-      ends_at(log, @until)
-    }
+  is_scanned(log, @folder, @desk, :entry, @arrived) and match @ending {
+    :stamped => is_scanned(log, @folder, @desk, :stamp, @until)
+    :taken_out => is_scanned(log, @folder, @desk, :out, @until)
+    :still_in_tray => ends_at(log, @until)
+  }
 }
 
 pub spec fn is_scanned(log: [Scan], folder: Text, desk: Text, event: Event, time: Moment) -> Bool {
@@ -73,13 +72,14 @@ pub spec fn Visit.explains(self, scan: Scan) -> Bool {
   @desk == scan.desk and match scan.event {
     :entry => @arrived <= scan.time <= @until
     :stamp => @is_stamped() and @until <= scan.time and scan.time - @until <= 5m
+    :out => not @is_open() and @until <= scan.time and scan.time - @until <= 5m
   }
 }
 
 // Whether a scan is this one, or repeats it.
 pub spec fn Unpaired.explains(self, scan: Scan) -> Bool {
   @desk == scan.desk
-    and @event == scan.event
+    and (@event == scan.event or (@event is :stamp and scan.event is :out))
     and @time <= scan.time
     and (@event is :entry or scan.time - @time <= 5m)
 }
@@ -147,7 +147,7 @@ fn follow(folder: Str, own: [Scan], log_end: Moment) -> Journey {
   Journey { folder, visits, unpaired: trail.unpaired }
 }
 
-type Place = unseen | in_tray(entry: Scan, urgency: Urgency) | stamped(Scan)
+type Place = unseen | in_tray(entry: Scan, urgency: Urgency) | left(exit: Scan)
 
 // What's known of one folder, partway through its scans. `seen` has those taken so far.
 type Trail {
@@ -177,7 +177,7 @@ fn Trail.add_simultaneous(edit self, together: [Scan], next: [Scan]) {
 
     match scan.event {
       :entry => @enter(scan)
-      :stamp => @stamp(scan)
+      :stamp | :out => @leave(scan)
     }
   }
 }
@@ -186,23 +186,24 @@ fn Trail.add_simultaneous(edit self, together: [Scan], next: [Scan]) {
 type Stage = leaving | passing_through | entering
 
 // Scans that have the same time are taken in the order that makes a journey of them, and not in the
-// file's. The folder ends up at the desk that stamps it next, if it can. Names only settle a tie.
+// file's. The folder ends up at the desk that it leaves next, if it can. Names only settle a tie.
+// A desk's `out` goes just after its stamp, and so is ignored as a repeat of it.
 fn Trail.in_journey_order(self, together: [Scan], next: [Scan]) -> List<Scan> {
   claim is_permutation(result, together)
 
-  entered = desks_with(:entry, together)
-  stamped = desks_with(:stamp, together)
-  stamped_next = desks_with(:stamp, next)
+  entered = desks_with([:entry], together)
+  left = desks_with([:stamp, :out], together)
+  left_next = desks_with([:stamp, :out], next)
   is_moving_on =
-    stamped_next.any(desk => not @is_in_tray(desk) and entered.has(desk) and not stamped.has(desk))
+    left_next.any(desk => not @is_in_tray(desk) and entered.has(desk) and not left.has(desk))
   together.sorted_by(scan => {
-    is_due = stamped_next.has(scan.desk)
+    is_due = left_next.has(scan.desk)
     stage: Stage = if @is_in_tray(scan.desk) {
-      // Another entry here is a double scan, unless a later stamp shows that the folder came back.
+      // Another entry here is a double scan, unless a later exit shows that the folder came back.
       if scan.event is :entry and is_due and not is_moving_on { :entering } else { :leaving }
-    } else if not entered.has(scan.desk) and @repeats_stamp(scan) {
+    } else if not entered.has(scan.desk) and @repeats_exit(scan) {
       :leaving
-    } else if stamped.has(scan.desk) {
+    } else if left.has(scan.desk) {
       :passing_through
     } else {
       :entering
@@ -212,8 +213,8 @@ fn Trail.in_journey_order(self, together: [Scan], next: [Scan]) -> List<Scan> {
   })
 }
 
-fn desks_with(event: Event, scans: [Scan]) -> Set<Text> {
-  Set.of(scans.filter_map(scan => if scan.event == event { scan.desk } else { none }))
+fn desks_with(events: [Event], scans: [Scan]) -> Set<Text> {
+  Set.of(scans.filter_map(scan => if events.has(scan.event) { scan.desk } else { none }))
 }
 
 fn Trail.enter(edit self, scan: Scan) {
@@ -228,12 +229,12 @@ fn Trail.enter(edit self, scan: Scan) {
   @place = :in_tray(scan, @urgency)
 }
 
-fn Trail.stamp(edit self, scan: Scan) {
-  proved require scan.event is :stamp, comes_next(scan, @seen)
+fn Trail.leave(edit self, scan: Scan) {
+  proved require scan.event is not :entry, comes_next(scan, @seen)
   claim identical(@seen, old @seen + [scan])
 
-  closed = @open_visit(scan.time, ending: :stamped)
-  is_repeat = @repeats_stamp(scan)
+  closed = @open_visit(scan.time, if scan.event is :stamp { :stamped } else { :taken_out })
+  is_repeat = @repeats_exit(scan)
   @seen = proof_only(@seen + [scan])
   if is_repeat { return }
 
@@ -244,12 +245,16 @@ fn Trail.stamp(edit self, scan: Scan) {
     @unpaired.push(Unpaired(scan))
   }
 
-  @place = :stamped(scan)
+  @place = :left(scan)
 }
 
-// A stamp that comes later than this is from another visit, whose entry was missed.
-fn Trail.repeats_stamp(self, scan: Scan) -> Bool {
-  @place is :stamped(earlier) and scan.desk == earlier.desk and scan.time - earlier.time <= 5m
+// An exit that comes later than this is from another visit, whose entry was missed. So is a stamp
+// that follows an `out`, however soon.
+fn Trail.repeats_exit(self, scan: Scan) -> Bool {
+  @place is :left(earlier)
+    and scan.desk == earlier.desk
+    and scan.time - earlier.time <= 5m
+    and not (earlier.event is :out and scan.event is :stamp)
 }
 
 fn Trail.is_in_tray(self, desk: Str) -> Bool { @place is :in_tray(entry, _) and entry.desk == desk }

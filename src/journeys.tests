@@ -1,5 +1,5 @@
 import random
-import ./fixtures { entry, stamp, stay }
+import ./fixtures { entry, out, stamp, stay, taken_out }
 
 test "entries are paired with stamps, even when a folder comes back" {
   log = [
@@ -77,6 +77,23 @@ test "a folder that's scanned into two trays at once is in the one that stamps i
   expect rebuild(log)[0].visits == [stay(5, 9, desk: "B")]
 }
 
+test "an out ends a visit, and the next entry begins another" {
+  desk = each("A", "B")
+  log = [entry(0, "F", "A"), out(5, "F", "A"), entry(9, "F", desk), stamp(20, "F", desk)]
+  expect_journey(log, [taken_out(stay(0, 5)), stay(9, 20, desk: desk)])
+}
+
+test "an out can be a double of a stamp or an out, but a stamp is never a double of an out" {
+  stamped: List<Scan> = [entry(0, "F", "A"), stamp(5, "F", "A")]
+  expect_journey(stamped + [out(10, "F", "A")], [stay(0, 5)])
+  expect_journey(stamped + [out(11, "F", "A")], [stay(0, 5)], [out(11, "F", "A")])
+
+  withdrawn: List<Scan> = [entry(0, "F", "A"), out(5, "F", "A")]
+  late = each(out(11, "F", "A"), stamp(6, "F", "A"))
+  expect_journey(withdrawn + [out(10, "F", "A")], [taken_out(stay(0, 5))])
+  expect_journey(withdrawn + [late], [taken_out(stay(0, 5))], [late])
+}
+
 test "a folder keeps its urgency until a scan changes it" {
   log = [
     entry(0, "F", "A"),
@@ -129,11 +146,31 @@ test "every folder has a visit or a missed scan" (rows: List<Row>) {
   expect journeys.all(journey => journey.visits.size + journey.unpaired.size > 0)
 }
 
+test "an out is ignored if its desk stamps the folder at that instant" (rows: List<Row>) {
+  log = scans_of(rows)
+  outs = log.filter(scan => scan.event is :stamp).map(scan => Scan { ..scan, event: :out })
+  expect rebuild(outs + log) == rebuild(log)
+}
+
+fn out_for_stamp(event: Event) -> Event {
+  if event is :stamp { :out } else { event }
+}
+
+test "outs are paired just as stamps are" (rows: List<Row>) {
+  stamps = scans_of(rows).filter(scan => scan.event is not :out)
+  outs = stamps.map(scan => Scan { ..scan, event: out_for_stamp(scan.event) })
+  expect rebuild(outs) == rebuild(stamps).map(journey => Journey {
+    folder: journey.folder,
+    visits: journey.visits.map(visit => if visit.is_open() { visit } else { taken_out(visit) }),
+    unpaired: journey.unpaired.map(half => Unpaired { ..half, event: out_for_stamp(half.event) }),
+  })
+}
+
 // A folder's real route is drawn, and has to be recovered from its scans, however they tie.
 type Office = a | b | c | d | e
-data Step { desk: Office, is_trip_instant: Bool, is_stay_instant: Bool }
+data Step { desk: Office, is_trip_instant: Bool, is_stay_instant: Bool, is_taken_out: Bool }
 
-// A step that would give a desk two entries or two stamps at one instant is skipped, since those
+// A step that would give a desk two entries or two exits at one instant is skipped, since those
 // are the scans of a double scan.
 fn route_of(steps: [Step]) -> List<Visit> {
   var route = List<Visit>(), sent = 0
@@ -146,7 +183,7 @@ fn route_of(steps: [Step]) -> List<Visit> {
       continue
     }
 
-    route.push(visit)
+    route.push(if step.is_taken_out { taken_out(visit) } else { visit })
     sent = stamped
   }
 
@@ -154,8 +191,16 @@ fn route_of(steps: [Step]) -> List<Visit> {
 }
 
 fn entry_of(visit: Visit) -> Scan { Scan { ..entry(0, "F", visit.desk), time: visit.arrived } }
-fn stamp_of(visit: Visit) -> Scan { Scan { ..stamp(0, "F", visit.desk), time: visit.until } }
-fn log_of(route: [Visit]) -> List<Scan> { route.map(entry_of) + route.map(stamp_of) }
+
+fn exit_of(visit: Visit) -> Scan {
+  Scan {
+    ..entry_of(visit),
+    time: visit.until,
+    event: if visit.is_stamped() { :stamp } else { :out },
+  }
+}
+
+fn log_of(route: [Visit]) -> List<Scan> { route.map(entry_of) + route.map(exit_of) }
 
 // No scan tells the order of desks that a folder passed in one instant.
 fn in_any_order(visits: [Visit]) -> Set<(Text, Moment, Moment, Ending)> {
@@ -187,7 +232,7 @@ test "a double scan never changes a route" (steps: List<Step>) {
     }
 
     for time in [visit.until, moved_on] {
-      expect_journey(log_of(route) + [Scan { ..stamp_of(visit), time }], route)
+      expect_journey(log_of(route) + [Scan { ..exit_of(visit), time }], route)
     }
   }
 }
@@ -196,7 +241,7 @@ test "a missed scan costs a route only its own visit" (steps: List<Step>) {
   route = route_with_no_return(steps)
   for visit in route {
     others = route.filter(other => other != visit)
-    expect_journey(log_of(others) + [stamp_of(visit)], others, [stamp_of(visit)])
+    expect_journey(log_of(others) + [exit_of(visit)], others, [exit_of(visit)])
 
     // With no later scan, the folder may as well still be in this tray.
     if others.any(other => other.until > visit.arrived) {

@@ -30,6 +30,7 @@ fn wait_cells(legs: [Leg]) -> List<Text> {
 fn stamp_cell(visit: Visit, local: Zone) -> Text {
   match visit.ending {
     :stamped => clock.show(visit.until, local)
+    :taken_out => "out {clock.show(visit.until, local)}"
     :still_in_tray => "not yet"
   }
 }
@@ -167,6 +168,7 @@ pub fn gaps(found: Study, local: Zone) -> Table {
       problem = match scan.event {
         :entry => "scanned in, but left without a stamp"
         :stamp => "stamped, but never scanned in"
+        :out => "taken out, but never scanned in"
       }
 
       listing.add([journey.folder, scan.desk, clock.show(scan.time, local), problem])

@@ -15,7 +15,7 @@ import ./waits { Leg }
 
 // Finds what slows folders, from scans of them entering trays and being stamped.
 // SCANS is a CSV file, or - for standard input. Its columns are time, folder, desk,
-// event (in or stamp) and, if you have it, urgency (low, normal, high or urgent).
+// event (in, stamp or out) and, if you have it, urgency (low, normal, high or urgent).
 // With no command, it prints a summary.
 data Options {
   file: cli.FileOrDash,

@@ -112,6 +112,65 @@ test "both kinds of missed scan are counted and explained" with scenarios {
   })
 }
 
+test "outs are paired, doubled and missed as stamps are" with scenarios {
+  log = """
+    2027-01-04 08:00,D1,A,in,
+    2027-01-04 09:00,D1,A,out,
+    2027-01-04 09:05,D1,A,out,
+    2027-01-04 08:00,D2,A,in,
+    2027-01-04 09:10,D2,A,stamp,
+    2027-01-04 09:10,D2,A,out,
+    2027-01-04 08:00,D3,A,in,
+    2027-01-04 09:20,D3,A,stamp,
+    2027-01-04 09:22,D3,A,out,
+    2027-01-04 09:30,G1,A,out,
+    2027-01-04 08:00,G2,A,in,
+    2027-01-04 09:40,G2,A,out,
+    2027-01-04 09:42,G2,A,stamp,
+    2027-01-04 08:00,G3,A,in,
+    2027-01-04 09:50,G3,B,out,
+    2027-01-04 08:00,G4,A,in,
+    2027-01-04 10:00,G4,A,out,
+    2027-01-04 10:06,G4,A,out,
+    """
+  expected = """
+    folder  desk  time              problem
+    G1      A     2027-01-04 09:30  taken out, but never scanned in
+    G2      A     2027-01-04 09:42  stamped, but never scanned in
+    G3      A     2027-01-04 08:00  scanned in, but left without a stamp
+    G3      B     2027-01-04 09:50  taken out, but never scanned in
+    G4      A     2027-01-04 10:06  taken out, but never scanned in
+    """
+  with_tool(() => {
+    expect run_command("- gaps", input: headings + log) == printed(expected)
+  })
+}
+
+test "an out neither makes a sitting nor joins two" with scenarios {
+  log = """
+    2027-01-04 08:00,P,A,in,
+    2027-01-04 08:10,Q,A,in,
+    2027-01-04 08:20,R,A,in,
+    2027-01-04 08:30,S,A,in,
+    2027-01-04 08:40,U,A,in,
+    2027-01-04 10:00,P,A,stamp,
+    2027-01-04 10:25,Q,A,out,
+    2027-01-04 10:50,R,A,stamp,
+    2027-01-04 10:52,S,A,out,
+    2027-01-04 10:55,U,A,stamp,
+    2027-01-04 13:00,Q,A,in,
+    2027-01-04 15:00,Q,A,out,
+    """
+  expected = """
+    desk  first stamp       last stamp        pile before  stamps  pile after
+    A     2027-01-04 10:00  2027-01-04 10:00            5       1           4
+    A     2027-01-04 10:50  2027-01-04 10:55            3       2           0
+    """
+  with_tool(() => {
+    expect run_command("- sittings", input: headings + log) == printed(expected)
+  })
+}
+
 test "trays shows the piles at a time" with scenarios {
   expected = """
     desk    folder  urgency  arrived           minutes

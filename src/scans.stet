@@ -4,7 +4,8 @@ import unicode
 import zone { Zone }
 import ./clock
 
-pub type Event = entry | stamp
+// With `out`, the folder left the tray without a stamp.
+pub type Event = entry | stamp | out
 
 // From the least urgent to the most.
 pub type Urgency = low | normal | high | urgent
@@ -26,15 +27,16 @@ pub fn parse(text: Str, local: Zone) -> List<Scan> {
 fn read_rows(text: Str, local: Zone) -> List<Scan> {
   separator = csv.guess_separator(text)
   var reader = csv.named_reader(text, separator)
-  if scans_within(reader.names, separator) > 0 { fail bad_line(reader, stray_quote) }
-  reader.rename_columns(name => unicode.trim(name).lower_ascii())
+  event_column = reader.names.find_where(name => column_called(name) == "event")
+  if scans_within(reader.names, separator, event_column) > 0 { fail bad_line(reader, stray_quote) }
+  reader.rename_columns(column_called)
   for column in required_columns {
     if not reader.names.has(column) { fail bad_line(reader, "there's no column called {column}") }
   }
 
   var scans = List<Scan>()
   while reader.next() {
-    if scans_within(reader.row, separator) > 1 { fail bad_line(reader, stray_quote) }
+    if scans_within(reader.row, separator, event_column) > 1 { fail bad_line(reader, stray_quote) }
 
     // A spreadsheet saves an empty row as a line of separators.
     if not reader.row.all(value => value.is_blank()) { scans.push(read_scan(reader, local)) }
@@ -43,22 +45,26 @@ fn read_rows(text: Str, local: Zone) -> List<Scan> {
   scans
 }
 
+fn column_called(heading: Str) -> Text { unicode.trim(heading).lower_ascii() }
+
 // Two stray quotes, such as ditto marks, make one valid row of all the lines from one to the other.
 // This counts the lines that look like scans in a row that has several. A real note adds none.
-fn scans_within(row: [Text], separator: csv.Separator) -> Int {
+fn scans_within(row: [Text], separator: csv.Separator, event_column: Int?) -> Int {
   if not row.any(value => value.has('\n')) { return 0 }
 
   row.join("{Char(separator)}").lines().count(line => {
-    looks_like_scan(line.split(separator).map(value => unicode.trim(value)), row.size)
+    looks_like_scan(line.split(separator).map(value => unicode.trim(value)), row.size, event_column)
   })
 }
 
-// Any two signs will do, since the line may have a mistake of its own.
-fn looks_like_scan(values: [Str], columns: Int) -> Bool {
+// Any two signs will do, since the line may have a mistake of its own. Logs from before "out" was
+// an event may have that word in a note, so it's a sign only in the event's column.
+fn looks_like_scan(values: [Str], columns: Int, event_column: Int?) -> Bool {
+  is_out = event_column is some(at) and values.get(at) is some(word) and event_called(word) == :out
   signs = [
     values.size >= columns,
     values.any(value => zone.parse_iso8601(value) is not none),
-    values.any(value => event_called(value) is not none),
+    is_out or values.any(value => event_called(value) is some(:entry | :stamp)),
   ]
   signs.count(is_shown => is_shown) >= 2
 }
@@ -80,13 +86,14 @@ fn read_time(reader: csv.Reader, local: Zone) -> Moment {
 
 fn read_event(reader: csv.Reader) -> Event {
   word = required_cell(reader, "event")
-  event_called(word) else fail bad_line(reader, "the event \"{word}\" isn't in or stamp")
+  event_called(word) else fail bad_line(reader, "the event \"{word}\" isn't in, stamp or out")
 }
 
 fn event_called(word: Str) -> Event? {
   match word.lower_ascii() {
     "in" => :entry
     "stamp" => :stamp
+    "out" => :out
     else => none
   }
 }

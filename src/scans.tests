@@ -27,7 +27,7 @@ test "a bad row is refused with its line and the reason" {
   expect refusal("noon,F1,A,in,") == `2: "noon" isn't a date and time such as 2027-01-04 09:30`
   expect refusal("2027-01-04 09:00, ,A,in,") == "2: the folder is blank"
   expect refusal("2027-01-04 09:00,F1,,in,") == "2: the desk is blank"
-  expect refusal("2027-01-04 09:00,F1,A,out,") == `2: the event "out" isn't in or stamp`
+  expect refusal("2027-01-04 09:00,F1,A,lost,") == `2: the event "lost" isn't in, stamp or out`
   expect refusal("2027-01-04 09:00,F1,A,in,1")
     == `2: the urgency "1" isn't low, normal, high or urgent`
   expect refusal("2027-01-04 09:00,F1").starts_with("2: ")
@@ -78,7 +78,7 @@ test "every row is read back, whatever its separator and its names" (
   var writer = csv.Writer.for_programs(separators[Int(pick) % separators.size])
   writer.write_row(["folder", "desk", "time", "event", "urgency"])
   for scan in written {
-    event = if scan.event is :entry { "in" } else { "stamp" }
+    event = if scan.event is :entry { "in" } else { scan.event.name }
     writer.write_row([scan.folder, scan.desk, "{scan.time}", event, scan.urgency?.name else ""])
   }
 
@@ -119,4 +119,16 @@ test "a note may run over several lines, and mention times and stamps" {
   )
   text = "time,folder,desk,event,\"clerk's\nnote\"\n2027-01-04 09:00,F1,A,in,\"{note}\"\n"
   expect parse_utc(text).map(scan => scan.folder) == ["F1"]
+}
+
+test "a note may say that someone was out" {
+  note = each("rang at\n2027-01-04 10:00, out", "asked:\nAnn, out, Bob, away, Cy, ill")
+  text = "time,folder,desk,event,note\n2027-01-04 09:00,F1,A,in,\"{note}\"\n"
+  expect parse_utc(text).map(scan => scan.folder) == ["F1"]
+}
+
+test "stray quotes can't hide an out, even if its row has a mistake" {
+  row = each("2027-01-04 10:00,F1,A,OUT,\"", "noon,F1,A,out,\"", "2027-01-04 10:00,F1,A,out\"")
+  above = each("time,folder,desk,Event,note\n2027-01-04 09:00,F1,A,in", "time,folder,desk,Event")
+  expect parse_utc("{above},\"\n{row}\n") fails BadLine { reason: stray_quote, .. }
 }

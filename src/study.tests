@@ -247,7 +247,7 @@ test "every missed scan is reported, and no double scan is" (seed: u32) {
 
   expect reported == hall.stays.filter_map(stay => match try stay.missed {
     :entry => (stay.folder, stay.desk, Event.stamp, moment(try stay.stamped))
-    :stamp => (stay.folder, stay.desk, Event.entry, moment(stay.arrived))
+    :stamp | :out => (stay.folder, stay.desk, Event.entry, moment(stay.arrived))
   })
 }
 

@@ -20,10 +20,10 @@ spec fn Journey.is_made_of(self, own: [Scan], log_end: Moment) -> Bool {
     and (every i, visit in @visits {
       visit.folder == @folder
         and is_scanned(own, @folder, visit.desk, :entry, visit.arrived)
-        and if visit.is_stamped() {
-          is_scanned(own, @folder, visit.desk, :stamp, visit.until)
-        } else {
-          i == @visits.size - 1 and visit.until == log_end
+        and match visit.ending {
+          :stamped => is_scanned(own, @folder, visit.desk, :stamp, visit.until)
+          :taken_out => is_scanned(own, @folder, visit.desk, :out, visit.until)
+          :still_in_tray => i == @visits.size - 1 and visit.until == log_end
         }
     })
     and every half in @unpaired { is_half_of(half, own) }
@@ -41,8 +41,21 @@ spec fn Place.agrees_with(self, seen: [Scan], visits: [Visit], unpaired: [Unpair
   match self {
     :unseen => true
     :in_tray(entry, _) => seen.has(entry) and entry.event is :entry
-    :stamped(stamp) => seen.has(stamp) and has_stamp(visits, unpaired, stamp.desk, stamp.time)
+    :left(exit) => seen.has(exit) and match exit.event {
+      :entry => false
+      :stamp => has_stamp(visits, unpaired, exit.desk, exit.time)
+      :out => has_out(visits, unpaired, exit.desk, exit.time)
+    }
   }
+}
+
+spec fn has_out(visits: [Visit], unpaired: [Unpaired], desk: Text, time: Moment) -> Bool {
+  (any visit in visits {
+    visit.ending is :taken_out and visit.desk == desk and visit.until == time
+  })
+    or any half in unpaired {
+      half.event is :out and half.desk == desk and half.time == time
+    }
 }
 
 spec fn has_stamp(visits: [Visit], unpaired: [Unpaired], desk: Text, time: Moment) -> Bool {
