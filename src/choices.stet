@@ -38,23 +38,25 @@ pub fn Choice.trial(self, habit: Habit) -> Trial? {
 
 pub fn made_at(desk: Desk) -> List<Choice> {
   // A visit that's set aside ends there as evidence, whether or not it's stamped later.
-  var stamped = List<Visit>(), set_aside = List<Visit>()
+  var stamped = List<Visit>(), dropped = List<Visit>()
   for index, time in overtaking.set_aside_times(desk) {
     visit = desk.visits[index]
     if time is some(until) {
-      set_aside.push(Visit { ..visit, until, ending: :still_in_tray })
+      dropped.push(Visit { ..visit, until, ending: :still_in_tray })
     } else if visit.is_stamped() {
       stamped.push(visit)
+    } else if visit.ending is :taken_out and visit.arrived < visit.until {
+      dropped.push(visit)
     }
   }
 
   stamped.sort_by(visit => visit.until)
-  set_aside.sort_by(visit => visit.until)
+  dropped.sort_by(visit => (visit.until, visit.is_open()))
   batches = stamped.chunks_by(visit => visit.until)
 
-  oldest = replay(:oldest, desk, batches, set_aside)
-  newest = replay(:newest, desk, batches, set_aside)
-  urgent = replay(:urgent, desk, batches, set_aside)
+  oldest = replay(:oldest, desk, batches, dropped)
+  newest = replay(:newest, desk, batches, dropped)
+  urgent = replay(:urgent, desk, batches, dropped)
   List.filled_by(batches.size, i => Choice {
     oldest: oldest[i],
     newest: newest[i],
@@ -62,8 +64,10 @@ pub fn made_at(desk: Desk) -> List<Choice> {
   })
 }
 
-fn replay(habit: Habit, desk: Desk, batches: [[Visit]], set_aside: [Visit]) -> List<Trial?> {
-  var pile = Pile {}, trials = List<Trial?>(), next = 0, next_aside = 0
+// `dropped` has the visits that leave the pile with no stamp, in the order that they do. One that's
+// taken out at the instant of a choice goes before it, and one that's set aside goes after it.
+fn replay(habit: Habit, desk: Desk, batches: [[Visit]], dropped: [Visit]) -> List<Trial?> {
+  var pile = Pile {}, trials = List<Trial?>(), next = 0, next_dropped = 0
   for batch in batches {
     now = batch[0].until
     while desk.visits.get(next) is some(visit) and visit.arrived < now {
@@ -71,9 +75,10 @@ fn replay(habit: Habit, desk: Desk, batches: [[Visit]], set_aside: [Visit]) -> L
       next += 1
     }
 
-    while set_aside.get(next_aside) is some(visit) and visit.until < now {
+    while dropped.get(next_dropped) is some(visit)
+        and (visit.until < now or visit.is_over_by(now)) {
       pile.remove(habit.rank(visit))
-      next_aside += 1
+      next_dropped += 1
     }
 
     // A folder that's stamped as it arrives is in the pile for just that choice.

@@ -1,4 +1,4 @@
-import ./fixtures { at, desk_with, stay }
+import ./fixtures { at, desk_with, stay, taken_out }
 import ./scans { Urgency }
 
 // Describes each choice, with its chance in percent.
@@ -34,11 +34,24 @@ test "a folder that's never stamped is evidence until it's set aside" {
     == "followed 67, followed 50, followed 50"
 }
 
+test "a folder that's taken out is evidence until then, and its out is no choice" {
+  expect judged(:oldest, [stay(0, 10), taken_out(stay(1, 11)), stay(2, 12)])
+    == "followed 33, no choice"
+  expect judged(:oldest, [taken_out(stay(0, each(0, 9, 10))), stay(1, 10), stay(2, 12)])
+    == "followed 50, no choice"
+}
+
+test "one folder can be taken out as another is set aside" {
+  expect judged(:oldest, [stay(0, 99), taken_out(stay(1, 10)), stay(2, 10), stay(3, 20)])
+    == "broke 33, no choice"
+}
+
 type Minute = Int where 0 <= it <= 9
 
 test "what becomes of a folder once it's set aside changes no choice" (
   drawn: List<(Minute, Minute, Urgency)>,
   delay: Minute?,
+  is_taken_out: Bool,
 ) {
   desk =
     desk_with(drawn.map(((arrived, length, urgency)) => stay(arrived, arrived + length, urgency)))
@@ -46,7 +59,8 @@ test "what becomes of a folder once it's set aside changes no choice" (
     choice = time else continue
     var changed = copy desk.visits
     changed[index] = if delay is some(minutes) {
-      Visit { ..changed[index], until: choice + 1m * (1 + minutes) }
+      ending: journeys.Ending = if is_taken_out { :taken_out } else { :stamped }
+      Visit { ..changed[index], until: choice + 1m * (1 + minutes), ending }
     } else {
       Visit { ..changed[index], until: at(99), ending: :still_in_tray }
     }

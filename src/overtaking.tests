@@ -1,4 +1,4 @@
-import ./fixtures { at, desk_with, stay }
+import ./fixtures { at, desk_with, stay, taken_out }
 
 fn named(folder: Str, visit: Visit) -> Visit { Visit { ..visit, folder } }
 
@@ -46,4 +46,11 @@ test "the stamp on a folder that was set aside overtakes nothing" {
 test "a folder that comes back can be set aside again" {
   visits = [named("A", stay(0, 20)), stay(1, 10), named("A", stay(20, 40)), stay(21, 30)]
   expect set_aside(visits) == "A 10, A 30"
+}
+
+test "a folder is overtaken only before it's taken out, and an out overtakes nothing" {
+  lying = named("B", stay(1, 99))
+  expect set_aside([named("A", taken_out(stay(0, 11))), lying, stay(2, 10)]) == "A 10"
+  expect set_aside([named("A", taken_out(stay(0, 10))), lying, stay(2, 10)]) == "B 10"
+  expect set_aside([lying, taken_out(stay(2, 10))]) == ""
 }
