@@ -14,6 +14,7 @@ const wait_columns: List<Column> = [
   numbers("for sitting"),
   numbers("(just missed)"),
   numbers("passed over"),
+  numbers("on hold"),
 ]
 
 fn wait_cells(legs: [Leg]) -> List<Text> {
@@ -24,6 +25,7 @@ fn wait_cells(legs: [Leg]) -> List<Text> {
     wait.for_sitting,
     waits.after_just_missing(legs),
     wait.passed_over,
+    wait.on_hold,
   ].map(minutes => "{minutes}")
 }
 

@@ -40,15 +40,16 @@ test "the summary says where the time went" with scenarios {
     waiting for a sitting                  365    65%
       of that, after just missing one      110    20%
     passed over                            125    22%
+    on hold                                  0     0%
 
     The largest delays               minutes  share
     waiting for a sitting at Intake      200    36%
     waiting for a sitting at Mayor       165    29%
     passed over at Intake                125    22%
 
-    desk    habit            sittings  visits  minutes  courier  for sitting  (just missed)  passed over
-    Intake  too few choices         2       3      325        0          200            110          125
-    Mayor   too few choices         1       2      235       70          165              0            0
+    desk    habit            sittings  visits  minutes  courier  for sitting  (just missed)  passed over  on hold
+    Intake  too few choices         2       3      325        0          200            110          125        0
+    Mayor   too few choices         1       2      235       70          165              0            0        0
     """
   with_tool(() => {
     expect run_command("morning.csv") == printed(expected)
@@ -62,8 +63,8 @@ test "the summary copes with a log that has no waits" with scenarios {
     From 2027-01-04 11:40 to 2027-01-04 11:40, 0 folders waited 0 minutes in all.
     It leaves out 1 with a missed scan.
 
-    desk   habit            sittings  visits  minutes  courier  for sitting  (just missed)  passed over
-    Mayor  too few choices         1       0        0        0            0              0            0
+    desk   habit            sittings  visits  minutes  courier  for sitting  (just missed)  passed over  on hold
+    Mayor  too few choices         1       0        0        0            0              0            0        0
 
     """
   with_tool(() => {
@@ -109,6 +110,84 @@ test "both kinds of missed scan are counted and explained" with scenarios {
     expect run_command("- gaps", input: slow_courier) == printed(expected)
     expect run_command("-", input: slow_courier).stdout
       .contains("\nIt leaves out 2 with a missed scan.\n")
+  })
+}
+
+// H is held and comes back. T is taken out as K is stamped, and W is withdrawn later.
+const held = """
+  time,folder,desk,event,urgency
+  2027-01-04 08:00,H,Planning,in,
+  2027-01-04 08:10,W,Planning,in,
+  2027-01-04 08:20,K,Planning,in,
+  2027-01-04 08:30,T,Planning,in,
+  2027-01-04 10:00,K,Planning,stamp,
+  2027-01-04 10:00,T,Planning,out,
+  2027-01-04 10:05,H,Planning,out,
+  2027-01-04 11:00,K,Mayor,in,
+  2027-01-04 12:00,W,Planning,out,
+  2027-01-04 16:00,K,Mayor,stamp,
+  2027-01-06 09:05,H,Mayor,in,
+  2027-01-06 16:00,H,Mayor,stamp,
+
+  """
+
+test "a visit that ends with an out shows it, and any hold that follows" with scenarios {
+  expected = """
+    folder  desk      arrived           stamped               missed by  times passed  minutes  courier  for sitting  (just missed)  passed over  on hold
+    H       Planning  2027-01-04 08:00  out 2027-01-04 10:05                        1     2945        0          120              0            5     2820
+    H       Mayor     2027-01-06 09:05  2027-01-06 16:00                            0      415        0          415              0            0        0
+    K       Planning  2027-01-04 08:20  2027-01-04 10:00                            0      100        0          100              0            0        0
+    K       Mayor     2027-01-04 11:00  2027-01-04 16:00                            0      360       60          300              0            0        0
+    T       Planning  2027-01-04 08:30  out 2027-01-04 10:00                        0       90        0           90              0            0        0
+    W       Planning  2027-01-04 08:10  out 2027-01-04 12:00                        1      230        0          110              0          120        0
+    """
+  with_tool(() => {
+    expect run_command("- visits", input: held) == printed(expected)
+    expect cells_of("folders", held).map(row => row[2])
+      == ["2027-01-06 16:00", "2027-01-04 16:00", "out 2027-01-04 12:00", "out 2027-01-04 10:00"]
+  })
+}
+
+test "the summary counts time on hold, and no folder that's out as still in a tray" with scenarios {
+  expected = """
+    From 2027-01-04 08:00 to 2027-01-06 16:00, 4 folders waited 4,140 minutes in all.
+
+    Where the time went                minutes  share
+    with the courier                        60     1%
+    waiting for a sitting                1,135    27%
+      of that, after just missing one        0     0%
+    passed over                            125     3%
+    on hold                              2,820    68%
+
+    The largest delays                 minutes  share
+    on hold from Planning                2,820    68%
+    waiting for a sitting at Mayor         715    17%
+    waiting for a sitting at Planning      420    10%
+
+    desk      habit            sittings  visits  minutes  courier  for sitting  (just missed)  passed over  on hold
+    Mayor     too few choices         2       2      775       60          715              0            0        0
+    Planning  too few choices         1       4     3365        0          420              0          125     2820
+    """
+  with_tool(() => { expect run_command("-", input: held) == printed(expected) })
+}
+
+test "in a tie, a hold follows its desk's other delays, and comes before the next desk's"
+    with scenarios {
+  log = """
+    2027-01-04 08:00,F,A,in,
+    2027-01-04 08:00,G,A,stamp,
+    2027-01-04 08:01,H,A,stamp,
+    2027-01-04 08:11,F,A,out,
+    2027-01-04 08:21,F,B,in,
+    2027-01-04 08:31,F,B,stamp,
+    """
+  delays = """
+    passed over at A                 10    32%
+    on hold from A                   10    32%
+    waiting for a sitting at B       10    32%
+    """
+  with_tool(() => {
+    expect run_command("-", input: headings + log).stdout.contains("share\n{delays}\n\n")
   })
 }
 
@@ -226,10 +305,10 @@ test "sittings lists each sitting with its pile" with scenarios {
 
 test "folders divides each whole wait" with scenarios {
   expected = """
-    folder  last desk  stamped           minutes  courier  for sitting  (just missed)  passed over
-    F1      Mayor      2027-01-04 12:00      240       45          195              0            0
-    F2      Mayor      not yet               210       25           60              0          125
-    F3      Intake     2027-01-04 11:00      110        0          110            110            0
+    folder  last desk  stamped           minutes  courier  for sitting  (just missed)  passed over  on hold
+    F1      Mayor      2027-01-04 12:00      240       45          195              0            0        0
+    F2      Mayor      not yet               210       25           60              0          125        0
+    F3      Intake     2027-01-04 11:00      110        0          110            110            0        0
     """
   with_tool(() => {
     expect run_command("morning.csv folders") == printed(expected)
@@ -238,9 +317,9 @@ test "folders divides each whole wait" with scenarios {
 
 test "visits follows a folder from desk to desk" with scenarios {
   expected = """
-    "folder","desk","arrived","stamped","missed by","times passed","minutes","courier","for sitting","(just missed)","passed over"
-    F2,Intake,2027-01-04 08:30,2027-01-04 11:05,,2,155,0,30,0,125
-    F2,Mayor,2027-01-04 11:30,not yet,,1,55,25,30,0,0
+    "folder","desk","arrived","stamped","missed by","times passed","minutes","courier","for sitting","(just missed)","passed over","on hold"
+    F2,Intake,2027-01-04 08:30,2027-01-04 11:05,,2,155,0,30,0,125,0
+    F2,Mayor,2027-01-04 11:30,not yet,,1,55,25,30,0,0,0
     """
   with_tool(() => {
     expect run_command("morning.csv visits F2 --csv") == printed(expected)
@@ -253,9 +332,9 @@ test "visits follows a folder from desk to desk" with scenarios {
 test "the window for just missing a sitting can be set" with scenarios {
   with_tool(() => {
     expect run_command("morning.csv visits F3 --csv --missed-within 10").stdout
-      .ends_with("11:00,10,0,110,0,110,110,0\n")
+      .ends_with("11:00,10,0,110,0,110,110,0,0\n")
     expect run_command("morning.csv visits F3 --csv --missed-within 9").stdout
-      .ends_with("11:00,,0,110,0,110,0,0\n")
+      .ends_with("11:00,,0,110,0,110,0,0,0\n")
   })
 }
 
@@ -325,7 +404,7 @@ test "one held folder gives a quiet desk no habit, and keeps its whole wait" wit
 
   with_tool(() => {
     expect run_command("- visits H --csv", input: headings + rows).stdout
-      .ends_with("\nH,A,2027-01-04 08:00,2027-01-16 10:00,,12,17400,0,120,0,17280\n")
+      .ends_with("\nH,A,2027-01-04 08:00,2027-01-16 10:00,,12,17400,0,120,0,17280,0\n")
     expect_habits(rows, "too few choices", "1,0,0.5", "1,1,0.5", "0,0,0.0")
   })
 }
@@ -416,14 +495,14 @@ data Row {
   is_half_past: Bool,
   folder: Name,
   desk: Name,
-  is_stamp: Bool,
+  event: scans.Event,
   urgency: scans.Urgency?,
 }
 
 fn log_of(rows: [Row]) -> Text {
   var log = "time,folder,desk,event,urgency\n"
   for row in rows {
-    event = if row.is_stamp { "stamp" } else { "in" }
+    event = if row.event is :entry { "in" } else { row.event.name }
     urgency = row.urgency?.name else ""
     seconds = if row.is_half_past { ":30" } else { "" }
     log.add(
@@ -482,11 +561,12 @@ fn cells_of(command: Str, log: Str) -> List<List<Text>> {
   lines[1..].map(line => line.split(',').map(cell => "{cell}"))
 }
 
-// The minutes, courier, for sitting, (just missed) and passed over, added up over some rows.
+// The minutes, courier, for sitting, (just missed), passed over and on hold, added up over some
+// rows.
 fn wait_in(listed: [List<Text>]) -> List<Int> {
   List.filled_by(
-    5,
-    i => listed.sum(row => row[row.size - 5 + i].to_int() else panic("it's a number")),
+    6,
+    i => listed.sum(row => row[row.size - 6 + i].to_int() else panic("it's a number")),
   )
 }
 
@@ -510,9 +590,9 @@ test "each folder of a muddled log is printed with its whole wait, or as a gap" 
         listed[2].last_bytes(2).to_int() else panic("it's a time")
       }
 
-      [whole, courier, for_sitting, just_missed, passed_over] =
-        wait_in([listed]) else panic("it has five")
-      expect whole == last - first and courier + for_sitting + passed_over == whole
+      [whole, courier, for_sitting, just_missed, passed_over, on_hold] =
+        wait_in([listed]) else panic("it has six")
+      expect whole == last - first and courier + for_sitting + passed_over + on_hold == whole
       expect 0 <= just_missed <= for_sitting
     }
 

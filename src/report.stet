@@ -40,6 +40,7 @@ fn causes(legs: [Leg]) -> Text {
     ("waiting for a sitting", wait.for_sitting),
     ("  of that, after just missing one", waits.after_just_missing(legs)),
     ("passed over", wait.passed_over),
+    ("on hold", wait.on_hold),
   ]
 
   var listing = Table([words("Where the time went"), numbers("minutes"), numbers("share")])
@@ -57,6 +58,7 @@ fn largest_delays(found: Study, whole: Int) -> Text {
     delays.push(("with the courier to {desk}", wait.courier))
     delays.push(("waiting for a sitting at {desk}", wait.for_sitting))
     delays.push(("passed over at {desk}", wait.passed_over))
+    delays.push(("on hold from {desk}", wait.on_hold))
   }
 
   delays.retain(((_, minutes)) => minutes > 0)

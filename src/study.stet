@@ -106,12 +106,13 @@ spec fn legs_of(folder: Text, legs: [Leg]) -> [Leg] {
 }
 
 // A folder with a missed scan has no legs. Any other has one for each visit, and their parts add up
-// to its whole wait.
+// to its whole wait, with each minute between two visits put down to the right cause.
 spec fn are_legs_of(own: [Leg], journey: Journey) -> Bool {
   if journey.unpaired.size > 0 { return own.size == 0 }
 
   own.size > 0
     and own.map(leg => leg.visit) == journey.visits
+    and waits.are_linked(own)
     and own.sum(leg => minutes_of(leg.wait))
       == minutes_between(own[0].visit.arrived, own[own.size - 1].visit.until)
 }

@@ -144,7 +144,8 @@ fn Hall.sitting_ends(self, desk: Str) -> List<Int> {
 // Each minute goes to whatever the folder was waiting for as the clock turned over.
 fn model_wait(stay: Stay, hall: Hall) -> waits.Wait {
   stamps = hall.stamps(stay.desk)
-  var wait = waits.Wait { courier: 0, for_sitting: 0, passed_over: 0 }, is_passed = false
+  var wait = waits.Wait { courier: 0, for_sitting: 0, passed_over: 0, on_hold: 0 }
+  var is_passed = false
   for tick in stay.sent..(stay.stamped else hall.log_end()) {
     if tick > stay.arrived and stamps.has(tick) { is_passed = true }
     if minute_of(tick + 1) == minute_of(tick) { continue }

@@ -1,4 +1,5 @@
-// Divides each folder's wait into courier time, waiting for a sitting and being passed over.
+// Divides each folder's wait into courier time, waiting for a sitting, being passed over and being
+// on hold.
 part proofs/waits
 
 import ./clock { Minutes, minutes_between }
@@ -6,15 +7,16 @@ import ./desks { Desk }
 import ./journeys { Journey, Visit }
 
 // Each part is in minutes.
-pub data Wait { courier: Int, for_sitting: Int, passed_over: Int }
+pub data Wait { courier: Int, for_sitting: Int, passed_over: Int, on_hold: Int }
 
 pub fn Wait.whole(self) -> Int {
   claim result == minutes_of(self)
 
-  @courier + @for_sitting + @passed_over
+  @courier + @for_sitting + @passed_over + @on_hold
 }
 
-// A visit, and the trip that led to it. `times_passed` counts the stamps that others got meanwhile.
+// A visit, with the trip that led to it and any hold that followed it.
+// `times_passed` counts the stamps that others got while it was in the tray.
 // `missed_by` is in minutes, and is none unless the folder just missed a sitting.
 pub data Leg { visit: Visit, wait: Wait, times_passed: Int, missed_by: Int? }
 
@@ -27,6 +29,8 @@ spec fn Leg.has_sound_parts(self) -> Bool {
   @wait.courier >= 0
     and @wait.for_sitting >= 0
     and @wait.passed_over >= 0
+    and @wait.on_hold >= 0
+    and (@wait.on_hold == 0 or @visit.ending is :taken_out)
     and @wait.for_sitting + @wait.passed_over == minutes_between(@visit.arrived, @visit.until)
 }
 
@@ -55,7 +59,7 @@ spec fn Leg.has_near_miss_of(self, desk: Desk, window: Minutes) -> Bool {
   desk.is_missed_by(@missed_by, @visit.arrived, @wait.for_sitting, window)
 }
 
-// These minutes are among those spent waiting for a sitting, and aren't a fourth part.
+// These minutes are among those spent waiting for a sitting, and aren't a part of their own.
 pub fn after_just_missing(legs: [Leg]) -> Int {
   legs.sum(leg => if leg.missed_by is none { 0 } else { leg.wait.for_sitting })
 }
@@ -66,15 +70,38 @@ pub fn total(legs: [Leg]) -> Wait {
   // No minute moves to another cause.
   claim result.courier == legs.sum(leg => leg.wait.courier)
     and result.passed_over == legs.sum(leg => leg.wait.passed_over)
+    and result.on_hold == legs.sum(leg => leg.wait.on_hold)
 
   Wait {
     courier: legs.sum(leg => leg.wait.courier),
     for_sitting: legs.sum(leg => leg.wait.for_sitting),
     passed_over: legs.sum(leg => leg.wait.passed_over),
+    on_hold: legs.sum(leg => leg.wait.on_hold),
   }
 }
 
-pub spec fn minutes_of(wait: Wait) -> Int { wait.courier + wait.for_sitting + wait.passed_over }
+pub spec fn minutes_of(wait: Wait) -> Int {
+  wait.courier + wait.for_sitting + wait.passed_over + wait.on_hold
+}
+
+// Courier time runs from the stamp before, and there's none after an `out`. A folder is on hold
+// from an `out` until its next entry, and at no other time.
+pub spec fn are_linked(own: [Leg]) -> Bool {
+  every i, leg in own {
+    (leg.wait.courier
+        == if i == 0 or own[i - 1].visit.ending is :taken_out {
+          0
+        } else {
+          minutes_between(own[i - 1].visit.until, leg.visit.arrived)
+        })
+      and leg.wait.on_hold
+        == if leg.visit.ending is :taken_out and i + 1 < own.size {
+          minutes_between(leg.visit.until, own[i + 1].visit.arrived)
+        } else {
+          0
+        }
+  }
+}
 
 pub fn divide(journey: Journey, all_desks: Map<Text, Desk>, miss_window: Minutes) -> List<Leg> {
   require journey.is_complete() and journey.visits.size > 0
@@ -83,7 +110,10 @@ pub fn divide(journey: Journey, all_desks: Map<Text, Desk>, miss_window: Minutes
   claim result.sum(leg => minutes_of(leg.wait))
     == minutes_between(journey.visits[0].arrived, journey.visits[journey.visits.size - 1].until)
   claim every leg in result {
-    leg.wait.courier >= 0 and leg.wait.for_sitting >= 0 and leg.wait.passed_over >= 0
+    leg.wait.courier >= 0
+      and leg.wait.for_sitting >= 0
+      and leg.wait.passed_over >= 0
+      and leg.wait.on_hold >= 0
   }
 
   // Each visit has a leg, which is judged by the stamps of that visit's own desk.
@@ -92,35 +122,46 @@ pub fn divide(journey: Journey, all_desks: Map<Text, Desk>, miss_window: Minutes
     all_desks.get(leg.visit.desk) is some(desk) and leg.is_right_for(desk, miss_window)
   }
 
-  // Courier time runs from the stamp before.
-  claim every i, leg in result {
-    leg.wait.courier
-      == if i == 0 {
-        0
-      } else {
-        minutes_between(journey.visits[i - 1].until, leg.visit.arrived)
-      }
-  }
+  claim are_linked(result)
 
   // No scan shows the trip to the first tray, so that one takes no time.
   start = journey.visits[0].arrived
   var legs = List<Leg>(), sent = start
   for index, visit in journey.visits {
-    invariant sent == if index == 0 { start } else { journey.visits[index - 1].until }
+    invariant sent == if index == 0 { start } else { released_at(journey.visits, index - 1) }
     invariant legs.sum(leg => minutes_of(leg.wait)) == minutes_between(start, sent)
 
-    legs.push(divide_leg(sent, visit, all_desks[visit.desk], miss_window))
-    sent = visit.until
+    released = released_at(journey.visits, index)
+    legs.push(divide_leg(sent, visit, released, all_desks[visit.desk], miss_window))
+    sent = released
   }
 
   legs
 }
 
-// A folder waits for a sitting until the desk next stamps anything. From then until its own stamp,
-// it's being passed over.
-fn divide_leg(sent: Moment, visit: Visit, desk: Desk, miss_window: Minutes) -> Leg {
-  proved require sent <= visit.arrived
+// Returns the end of the hold that follows a visit, or the visit's own end if none does.
+fn released_at(visits: [Visit], index: Int) -> Moment {
+  visit = visits[index]
+  if visit.ending is :taken_out and visits.get(index + 1) is some(next) {
+    next.arrived
+  } else {
+    visit.until
+  }
+}
+
+// A folder waits for a sitting until the desk next stamps anything. From then until it leaves the
+// tray, it's being passed over.
+fn divide_leg(
+  sent: Moment,
+  visit: Visit,
+  released: Moment,
+  desk: Desk,
+  miss_window: Minutes,
+) -> Leg {
+  proved require sent <= visit.arrived, visit.until <= released
+  proved require released == visit.until or visit.ending is :taken_out
   claim result.visit == visit and result.wait.courier == minutes_between(sent, visit.arrived)
+  claim result.wait.on_hold == minutes_between(visit.until, released)
   claim result.is_right_for(desk, miss_window)
 
   start = desk.stamps.partition_point(stamp => stamp <= visit.arrived)
@@ -134,6 +175,7 @@ fn divide_leg(sent: Moment, visit: Visit, desk: Desk, miss_window: Minutes) -> L
     courier: minutes_between(sent, visit.arrived),
     for_sitting: minutes_between(visit.arrived, first_chance),
     passed_over: minutes_between(first_chance, visit.until),
+    on_hold: minutes_between(visit.until, released),
   }
 
   missed_by = desk.just_missed_by(visit.arrived, wait.for_sitting, miss_window)

@@ -1,4 +1,4 @@
-import ./fixtures { at, entry, stamp }
+import ./fixtures { at, entry, out, stamp }
 import ./scans { Scan }
 
 // Returns the legs of folder F.
@@ -7,8 +7,8 @@ fn legs_in(log: [Scan]) -> List<Leg> {
   divide(all[0], desks.gather(all, 30), 30)
 }
 
-fn wait(courier: Int, for_sitting: Int, passed_over: Int) -> Wait {
-  Wait { courier, for_sitting, passed_over }
+fn wait(courier: Int, for_sitting: Int, passed_over: Int, on_hold: Int = 0) -> Wait {
+  Wait { courier, for_sitting, passed_over, on_hold }
 }
 
 test "a wait is divided at the arrival, and at the desk's next stamp" {
@@ -40,6 +40,19 @@ test "a stamp at another desk doesn't pass a folder over" {
 test "an unstamped folder waits until the log ends" {
   legs = legs_in([entry(0, "F", "A"), stamp(10, "G", "A"), stamp(25, "H", "A")])
   expect (legs[0].wait, legs[0].times_passed) == (wait(0, 10, 15), 2)
+}
+
+test "a folder is on hold from an out until its next entry, if it has one" {
+  legs = legs_in([
+    entry(0, "F", "A"),
+    out(7, "F", "A"),
+    entry(20, "F", "B"),
+    stamp(25, "F", "B"),
+    entry(28, "F", "A"),
+    out(30, "F", "A"),
+    entry(99, "G", "A"),
+  ])
+  expect legs.map(leg => leg.wait) == [wait(0, 7, 0, on_hold: 13), wait(0, 5, 0), wait(3, 2, 0)]
 }
 
 test "seconds lose no minute" {

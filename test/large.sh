@@ -15,7 +15,7 @@ Treasury,no clear habit
 END
 
 "$PROGRAM" long.csv folders --csv > folders
-awk -F, 'NR > 1 && ($4 != $5 + $6 + $8 || $7 > $6) { print "wrong parts: " $0; exit 1 }' folders
+awk -F, 'NR > 1 && ($4 != $5 + $6 + $8 + $9 || $7 > $6) { print "wrong parts: " $0; exit 1 }' folders
 test "$(grep -c '^F' folders)" = "$(grep -c ',Intake,in,' long.csv)"
 
 # The table is more than a pipe holds, so head is gone before it's all written.
