@@ -7,12 +7,14 @@ import ./sittings { Sitting }
 
 // `visits` are in the order of their arrival, and then of their folders' names.
 // `stamps` also has those on folders whose entry was missed, since they show the official at work.
+// `log_end` is the time of the last scan at any desk.
 pub type Desk {
   pub readonly name: Text,
   pub readonly visits: List<Visit>,
   pub readonly stamps: List<Moment>,
   pub readonly max_pause: Minutes,
   pub readonly sittings: List<Sitting>,
+  pub readonly log_end: Moment,
 }
   where every i in 1..visits.size { visits[i - 1].arrived <= visits[i].arrived },
     every i in 1..stamps.size { stamps[i - 1] <= stamps[i] }
@@ -23,8 +25,14 @@ pub type Desk {
     }
   }
 
-pub fn Desk.new(name: Str, visits: [Visit], stamps: [Moment], max_pause: Minutes) -> Desk {
-  claim result.name == name and result.max_pause == max_pause
+pub fn Desk.new(
+  name: Str,
+  visits: [Visit],
+  stamps: [Moment],
+  max_pause: Minutes,
+  log_end: Moment,
+) -> Desk {
+  claim result.name == name and result.max_pause == max_pause and result.log_end == log_end
   claim is_permutation(result.visits, visits) and is_permutation(result.stamps, stamps)
 
   in_order = stamps.sorted()
@@ -34,6 +42,7 @@ pub fn Desk.new(name: Str, visits: [Visit], stamps: [Moment], max_pause: Minutes
     max_pause,
     sittings: sittings.find(in_order, max_pause),
     stamps: in_order,
+    log_end,
   }
 }
 
@@ -55,7 +64,7 @@ pub spec fn visits_at(desk: Text, all: [Journey]) -> [Visit] {
 }
 
 // Returns every desk that a scan names, in the order of their names.
-pub fn gather(all: [Journey], max_pause: Minutes) -> Map<Text, Desk> {
+pub fn gather(all: [Journey], max_pause: Minutes, log_end: Moment) -> Map<Text, Desk> {
   claim every journey in all {
     (every visit in journey.visits { result.has(visit.desk) })
       and every scan in journey.unpaired { result.has(scan.desk) }
@@ -65,6 +74,7 @@ pub fn gather(all: [Journey], max_pause: Minutes) -> Map<Text, Desk> {
   claim every name, desk in result {
     desk.name == name
       and desk.max_pause == max_pause
+      and desk.log_end == log_end
       and is_permutation(desk.visits, visits_at(name, all))
       and is_permutation(desk.stamps, stamps_at(name, all))
   }
@@ -89,7 +99,7 @@ pub fn gather(all: [Journey], max_pause: Minutes) -> Map<Text, Desk> {
 
   var desks = Map<Text, Desk>()
   for name in visits.keys().sorted() {
-    desks[name] = Desk(name, visits[name], stamps.get(name) else [], max_pause)
+    desks[name] = Desk(name, visits[name], stamps.get(name) else [], max_pause, log_end)
   }
 
   desks
@@ -170,7 +180,7 @@ spec fn Desk.is_near_miss(
   sittings.is_last_before_pause(stamp, arrived, @stamps, @max_pause)
     and late <= window
     and late < waited
-    and late + waited > @max_pause
+    and minutes_between(stamp, @log_end) > @max_pause
 }
 
 // Whether `missed_by` reports only a near miss, and reports it if there was one.
@@ -204,7 +214,7 @@ pub fn Desk.just_missed_by(self, arrived: Moment, waited: Int, window: Minutes) 
   proof sittings.latest_ends_before_pause(@sittings, begun - 1, arrived, @stamps, @max_pause)
 
   // If the log stops before the pause is a long one, the official may still be at work.
-  has_ended = latest.last <= arrived and late + waited > @max_pause
+  has_ended = latest.last <= arrived and minutes_between(latest.last, @log_end) > @max_pause
   if has_ended and late <= window and late < waited { late } else { none }
 }
 

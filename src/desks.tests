@@ -1,7 +1,10 @@
-import ./fixtures { at, entry, out, stamp }
+import ./fixtures { at, entry, log_end, out, stamp }
+import ./scans { Scan }
+
+fn desks_in(log: [Scan]) -> Map<Text, Desk> { gather(journeys.rebuild(log), 30, log_end) }
 
 test "a pile holds the folders that are in and not yet stamped, oldest first" {
-  desks = gather(journeys.rebuild([entry(0, "G", "A"), entry(5, "F", "A"), stamp(9, "G", "A")]), 30)
+  desks = desks_in([entry(0, "G", "A"), entry(5, "F", "A"), stamp(9, "G", "A")])
   piles = [-1, 0, 5, 9, 99].map(
     minute => desks["A"].pile_at(at(minute)).map(visit => visit.folder).join(" ")
   )
@@ -9,11 +12,11 @@ test "a pile holds the folders that are in and not yet stamped, oldest first" {
 }
 
 test "a desk keeps a stamp whose entry was missed, but no folder whose stamp was" {
-  desks = gather(journeys.rebuild([entry(0, "F", "B"), stamp(5, "F", "A")]), 30)
+  desks = desks_in([entry(0, "F", "B"), stamp(5, "F", "A")])
   lone = Sitting { first: at(5), last: at(5), stamps: 1 }
   expect desks.values() == [
-    Desk { name: "A", visits: [], stamps: [at(5)], max_pause: 30, sittings: [lone] },
-    Desk { name: "B", visits: [], stamps: [], max_pause: 30, sittings: [] },
+    Desk { name: "A", visits: [], stamps: [at(5)], max_pause: 30, sittings: [lone], log_end },
+    Desk { name: "B", visits: [], stamps: [], max_pause: 30, sittings: [], log_end },
   ]
 }
 
@@ -27,18 +30,18 @@ test "a pile is measured before and after each sitting" {
     stamp(13, "H", "A"),
     stamp(99, "G", "A"),
   ]
-  expect gather(journeys.rebuild(log), 30)["A"].pile_sizes()
+  expect desks_in(log)["A"].pile_sizes()
     == [PileSizes { before: 2, after: 1 }, PileSizes { before: 1, after: 0 }]
 }
 
 test "a folder that's taken out leaves the pile, and makes no sitting" {
   log = [entry(0, "F", "A"), entry(1, "G", "A"), out(9, "F", "A"), out(50, "never in", "A")]
-  desk = gather(journeys.rebuild(log), 30)["A"]
+  desk = desks_in(log)["A"]
   expect [8, 9].map(minute => desk.pile_at(at(minute)).size) == [2, 1]
   expect desk.sittings == []
 }
 
-fn stamping_at(minutes: [Int]) -> Desk { Desk("A", [], minutes.map(at), 30) }
+fn stamping_at(minutes: [Int]) -> Desk { Desk("A", [], minutes.map(at), 30, log_end) }
 
 test "a sitting is just missed only in the window after its last stamp" {
   desk = stamping_at([100, 120, 900])

@@ -24,6 +24,15 @@ pub fn stay(arrived: Int, stamped: Int, urgency: Urgency = :normal, desk: Str = 
 
 pub fn taken_out(visit: Visit) -> Visit { Visit { ..visit, ending: :taken_out } }
 
+// It's later than any scan in a test.
+pub const log_end = at(999_999)
+
 pub fn desk_with(visits: [Visit]) -> Desk {
-  Desk("A", visits, visits.filter(visit => visit.is_stamped()).map(visit => visit.until), 30)
+  Desk(
+    "A",
+    visits,
+    visits.filter(visit => visit.is_stamped()).map(visit => visit.until),
+    30,
+    log_end,
+  )
 }

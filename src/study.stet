@@ -22,7 +22,7 @@ pub type Study {
   pub readonly incomplete: List<Journey>,
 }
   claim every name, desk in @desks {
-    desk.name == name and desk.max_pause == @thresholds.max_pause
+    desk.name == name and desk.max_pause == @thresholds.max_pause and @period?.end == desk.log_end
   }
   claim every journey in @incomplete { journey.unpaired.size > 0 }
   claim are_grouped(@legs)
@@ -60,9 +60,11 @@ pub fn Study.new(log: [Scan], thresholds: Thresholds) -> Study {
       and is_permutation(desk.visits, desks.visits_at(name, journeys.rebuild(log)))
   }
 
+  period = period_of(log)
+    else return Study { thresholds, period: none, desks: Map(), legs: [], incomplete: [] }
   all = journeys.rebuild(log)
   spec rebuilt = all
-  all_desks = desks.gather(all, thresholds.max_pause)
+  all_desks = desks.gather(all, thresholds.max_pause, period.end)
   var legs = List<Leg>(), incomplete = List<Journey>()
   for index, journey in take all {
     invariant identical(incomplete, rebuilt[..index].filter(done => done.unpaired.size > 0))
@@ -92,7 +94,7 @@ pub fn Study.new(log: [Scan], thresholds: Thresholds) -> Study {
     }
   }
 
-  Study { thresholds, period: period_of(log), desks: all_desks, legs, incomplete }
+  Study { thresholds, period, desks: all_desks, legs, incomplete }
 }
 
 // Whether a scan belongs to a visit that's counted, or its folder is listed as left out.

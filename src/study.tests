@@ -11,51 +11,66 @@ const ticks_per_minute = 3
 fn moment(tick: Int) -> Moment { Moment.from_seconds(tick * 60 / ticks_per_minute) }
 fn minute_of(tick: Int) -> Int { tick / ticks_per_minute }
 
-// Its times are ticks. `missed` is a scan that wasn't made, and `repeats` were made a second time.
+// Its times are ticks. It ends with `exit`, a stamp or an out, if the folder leaves at all. `sent`
+// is when a courier took it, and `back` is when it returned from being out.
+// `missed` is a scan that wasn't made, and `repeats` were made a second time.
 data Stay {
   folder: Text,
   desk: Text,
   urgency: Urgency,
   sent: Int,
   arrived: Int,
-  stamped: Int?,
+  left_at: Int?,
+  exit: Event,
+  back: Int? = none,
   missed: Event? = none,
   repeats: List<(Event, Int)> = [],
 }
 
+fn Stay.seen_exit(self) -> Int? {
+  if @missed == @exit { none } else { @left_at }
+}
+
 fn Stay.seen_stamp(self) -> Int? {
-  if @missed is some(:stamp) { none } else { @stamped }
+  if @exit is :stamp { @seen_exit() } else { none }
 }
 
 data Hall { stays: List<Stay>, max_pause: Int, miss_window: Int }
 
 // The times are close together, so that many of them tie, and in half of the halls they're whole
-// minutes. Half have scanners that never slip.
+// minutes. Half have scanners that never slip, and half never take a folder out.
 fn invent_hall(edit rng: random.Rng) -> Hall {
   stride = if rng.below(2) == 0 { ticks_per_minute } else { 1 }
   has_slips = rng.below(2) == 0
+  has_outs = rng.below(2) == 0
   var stays = List<Stay>()
   for number in 0..1 + rng.below(10) {
-    var route = invent_route("F{number}", stride, edit rng)
-    if has_slips { add_slips(edit route, edit rng) }
+    var route = invent_route("F{number}", stride, has_outs, edit rng)
+    if has_slips { add_slips(edit route, has_outs, edit rng) }
     stays += route
   }
 
   Hall { stays, max_pause: rng.below(5), miss_window: rng.below(7) }
 }
 
-// Only a folder's last stay is unstamped, and its trips take some time, since otherwise the scans
+// Only a folder's last stay has no exit, and its trips take some time, since otherwise the scans
 // may not tell its route.
-fn invent_route(folder: Str, stride: Int, edit rng: random.Rng) -> List<Stay> {
+fn invent_route(folder: Str, stride: Int, has_outs: Bool, edit rng: random.Rng) -> List<Stay> {
   steps_per_minute = ticks_per_minute / stride
   urgency = Urgency.all[rng.below(4)]
   var route = List<Stay>(), sent = stride * rng.below(20 * steps_per_minute)
   for step in 0..1 + rng.below(3) {
     arrived = if step == 0 { sent } else { sent + stride * (1 + rng.below(4 * steps_per_minute)) }
     length = stride * rng.below(15 * steps_per_minute)
-    stamped: Int? = if rng.below(8) == 0 { none } else { arrived + length }
-    route.push(Stay { folder, desk: "D{rng.below(2)}", urgency, sent, arrived, stamped })
-    sent = stamped else break
+    left_at: Int? = if rng.below(8) == 0 { none } else { arrived + length }
+    exit: Event = if has_outs and rng.below(3) == 0 { :out } else { :stamp }
+    if edit route.last() is some(before) and before.exit is :out {
+      before.back = arrived
+      sent = arrived
+    }
+
+    route.push(Stay { folder, desk: "D{rng.below(2)}", urgency, sent, arrived, left_at, exit })
+    sent = left_at else break
   }
 
   route
@@ -63,26 +78,27 @@ fn invent_route(folder: Str, stride: Int, edit rng: random.Rng) -> List<Stay> {
 
 // A scan is only missed where the folder changes desks. Between two stays at one desk, the log
 // would be that of a single stay with a double scan.
-fn add_slips(edit route: List<Stay>, edit rng: random.Rng) {
+fn add_slips(edit route: List<Stay>, has_outs: Bool, edit rng: random.Rng) {
   for i in 0..route.size {
     is_from_elsewhere = i == 0 or route[i - 1].desk != route[i].desk
     is_sent_elsewhere = i + 1 < route.size and route[i + 1].desk != route[i].desk
     next_arrival = route.get(i + 1)?.arrived
     edit stay = route[i]
     match rng.below(8) {
-      0 if is_from_elsewhere and stay.stamped is not none => stay.missed = :entry
-      1 if is_sent_elsewhere => stay.missed = :stamp
+      0 if is_from_elsewhere and stay.left_at is not none => stay.missed = :entry
+      1 if is_sent_elsewhere => stay.missed = stay.exit
       else => {}
     }
 
     if stay.missed is not some(:entry) and rng.below(3) == 0 {
-      length = (stay.stamped else stay.arrived + 30) - stay.arrived
+      length = (stay.left_at else stay.arrived + 30) - stay.arrived
       stay.repeats.push((:entry, stay.arrived + rng.below(max(length, 1))))
     }
 
-    if stay.seen_stamp() is some(tick) and rng.below(3) == 0 {
+    if stay.seen_exit() is some(tick) and rng.below(3) == 0 {
       too_late = next_arrival else tick + 5 * ticks_per_minute + 1
-      stay.repeats.push((:stamp, tick + rng.below(too_late - tick)))
+      event: Event = if has_outs and rng.below(2) == 0 { :out } else { stay.exit }
+      stay.repeats.push((event, tick + rng.below(too_late - tick)))
     }
   }
 }
@@ -90,7 +106,7 @@ fn add_slips(edit route: List<Stay>, edit rng: random.Rng) {
 fn Stay.scans_made(self) -> List<(Event, Int)> {
   var made = copy @repeats
   if @missed is not some(:entry) { made.push((:entry, @arrived)) }
-  if @seen_stamp() is some(tick) { made.push((:stamp, tick)) }
+  if @seen_exit() is some(tick) { made.push((@exit, tick)) }
   made
 }
 
@@ -146,12 +162,14 @@ fn model_wait(stay: Stay, hall: Hall) -> waits.Wait {
   stamps = hall.stamps(stay.desk)
   var wait = waits.Wait { courier: 0, for_sitting: 0, passed_over: 0, on_hold: 0 }
   var is_passed = false
-  for tick in stay.sent..(stay.stamped else hall.log_end()) {
+  for tick in stay.sent..(stay.back else stay.left_at else hall.log_end()) {
     if tick > stay.arrived and stamps.has(tick) { is_passed = true }
     if minute_of(tick + 1) == minute_of(tick) { continue }
 
     if tick < stay.arrived {
       wait.courier += 1
+    } else if stay.left_at is some(left) and tick >= left {
+      wait.on_hold += 1
     } else if is_passed {
       wait.passed_over += 1
     } else {
@@ -167,7 +185,7 @@ fn model_times_passed(stay: Stay, hall: Hall) -> Int {
     other.folder != stay.folder
       and other.desk == stay.desk
       and other.seen_stamp() is some(tick)
-      and stay.arrived < tick < (stay.stamped else Int.max_value())
+      and stay.arrived < tick < (stay.left_at else Int.max_value())
   })
 }
 
@@ -192,8 +210,8 @@ fn prefers(habit: Habit, one: Stay, other: Stay) -> Bool {
 fn model_choices(hall: Hall, desk: Str, habit: Habit) -> (Int, Int) {
   var counted = hall.piled_stays(desk), real = 0, followed = 0
   for tick in 0..=hall.log_end() {
-    taken = counted.filter(stay => stay.stamped == tick)
-    left = counted.filter(stay => stay.arrived < tick < (stay.stamped else Int.max_value()))
+    taken = counted.filter(stay => stay.seen_stamp() == tick)
+    left = counted.filter(stay => stay.arrived < tick < (stay.left_at else Int.max_value()))
     if taken.is_empty() or left.is_empty() { continue }
 
     pile = taken + left
@@ -220,7 +238,7 @@ fn model_pile(hall: Hall, desk: Str, until: Int) -> List<Text> {
   for tick in 0..=until {
     for stay in here {
       if stay.arrived == tick { pile.push(stay.folder) }
-      if stay.stamped == tick { pile.retain(folder => folder != stay.folder) }
+      if stay.left_at == tick { pile.retain(folder => folder != stay.folder) }
     }
   }
 
@@ -247,7 +265,7 @@ test "every missed scan is reported, and no double scan is" (seed: u32) {
   })
 
   expect reported == hall.stays.filter_map(stay => match try stay.missed {
-    :entry => (stay.folder, stay.desk, Event.stamp, moment(try stay.stamped))
+    :entry => (stay.folder, stay.desk, stay.exit, moment(try stay.left_at))
     :stamp | :out => (stay.folder, stay.desk, Event.entry, moment(stay.arrived))
   })
 }

@@ -4,7 +4,8 @@ import ./scans { Scan }
 // Returns the legs of folder F.
 fn legs_in(log: [Scan]) -> List<Leg> {
   all = journeys.rebuild(log)
-  divide(all[0], desks.gather(all, 30), 30)
+  log_end = log.map(scan => scan.time).max() else panic("F is scanned")
+  divide(all[0], desks.gather(all, 30, log_end), 30)
 }
 
 fn wait(courier: Int, for_sitting: Int, passed_over: Int, on_hold: Int = 0) -> Wait {
@@ -78,4 +79,11 @@ test "a sitting isn't missed until the log shows that it's over" {
   log = [entry(0, "G", "A"), stamp(60, "G", "A"), entry(62, "F", "A")]
   expect legs_in(log + [entry(90, "H", "B")])[0].missed_by is none
   expect legs_in(log + [entry(91, "H", "B")])[0].missed_by == 2
+}
+
+test "a folder that's soon taken out has still just missed a sitting that's over" {
+  log = [entry(0, "G", "A"), stamp(60, "G", "A"), entry(65, "F", "A")]
+  expect legs_in(log + [out(71, "F", "A"), entry(91, "H", "B")])[0].missed_by == 5
+  expect legs_in(log + [out(71, "F", "A"), entry(90, "H", "B")])[0].missed_by is none
+  expect legs_in(log + [out(70, "F", "A"), entry(91, "H", "B")])[0].missed_by is none
 }
