@@ -158,6 +158,25 @@ pub fn trays(found: Study, time: Moment, local: Zone) -> Table {
   listing
 }
 
+// The longest in its tray comes first.
+pub fn stuck(found: Study, local: Zone) -> Table {
+  var listing =
+    Table(["folder", "desk", "arrived"].map(words) + ["sittings", "minutes"].map(numbers))
+  for one in found.stuck.sorted_by(one => (-minutes_in_tray(one.visit), one.visit.folder[..])) {
+    listing.add([
+      one.visit.folder,
+      one.visit.desk,
+      clock.show(one.visit.arrived, local),
+      "{one.sittings}",
+      "{minutes_in_tray(one.visit)}",
+    ])
+  }
+
+  listing
+}
+
+fn minutes_in_tray(visit: Visit) -> Int { minutes_between(visit.arrived, visit.until) }
+
 pub fn gaps(found: Study, local: Zone) -> Table {
   // Every folder that's left out of the waits is named here.
   claim every journey in found.incomplete {

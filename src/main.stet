@@ -9,6 +9,7 @@ import ./habits { MinChoices }
 import ./listings
 import ./report
 import ./scans
+import ./stuck { MinSittings }
 import ./study { Study, Thresholds }
 import ./tables { Table }
 import ./waits { Leg }
@@ -23,6 +24,7 @@ data Options {
   pause: Minutes = 30,           // the longest pause within one sitting
   missed_within: Minutes = 30,   // how soon after a sitting counts as just missing it
   min_choices: MinChoices = 10,  // the fewest real choices on which a habit is named
+  stuck_after: MinSittings = 3,  // the fewest sittings that leave a stuck folder for later ones
   csv: Bool,                     // print the command's table as CSV
   command: Command?,
 } where not csv or command is not none, "--csv needs a command, such as desks"
@@ -35,6 +37,7 @@ type Command =
   | sittings(desk: Text?)  // list the sittings of every desk, or of one
   | trays(time: Text)      // list every pile as it stood at a time
   | gaps                   // list the scans whose other half was missed
+  | stuck                  // list the folders that may be stuck in a tray
 
 Options is cli.Cli {
   file as "SCANS",
@@ -42,6 +45,7 @@ Options is cli.Cli {
   pause as "--pause MINUTES",
   missed_within as "--missed-within MINUTES",
   min_choices as "--min-choices N",
+  stuck_after as "--stuck-after N",
   command as "COMMAND"
 }
 
@@ -93,6 +97,7 @@ fn table_for(command: Command, found: Study, local: Zone) -> Table {
     }
     :trays(text) => listings.trays(found, read_time(text, local), local)
     :gaps => listings.gaps(found, local)
+    :stuck => listings.stuck(found, local)
   }
 }
 
@@ -171,6 +176,7 @@ fn run(options: Options) -> u8 {
     max_pause: options.pause,
     miss_window: options.missed_within,
     min_choices: options.min_choices,
+    stuck_after: options.stuck_after,
   }
 
   present(options, Study(read_log(options.file, local), thresholds), local)

@@ -438,6 +438,59 @@ test "a folder that's stamped with one that was set aside is judged without it" 
   with_tool(() => expect_habits(rows, "too few choices", "2,0,0.5", "2,2,0.5", "0,0,0.0"))
 }
 
+// The Mayor stamps later arrivals ahead of L and M. Planning just has a backlog.
+const lying = """
+  time,folder,desk,event,urgency
+  2027-01-04 05:00,L,Intake,in,
+  2027-01-04 07:30,L,Intake,stamp,
+  2027-01-04 08:00,L,Mayor,in,
+  2027-01-04 09:00,F1,Mayor,in,
+  2027-01-04 09:10,F2,Mayor,in,
+  2027-01-04 16:00,F1,Mayor,stamp,
+  2027-01-04 16:05,F2,Mayor,stamp,
+  2027-01-05 08:00,M,Mayor,in,
+  2027-01-05 09:00,F3,Mayor,in,
+  2027-01-05 16:00,F3,Mayor,stamp,
+  2027-01-06 09:00,F4,Mayor,in,
+  2027-01-06 16:00,F4,Mayor,stamp,
+  2027-01-04 08:01,B1,Planning,in,
+  2027-01-04 08:02,B2,Planning,in,
+  2027-01-04 08:03,B3,Planning,in,
+  2027-01-04 08:04,B4,Planning,in,
+  2027-01-04 11:00,B1,Planning,stamp,
+  2027-01-05 11:00,B2,Planning,stamp,
+  2027-01-06 11:00,B3,Planning,stamp,
+
+  """
+
+test "stuck lists the folders that enough sittings left for later arrivals" with scenarios {
+  expected = """
+    folder  desk   arrived           sittings  minutes
+    L       Mayor  2027-01-04 08:00         3     3360
+    M       Mayor  2027-01-05 08:00         2     1920
+    """
+  with_tool(() => {
+    expect run_command("- stuck --stuck-after 2", input: lying) == printed(expected)
+    expect run_command("- stuck --stuck-after 4", input: lying)
+      == printed("folder  desk  arrived  sittings  minutes")
+    expect run_command("- stuck --stuck-after 0", input: lying).exit_code == 2
+
+    with_offsets = lying.replace(",L,", "Z,L,")
+    expect run_command("- stuck --csv --zone Europe/Berlin", input: with_offsets)
+      == printed("folder,desk,arrived,sittings,minutes\nL,Mayor,2027-01-04 09:00,3,3300")
+  })
+}
+
+test "the folder that has lain longest comes first, and ties go by name" with scenarios {
+  rows = visit_rows("A", "04 08:01", none)
+    + visit_rows("B", "04 08:00:59", none)
+    + visit_rows("C", "04 08:00:01", none)
+    + visit_rows("F", "04 09:00", "04 10:00")
+  with_tool(() => {
+    expect cells_of("stuck --stuck-after 1", headings + rows).map(row => row[0]) == ["B", "C", "A"]
+  })
+}
+
 test "gaps lists the missed scans, and other commands warn of them" with scenarios {
   expected = """
     folder,desk,time,problem
@@ -454,6 +507,7 @@ test "gaps lists the missed scans, and other commands warn of them" with scenari
       "habits",
       "sittings",
       "trays 2027-01-04T10:00",
+      "stuck",
     ] {
       expect run_command("- {command}", input: morning + stray_stamp).stderr == one_left_out
     }
@@ -524,6 +578,7 @@ test "every command copes with a muddled log, in either order" (rows: List<Row>,
     "sittings",
     "gaps",
     "trays 2027-01-04T09:05",
+    "stuck --stuck-after 1",
   ]
   arguments = "- --pause 1 {commands[Int(pick) % commands.size]}"
   with_tool(() => {

@@ -6,9 +6,15 @@ import ./desks { Desk }
 import ./habits { MinChoices }
 import ./journeys { Journey }
 import ./scans { Scan }
+import ./stuck { MinSittings, Stuck }
 import ./waits { Leg, minutes_of, sits_through }
 
-pub data Thresholds { max_pause: Minutes, miss_window: Minutes, min_choices: MinChoices }
+pub data Thresholds {
+  max_pause: Minutes,
+  miss_window: Minutes,
+  min_choices: MinChoices,
+  stuck_after: MinSittings,
+}
 
 // From the first scan to the last.
 pub data Period { start: Moment, end: Moment }
@@ -20,6 +26,7 @@ pub type Study {
   pub readonly desks: Map<Text, Desk>,
   pub readonly legs: List<Leg>,
   pub readonly incomplete: List<Journey>,
+  pub readonly stuck: List<Stuck>,
 }
   claim every name, desk in @desks {
     desk.name == name and desk.max_pause == @thresholds.max_pause and @period?.end == desk.log_end
@@ -60,8 +67,15 @@ pub fn Study.new(log: [Scan], thresholds: Thresholds) -> Study {
       and is_permutation(desk.visits, desks.visits_at(name, journeys.rebuild(log)))
   }
 
-  period = period_of(log)
-    else return Study { thresholds, period: none, desks: Map(), legs: [], incomplete: [] }
+  period = period_of(log) else return Study {
+    thresholds,
+    period: none,
+    desks: Map(),
+    legs: [],
+    incomplete: [],
+    stuck: [],
+  }
+
   all = journeys.rebuild(log)
   spec rebuilt = all
   all_desks = desks.gather(all, thresholds.max_pause, period.end)
@@ -94,7 +108,8 @@ pub fn Study.new(log: [Scan], thresholds: Thresholds) -> Study {
     }
   }
 
-  Study { thresholds, period, desks: all_desks, legs, incomplete }
+  lying = stuck.find(legs, all_desks, thresholds.stuck_after)
+  Study { thresholds, period, desks: all_desks, legs, incomplete, stuck: lying }
 }
 
 // Whether a scan belongs to a visit that's counted, or its folder is listed as left out.

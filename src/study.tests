@@ -35,7 +35,7 @@ fn Stay.seen_stamp(self) -> Int? {
   if @exit is :stamp { @seen_exit() } else { none }
 }
 
-data Hall { stays: List<Stay>, max_pause: Int, miss_window: Int }
+data Hall { stays: List<Stay>, max_pause: Int, miss_window: Int, stuck_after: Int }
 
 // The times are close together, so that many of them tie, and in half of the halls they're whole
 // minutes. Half have scanners that never slip, and half never take a folder out.
@@ -50,7 +50,7 @@ fn invent_hall(edit rng: random.Rng) -> Hall {
     stays += route
   }
 
-  Hall { stays, max_pause: rng.below(5), miss_window: rng.below(7) }
+  Hall { stays, max_pause: rng.below(5), miss_window: rng.below(7), stuck_after: 1 + rng.below(3) }
 }
 
 // Only a folder's last stay has no exit, and its trips take some time, since otherwise the scans
@@ -125,6 +125,7 @@ fn studied_hall(seed: u32) -> (Hall, Study) {
     max_pause: hall.max_pause,
     miss_window: hall.miss_window,
     min_choices: 1,
+    stuck_after: hall.stuck_after,
   }
 
   (hall, Study(log, thresholds))
@@ -245,6 +246,20 @@ fn model_pile(hall: Hall, desk: Str, until: Int) -> List<Text> {
   pile
 }
 
+// Returns the sittings that count, or none if the folder isn't stuck.
+fn model_stuck(stay: Stay, hall: Hall) -> Int? {
+  if stay.left_at is not none { return none }
+
+  ends = hall.sitting_ends(stay.desk)
+  later = hall.piled_stays(stay.desk).filter(other => prefers(:newest, other, stay))
+  ahead = Set.of(later.filter_map(other => {
+    tick = try other.seen_stamp()
+    ends.find_where(end => tick <= end)
+  }))
+
+  if ahead.size >= hall.stuck_after { ahead.size } else { none }
+}
+
 test "every wait matches the model's" (seed: u32) {
   (hall, found) = studied_hall(seed)
   expect found.legs.map(leg => (leg.visit.folder, leg.wait, leg.times_passed, leg.missed_by))
@@ -303,4 +318,11 @@ test "every pile matches the model's" (seed: u32) {
       expect desk.pile_at(moment(tick)).map(visit => visit.folder) == model_pile(hall, name, tick)
     }
   }
+}
+
+test "the stuck folders match the model's" (seed: u32) {
+  (hall, found) = studied_hall(seed)
+  expect found.stuck.map(one => (one.visit.folder, one.visit.desk, one.sittings))
+    == hall.counted_stays()
+      .filter_map(stay => (stay.folder, stay.desk, try model_stuck(stay, hall)))
 }
