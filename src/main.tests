@@ -491,6 +491,40 @@ test "the folder that has lain longest comes first, and ties go by name" with sc
   })
 }
 
+test "the summary says how much of the time is that of stuck folders" with scenarios {
+  expected = """
+    From 2027-01-04 05:00 to 2027-01-06 16:00, 10 folders waited 15,345 minutes in all.
+    That includes 3 still in a tray, counted up to the last scan.
+    Of those, 1 may be stuck, with 23% of all the minutes: see stuck.
+
+    Where the time went                minutes  share
+    with the courier                        30     0%
+    waiting for a sitting                3,490    23%
+      of that, after just missing one        0     0%
+    passed over                         11,825    77%
+    on hold                                  0     0%
+
+    The largest delays              minutes  share
+    passed over at Planning           7,500    49%
+    passed over at Mayor              4,325    28%
+    waiting for a sitting at Mayor    2,630    17%
+
+    desk      habit            sittings  visits  minutes  courier  for sitting  (just missed)  passed over  on hold
+    Intake    too few choices         1       1      150        0          150              0            0        0
+    Mayor     too few choices         3       6     6985       30         2630              0         4325        0
+    Planning  too few choices         3       4     8210        0          710              0         7500        0
+    """
+  opening_end = """
+    Of those, 2 may be stuck, with 36% of all the minutes: see stuck.
+    It leaves out 1 with a missed scan.
+    """
+  with_tool(() => {
+    expect run_command("-", input: lying) == printed(expected)
+    expect run_command("- --stuck-after 2", input: lying + stray_stamp).stdout
+      .contains("last scan.\n{opening_end}\n\n")
+  })
+}
+
 test "gaps lists the missed scans, and other commands warn of them" with scenarios {
   expected = """
     folder,desk,time,problem

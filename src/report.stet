@@ -20,6 +20,13 @@ pub fn summary(found: Study, local: Zone) -> Text {
     opening.add("That includes {waiting} still in a tray, counted up to the last scan.\n")
   }
 
+  if not found.stuck.is_empty() {
+    of_all = share(stuck_minutes(found), whole)
+    opening.add(
+      "Of those, {found.stuck.size} may be stuck, with {of_all} of all the minutes: see stuck.\n"
+    )
+  }
+
   if not found.incomplete.is_empty() {
     opening.add("It leaves out {found.incomplete.size} with a missed scan.\n")
   }
@@ -31,6 +38,12 @@ pub fn summary(found: Study, local: Zone) -> Text {
 
   sections.push(listings.desks(found).to_text())
   sections.join("\n")
+}
+
+// The whole waits of the stuck folders, at every desk.
+fn stuck_minutes(found: Study) -> Int {
+  folders = found.stuck_folders()
+  waits.total(found.legs.filter(leg => folders.has(leg.visit.folder))).whole()
 }
 
 fn causes(legs: [Leg]) -> Text {

@@ -153,6 +153,8 @@ fn period_of(log: [Scan]) -> Period? {
   Period { start: try times.min(), end: try times.max() }
 }
 
+pub fn Study.stuck_folders(self) -> Set<Text> { Set.of(@stuck.map(one => one.visit.folder)) }
+
 // Every desk has an entry, even if all of its folders were left out.
 pub fn Study.legs_by_desk(self) -> Map<Text, List<Leg>> {
   claim every name, _ in @desks { result.has(name) }
