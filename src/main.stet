@@ -25,6 +25,7 @@ data Options {
   missed_within: Minutes = 30,   // how soon after a sitting counts as just missing it
   min_choices: MinChoices = 10,  // the fewest real choices on which a habit is named
   stuck_after: MinSittings = 3,  // the fewest sittings that leave a stuck folder for later ones
+  skip_stuck: Bool,              // leave the folders that may be stuck out of the waits
   csv: Bool,                     // print the command's table as CSV
   command: Command?,
 } where not csv or command is not none, "--csv needs a command, such as desks"
@@ -74,6 +75,10 @@ fn read_time(text: Str, local: Zone) -> Moment {
 fn legs_of(folder: Str, found: Study) -> List<Leg> {
   if found.incomplete.any(journey => journey.folder == folder) {
     fail bad_scans("the wait of \"{folder}\" can't be divided, since a scan was missed: see gaps")
+  }
+
+  if found.skipped.has(folder) {
+    fail bad_scans("the wait of \"{folder}\" is left out, since it may be stuck: see stuck")
   }
 
   legs = found.legs.filter(leg => leg.visit.folder == folder)
@@ -127,6 +132,15 @@ fn gap_warning(left_out: Int) -> Text {
   "piles: the waits leave out {folders} with a missed scan: see gaps"
 }
 
+fn warn_of_skipped(found: Study) {
+  if not found.skipped.is_empty() { io.print_error(stuck_warning(found.skipped.size)) }
+}
+
+fn stuck_warning(left_out: Int) -> Text {
+  folders = left_out.with_noun("folder", "folders")
+  "piles: the waits leave out {folders} that may be stuck: see stuck"
+}
+
 // Returns a warning if the piles are asked for at a time after the last scan.
 fn end_warning(options: Options, found: Study, local: Zone) -> Text? {
   claim if succeeds {
@@ -165,6 +179,7 @@ fn present(options: Options, found: Study, local: Zone) -> u8 {
   of_end = end_warning(options, found, local)
   exit_code = print_output(output_for(options, found, local))
   if options.command is not some(:gaps) { warn_of_gaps(found) }
+  if options.command is not some(:stuck) { warn_of_skipped(found) }
   if of_end is some(warning) { io.print_error(warning) }
   exit_code
 }
@@ -179,7 +194,9 @@ fn run(options: Options) -> u8 {
     stuck_after: options.stuck_after,
   }
 
-  present(options, Study(read_log(options.file, local), thresholds), local)
+  var found = Study(read_log(options.file, local), thresholds)
+  if options.skip_stuck { found.skip_stuck() }
+  present(options, found, local)
 }
 
 fn main() -> u8 {

@@ -525,6 +525,72 @@ test "the summary says how much of the time is that of stuck folders" with scena
   })
 }
 
+const one_skipped = "piles: the waits leave out 1 folder that may be stuck: see stuck\n"
+
+test "stuck folders can be left out of the waits" with scenarios {
+  expected = """
+    From 2027-01-04 05:00 to 2027-01-06 16:00, 9 folders waited 11,805 minutes in all.
+    That includes 2 still in a tray, counted up to the last scan.
+    It leaves out 1 that may be stuck.
+
+    Where the time went                minutes  share
+    with the courier                         0     0%
+    waiting for a sitting                2,860    24%
+      of that, after just missing one        0     0%
+    passed over                          8,945    76%
+    on hold                                  0     0%
+
+    The largest delays              minutes  share
+    passed over at Planning           7,500    64%
+    waiting for a sitting at Mayor    2,150    18%
+    passed over at Mayor              1,445    12%
+
+    desk      habit            sittings  visits  minutes  courier  for sitting  (just missed)  passed over  on hold
+    Intake    too few choices         1       0        0        0            0              0            0        0
+    Mayor     too few choices         3       5     3595        0         2150              0         1445        0
+    Planning  too few choices         3       4     8210        0          710              0         7500        0
+    """
+  opening_end = """
+    That includes 1 still in a tray, counted up to the last scan.
+    It leaves out 1 with a missed scan.
+    It leaves out 2 that may be stuck.
+    """
+  with_tool(() => {
+    expect run_command("- --skip-stuck", input: lying)
+      == CommandResult { ..printed(expected), stderr: one_skipped }
+
+    ran = run_command("- --skip-stuck --stuck-after 2", input: lying + stray_stamp)
+    expect ran.stdout.contains("in all.\n{opening_end}\n\n")
+    expect ran.stderr == one_left_out + one_skipped.replace("1 folder", "2 folders")
+    expect run_command("morning.csv --skip-stuck") == run_command("morning.csv")
+  })
+}
+
+test "a skipped folder has no visits to show" with scenarios {
+  with_tool(() => {
+    expect run_command("- visits L --skip-stuck", input: lying)
+      == refused(1, `the wait of "L" is left out, since it may be stuck: see stuck`)
+    expect run_command("- visits L", input: lying).exit_code == 0
+  })
+}
+
+fn warnings(command: Str) -> Text {
+  run_command("- {command} --skip-stuck", input: lying + stray_stamp).stderr
+}
+
+test "every command but stuck warns of skipped folders, between its other warnings" with scenarios {
+  with_tool(() => {
+    for command in ["desks", "folders --csv", "visits", "visits M", "habits", "sittings"] {
+      expect warnings(command) == one_left_out + one_skipped
+    }
+
+    expect warnings("gaps") == one_skipped
+    expect warnings("stuck") == one_left_out
+    expect warnings("trays 2027-02-01T00:00")
+      == one_left_out + one_skipped + scans_end_at("2027-01-06 16:00")
+  })
+}
+
 test "gaps lists the missed scans, and other commands warn of them" with scenarios {
   expected = """
     folder,desk,time,problem
@@ -690,6 +756,33 @@ test "each folder of a muddled log is printed with its whole wait, or as a gap" 
   })
 }
 
+// L comes before every drawn row, and desk a then stamps a later arrival, so L is always stuck.
+const one_lying = """
+  2027-01-04 08:00,L,a,in,
+  2027-01-04 08:01,K,a,in,
+  2027-01-04 08:02,K,a,stamp,
+
+  """
+
+test "skipping takes just the stuck folders from the waits, and changes nothing else" (
+  rows: List<Row>,
+) with scenarios {
+  log = log_of(rows) + one_lying
+  with_tool(() => {
+    skipped = cells_of("stuck --stuck-after 1", log).map(row => row[0])
+    expect skipped.has("L")
+    for command in ["folders", "visits"] {
+      expect cells_of("{command} --stuck-after 1 --skip-stuck", log)
+        == cells_of(command, log).filter(row => not skipped.has(row[0]))
+    }
+
+    for command in ["sittings", "habits", "gaps", "stuck", "trays 2027-01-04T09:05"] {
+      expect cells_of("{command} --stuck-after 1 --skip-stuck", log)
+        == cells_of("{command} --stuck-after 1", log)
+    }
+  })
+}
+
 test "a reader that goes away ends the tool with 141" with scenarios {
   with_tool(() => {
     process = start_command("morning.csv gaps")
@@ -704,6 +797,15 @@ test "a reader that goes away is still warned of missed scans" with scenarios {
     process.close_output()
     expect process.wait_for_exit(1m) == 141
     expect process.stderr() == one_left_out
+  })
+}
+
+test "a reader that goes away is still warned of skipped folders" with scenarios {
+  scenarios.run(main, autostart: false, files: [("lying.csv", lying)], () => {
+    process = start_command("lying.csv folders --skip-stuck")
+    process.close_output()
+    expect process.wait_for_exit(1m) == 141
+    expect process.stderr() == one_skipped
   })
 }
 

@@ -20,7 +20,7 @@ pub fn summary(found: Study, local: Zone) -> Text {
     opening.add("That includes {waiting} still in a tray, counted up to the last scan.\n")
   }
 
-  if not found.stuck.is_empty() {
+  if not found.stuck.is_empty() and found.skipped.is_empty() {
     of_all = share(stuck_minutes(found), whole)
     opening.add(
       "Of those, {found.stuck.size} may be stuck, with {of_all} of all the minutes: see stuck.\n"
@@ -29,6 +29,10 @@ pub fn summary(found: Study, local: Zone) -> Text {
 
   if not found.incomplete.is_empty() {
     opening.add("It leaves out {found.incomplete.size} with a missed scan.\n")
+  }
+
+  if not found.skipped.is_empty() {
+    opening.add("It leaves out {found.skipped.size} that may be stuck.\n")
   }
 
   var sections: List<Text> = [opening]

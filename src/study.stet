@@ -19,7 +19,8 @@ pub data Thresholds {
 // From the first scan to the last.
 pub data Period { start: Moment, end: Moment }
 
-// A folder with a missed scan is in `incomplete`. Each of the others has a run of `legs`.
+// A folder with a missed scan is in `incomplete`. Each of the others has a run of `legs`, unless
+// it's stuck and has been `skipped`.
 pub type Study {
   pub readonly thresholds: Thresholds,
   pub readonly period: Period?,
@@ -27,6 +28,7 @@ pub type Study {
   pub readonly legs: List<Leg>,
   pub readonly incomplete: List<Journey>,
   pub readonly stuck: List<Stuck>,
+  pub readonly skipped: Set<Text> = Set(),
 }
   claim every name, desk in @desks {
     desk.name == name and desk.max_pause == @thresholds.max_pause and @period?.end == desk.log_end
@@ -154,6 +156,13 @@ fn period_of(log: [Scan]) -> Period? {
 }
 
 pub fn Study.stuck_folders(self) -> Set<Text> { Set.of(@stuck.map(one => one.visit.folder)) }
+
+// Leaves the stuck folders out of the waits.
+pub fn Study.skip_stuck(edit self) {
+  folders = @stuck_folders()
+  @legs.retain(leg => not folders.has(leg.visit.folder))
+  @skipped = folders
+}
 
 // Every desk has an entry, even if all of its folders were left out.
 pub fn Study.legs_by_desk(self) -> Map<Text, List<Leg>> {
