@@ -130,6 +130,13 @@ pub fn divide(journey: Journey, all_desks: Map<Text, Desk>, miss_window: Minutes
   for index, visit in journey.visits {
     invariant sent == if index == 0 { start } else { released_at(journey.visits, index - 1) }
     invariant legs.sum(leg => minutes_of(leg.wait)) == minutes_between(start, sent)
+    invariant every i, leg in legs {
+      leg.wait.on_hold == minutes_between(leg.visit.until, released_at(journey.visits, i))
+        and leg.wait.courier == minutes_between(
+          if i == 0 { start } else { released_at(journey.visits, i - 1) },
+          leg.visit.arrived,
+        )
+    }
 
     released = released_at(journey.visits, index)
     legs.push(divide_leg(sent, visit, released, all_desks[visit.desk], miss_window))
