@@ -218,6 +218,16 @@ pub fn Desk.just_missed_by(self, arrived: Moment, waited: Int, window: Minutes) 
   if has_ended and late <= window and late < waited { late } else { none }
 }
 
+// Returns the position of the sitting that a stamp was made in.
+pub fn Desk.sitting_of(self, stamp: Moment) -> Int {
+  proved require @stamps.has(stamp)
+  claim 0 <= result < @sittings.size
+  claim every i, sitting in @sittings { (sitting.first <= stamp <= sitting.last) == (i == result) }
+
+  proof sittings.are_in_order(@sittings, @stamps, @max_pause)
+  @sittings.partition_point(sitting => sitting.last < stamp)
+}
+
 // Returns the folders in the tray once every scan up to `time` was made, oldest first.
 pub fn Desk.pile_at(self, time: Moment) -> List<Visit> {
   @visits.filter(visit => visit.arrived <= time and not visit.is_over_by(time))

@@ -171,6 +171,14 @@ fn present(options: Options, found: Study, local: Zone) -> u8 {
       }
   }
 
+  // So are the stuck folders that were skipped, by every command but `stuck`.
+  claim if found.skipped.size > 0 and options.command is not some(:stuck) {
+    after io.write_stdout(_) returned _ { io.print_error(stuck_warning(found.skipped.size)) called }
+      and after io.write_stdout(_) failed _ {
+        io.print_error(stuck_warning(found.skipped.size)) called
+      }
+  }
+
   // So is the end of the scans, if the piles were asked for after it.
   claim if succeeds and end_warning(options, found, local) is some(warning) {
     io.print_error(warning) called
@@ -185,6 +193,8 @@ fn present(options: Options, found: Study, local: Zone) -> u8 {
 }
 
 fn run(options: Options) -> u8 {
+  claim if not options.skip_stuck { Study.skip_stuck never called }
+
   local =
     tzdata.load(options.zone) else fail bad_request("no time zone is called \"{options.zone}\"")
   thresholds = Thresholds {

@@ -69,6 +69,10 @@ pub fn Study.new(log: [Scan], thresholds: Thresholds) -> Study {
       and is_permutation(desk.visits, desks.visits_at(name, journeys.rebuild(log)))
   }
 
+  // The stuck folders are found, and none is left out yet.
+  claim stuck.are_all_in(result.stuck, result.legs, result.desks, thresholds.stuck_after)
+  claim result.skipped.size == 0
+
   period = period_of(log) else return Study {
     thresholds,
     period: none,
@@ -81,6 +85,10 @@ pub fn Study.new(log: [Scan], thresholds: Thresholds) -> Study {
   all = journeys.rebuild(log)
   spec rebuilt = all
   all_desks = desks.gather(all, thresholds.max_pause, period.end)
+  prove every name, desk in all_desks { desk.has_its_stamps() } by {
+    desks.stamps_are_kept(name, desk, all)
+  }
+
   var legs = List<Leg>(), incomplete = List<Journey>()
   for index, journey in take all {
     invariant identical(incomplete, rebuilt[..index].filter(done => done.unpaired.size > 0))
@@ -159,6 +167,13 @@ pub fn Study.stuck_folders(self) -> Set<Text> { Set.of(@stuck.map(one => one.vis
 
 // Leaves the stuck folders out of the waits.
 pub fn Study.skip_stuck(edit self) {
+  claim every folder: Text {
+    @skipped.has(folder) == any one in @stuck { one.visit.folder == folder }
+  }
+
+  claim @legs == (old @legs).filter(leg => not @skipped.has(leg.visit.folder))
+  claim identical(self, Study { ..old self, legs: @legs, skipped: @skipped })
+
   folders = @stuck_folders()
   @legs.retain(leg => not folders.has(leg.visit.folder))
   @skipped = folders

@@ -47,3 +47,10 @@ proof fn long_pause_ends_sitting(
     prove next > 0 and stamps[next - 1] == stamp
   }
 }
+
+pub proof fn are_in_order(all: [Sitting], stamps: [Moment], max_pause: Minutes) {
+  require are_sittings_of(all, stamps, max_pause)
+  claim every j, later in all {
+    later.first <= later.last and every i in 0..j { all[i].last < later.first }
+  }
+}

@@ -1,6 +1,6 @@
 part of waits
 
-proof fn count_of_run(stamps: [Moment], start: Int, end: Int, counts: fn(Moment) -> Bool) {
+pub proof fn count_of_run(stamps: [Moment], start: Int, end: Int, counts: fn(Moment) -> Bool) {
   require 0 <= start <= end <= stamps.size
   require every i, stamp in stamps { counts(stamp) == (start <= i < end) }
   claim stamps.count(counts) == end - start
