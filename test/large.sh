@@ -37,3 +37,19 @@ for command in "" desks folders visits habits sittings gaps "trays 2001-01-01T00
 done
 grep -q 'Attic  newest first  *150000  *150000' out.desks
 test "$(grep -c Attic out.trays)" = 150000
+
+# 50,000 folders lie in the tray for good. Each of 50,000 later ones is held for a minute, and then
+# has a sitting to itself. Looking through the sittings for each folder would take far too long.
+python3 - > stuck.csv <<END
+from datetime import datetime, timedelta
+print("time,folder,desk,event")
+for i in range(50_000):
+    print(f"{datetime(2000, 1, 1) + timedelta(minutes=i)},L{i},Attic,in")
+    for minute, event in enumerate(["in", "out", "in", "stamp"]):
+        print(f"{datetime(2010, 1, 1) + timedelta(hours=i, minutes=minute)},F{i},Attic,{event}")
+END
+"$PROGRAM" stuck.csv stuck --csv > stuck
+test "$(grep -c '^L.*,50000,' stuck)" = 50000
+"$PROGRAM" stuck.csv --skip-stuck > summary 2> warning
+grep -q '^on hold  *50,000  *33%' summary
+echo 'piles: the waits leave out 50,000 folders that may be stuck: see stuck' | diff - warning
