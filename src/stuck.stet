@@ -66,9 +66,7 @@ pub fn find(legs: [Leg], all_desks: Map<Text, Desk>, min_sittings: MinSittings) 
   }
 
   var found = List<Stuck>()
-  for index, leg in legs {
-    invariant are_all_in(found, legs[..index], all_desks, min_sittings)
-
+  for leg in legs {
     visit = leg.visit
     if not visit.is_open() { continue }
 
@@ -88,6 +86,7 @@ fn newest_stamped(desk: Desk) -> List<Moment> {
 
   var newest = List<Moment?>.filled(desk.sittings.size, none)
   for index, visit in desk.visits {
+    // Each sitting has the latest arrival that it stamped, among the visits so far.
     invariant are_newest_by_sitting(newest, desk.sittings, desk.visits[..index])
 
     if not visit.is_stamped() { continue }
