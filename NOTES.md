@@ -50,15 +50,16 @@ None.
 - A second stamp by the same desk within five minutes, with no entry between, is a double scan, and
   is ignored.
 - Scans are paired as if an `out` were a stamp, so one that comes within five minutes of that desk's
-  stamp or `out` is a double scan. But a stamp is never a double of an `out`, and an `out` is ignored
-  if that desk stamps the folder at that instant.
+  stamp or `out` is a double scan. But a stamp is never a double of an `out`, and an `out` is
+  ignored if that desk stamps the folder at that instant.
 - A folder with a missed scan is left out of the waits. Its stamps still count toward sittings and
   pass others over, and its paired visits are still in the piles.
 - A folder is of normal urgency until a scan says otherwise. In a tray, it keeps the urgency that it
   entered with. If scans at one instant disagree, the most urgent wins. A scan that's ignored in the
   pairing still gives its urgency.
-- A sitting counts toward a stuck folder only by a stamp that's paired with an entry, since otherwise
-  the scans don't say when the stamped folder came. That folder may have missed a scan elsewhere.
+- A sitting counts toward a stuck folder only by a stamp that's paired with an entry, since
+  otherwise the scans don't say when the stamped folder came. That folder may have a missed scan on
+  another visit.
 - If no folder is stuck, `--skip-stuck` changes nothing, and gives no warning.
 - For a time after the log's last scan, even by a second, `trays` shows the piles as the log left
   them, with minutes counted up to that time, and exits with 0. It then says on standard error when

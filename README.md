@@ -9,23 +9,25 @@ Build it with `stet release -o out/piles`, and try it on two weeks of an invente
     $ out/piles examples/town-hall.csv
     From 2026-11-02 08:14 to 2026-11-14 08:16, 80 folders waited 297,388 minutes in all.
     That includes 17 still in a tray, counted up to the last scan.
+    Of those, 6 may be stuck, with 24% of all the minutes: see stuck.
 
     Where the time went                minutes  share
     with the courier                    58,484    20%
     waiting for a sitting              174,390    59%
       of that, after just missing one   56,762    19%
     passed over                         64,514    22%
+    on hold                                  0     0%
 
     The largest delays                 minutes  share
     waiting for a sitting at Mayor      77,560    26%
     waiting for a sitting at Planning   66,654    22%
     passed over at Planning             61,502    21%
 
-    desk      habit              sittings  visits  minutes  courier  for sitting  (just missed)  passed over
-    Intake    oldest first             20      80    23632        0        23160          16292          472
-    Mayor     most urgent first         4      63    83103     3654        77560              0         1889
-    Planning  newest first              9      79   181149    52993        66654          40470        61502
-    Treasury  no clear habit            9      63     9504     1837         7016              0          651
+    desk      habit              sittings  visits  minutes  courier  for sitting  (just missed)  passed over  on hold
+    Intake    oldest first             20      80    23632        0        23160          16292          472        0
+    Mayor     most urgent first         4      63    83103     3654        77560              0         1889        0
+    Planning  newest first              9      79   181149    52993        66654          40470        61502        0
+    Treasury  no clear habit            9      63     9504     1837         7016              0          651        0
 
 ## The scans
 They're a CSV file with a row for each scan, in any order. Use `-` for standard input.
@@ -34,8 +36,9 @@ They're a CSV file with a row for each scan, in any order. Use `-` for standard 
     2027-01-04 08:30,F2,Intake,in,urgent
     2027-01-04 11:05,F2,Intake,stamp,
 
-An event is `in` or `stamp`. Urgency is optional, and is `low`, `normal`, `high` or `urgent`. A time
-may have seconds, and an offset such as `+01:00`.
+An event is `in`, `stamp` or `out`. An `out` says that the folder left that desk's tray without a
+stamp, as when it's held or withdrawn. Urgency is optional, and is `low`, `normal`, `high` or
+`urgent`. A time may have seconds, and an offset such as `+01:00`.
 
 ## Commands
 A command follows the file, as in `out/piles examples/town-hall.csv visits F012`.
@@ -49,6 +52,7 @@ A command follows the file, as in `out/piles examples/town-hall.csv visits F012`
 | `sittings [DESK]` | each sitting, with the size of the pile before and after it |
 | `trays TIME` | every pile as it stood at a time, such as `2026-11-05T12:00`, with a warning if the scans end before it |
 | `gaps` | scans whose other half was missed. The waits leave out their folders, with a warning |
+| `stuck` | folders that may be stuck, with the sittings that count and the minutes in that tray, the most minutes first |
 
 | Option | Default | What it sets |
 |-|-|-|
@@ -56,15 +60,21 @@ A command follows the file, as in `out/piles examples/town-hall.csv visits F012`
 | `--pause MINUTES` | 30 | the longest pause within one sitting |
 | `--missed-within MINUTES` | 30 | how soon after a sitting counts as just missing it |
 | `--min-choices N` | 10 | the fewest real choices on which a habit is named |
+| `--stuck-after N` | 3 | the fewest sittings after which a folder is stuck. It's at least 1 |
+| `--skip-stuck` | | leaves stuck folders out of the waits, with a warning. Sittings, piles, habits and `stuck` stay the same |
 | `--csv` | | prints a command's table as CSV |
 
-It exits with 1 for bad scans, with 2 for a bad command line or a file that can't be read, with 3
-if output was lost, and with 141 if its reader stopped early, as `head` does.
+It exits with 1 for bad scans or for `visits` of a folder that's left out, with 2 for a bad command
+line or a file that can't be read, with 3 if output was lost, and with 141 if its reader stopped
+early, as `head` does.
 
 ## What the words mean
 - **Courier** time runs from one desk's stamp until the folder enters the next tray.
 - It's then **waiting for a sitting** until that desk next stamps anything.
-- If that stamp is on another folder, it's **passed over** from then until its own stamp.
+- If that stamp is on another folder, it's **passed over** from then until its own stamp or `out`.
+- It's **on hold** from an `out` until it's next scanned in, at any desk. Those minutes belong to
+  the visit that the `out` ended, and the next visit has no courier time. If it never returns, its
+  wait ends at the `out`. An `out` makes no sitting and no choice, and passes nobody over.
 - It **just missed** a sitting if it arrived soon after the last stamp, and then waited longer for
   the next sitting than it was late. Those minutes are among the ones spent waiting for a sitting.
 - A stamp was a **real choice** for a habit if something stayed in the pile, and the habit doesn't
@@ -73,8 +83,21 @@ if output was lost, and with 141 if its reader stopped early, as `head` does.
   picking would do as well at most one time in 100, by an estimate that errs toward luck. If two
   fit, one has to be five choices ahead where they disagree.
 
+## Stuck folders
+A folder is **stuck** if it has no missed scan, is in a tray when the log ends, and at least
+`--stuck-after` of that desk's sittings each stamped a folder that entered the tray in a later
+minute than it. So a plain backlog isn't stuck. The summary says what share of all the minutes is in
+their whole waits.
+
+The rule has limits:
+- Scans can't show whether a stuck folder is really there, and at a newest-first desk with a backlog
+  it often is. The example's six are all really in Planning's tray.
+- A folder that's scanned `out` is no longer stuck, but its minutes in the tray count up to that
+  scan. For one that left long ago, give the `out` the time when it really left.
+
 ## Folders that lie in a tray
-The scans can't say whether a folder was held, withdrawn or just left, so one rule covers them all.
+Without an `out`, the scans can't say whether a folder was held, withdrawn or just left, so one rule
+covers them all.
 - A choice **overtakes** each folder that it leaves in the pile and that arrived in an earlier
   minute than a folder that it stamps.
 - After each choice that overtakes any, exactly one of those is **set aside**: the most urgent, then
@@ -82,7 +105,7 @@ The scans can't say whether a folder was held, withdrawn or just left, so one ru
 - That folder counted in the choice just made. For the rest of that visit it's no part of the pile
   on which any habit is judged, whether or not it's stamped in the end. Its own stamp is no choice,
   and overtakes nothing. Others that are stamped at the same instant are judged without it.
-- Every other folder is evidence until it's stamped or the log ends.
+- Every other folder is evidence until it's stamped or taken out, or the log ends.
 
 Only the evidence for habits is affected. The folder goes on waiting, and stays in the piles that
 `trays` and `sittings` show.
@@ -94,16 +117,20 @@ The rule has limits:
   of them can make a desk that gets its other folders one at a time look "newest first".
 - A few folders that are left on purpose soon stop counting. A desk that leaves three old ones, and
   for weeks stamps only urgent ones in order, is called "oldest first".
-- A held folder counts for as long as nothing overtakes it, as while older ones are stamped.
+- A held folder counts for as long as nothing overtakes it, as while older ones are stamped,
+  unless it's scanned `out`.
 
 ## What's proved, and what's tested
-Proved for any scans, from when they've been read until the figures go into a table:
+Proved for any scans, from when they've been read until the figures go into a table, and before
+`--skip-stuck` leaves any out:
 - Every scan is part of a visit that's counted, or repeats a scan that is, or its folder is listed
   as having a missed scan. Every visit that's counted starts at a real entry, and ends at a real
-  stamp or at the log's last scan.
-- A folder's three parts add up to its whole wait in minutes, and none is negative. Grouping the
+  stamp, a real `out` or the log's last scan.
+- A folder's four parts add up to its whole wait in minutes, and none is negative. Grouping the
   visits by folder or by desk loses none, and puts none in the wrong group. Adding them up moves no
   minute to another cause.
+- A folder is on hold from an `out` until its next visit, and at no other time. That visit has no
+  courier time.
 - A folder is passed over only if the log has a stamp at that desk, on another folder, made while
   this one was already in the tray. The time runs from the desk's first such stamp.
 
@@ -117,12 +144,17 @@ That's only tested. Given the pairing, it's proved that:
   was within the window, a long pause followed, and it waited longer for a sitting than it was late.
 - A choice that overtakes any folders sets aside exactly one of them, the one that the rule names,
   and no other folder is set aside. That it's then left out of the evidence is only tested.
+- The stuck folders are exactly those that the rule names, each with the right number of sittings.
+  None is stuck unless its desk stamped a folder that came later.
+- Skipping them takes all of their visits from the waits and no others, and changes no desk's
+  sittings or visits. It isn't done without `--skip-stuck`.
 
 Three more proofs stand by themselves:
 - A habit is named only on enough real choices, of which four in five followed it. Judging which
   choices were real, the test against luck, and finding a true habit are only tested.
-- If any folder is left out, every command but `gaps` follows its figures with a warning, even if
-  printing them fails. The table for `gaps` has a row for each such folder.
+- If any folder is left out for a missed scan, every command but `gaps` follows its figures with a
+  warning, even if printing them fails. The table for `gaps` has a row for each such folder. If any
+  is skipped as stuck, every command but `stuck` warns likewise. That table is only tested.
 - If its time is after the log's last scan, `trays` gives a warning. Reading that time, the words of
   the warning, and that it's printed at no other time are only tested.
 
@@ -130,12 +162,13 @@ It's checked at run time that a folder's visits are in order and never overlap. 
 that, and don't say that the program never crashes.
 
 The rest is only tested: reading the file and the options, urgencies, the pile at a given time, the
-minutes shown as "(just missed)", filling in and printing the tables, and that the order of the rows
-changes nothing. Waits, near misses, sittings, piles, choices and gaps are compared with a slow
-model, on logs that have seconds, missed scans and double scans. Those logs leave out scans that
-could be paired in two ways. For scans at one instant, drawn routes are recovered with any one scan
-doubled or missed. Files with stray quotes are refused, or lose no scan. Habits are recovered from
-simulated officials, and each held folder costs a strict oldest-first one a choice at most. Once a
-folder is set aside, stamping it later or never changes no choice.
+minutes shown as "(just missed)", the stuck folders' share, filling in and printing the tables, and
+that the order of the rows changes nothing. Waits, near misses, sittings, piles, choices, gaps and
+stuck folders are compared with a slow model, on logs that have seconds, outs, missed scans and
+double scans. Those logs leave out scans that could be paired in two ways. For scans at one instant,
+drawn routes are recovered with any one scan doubled or missed, and outs are paired just as stamps
+are. Files with stray quotes are refused, or lose no scan. Habits are recovered from simulated
+officials, and each held folder costs a strict oldest-first one a choice at most. Once a folder is
+set aside, stamping it later or never changes no choice.
 
 A million scans take about two seconds and up to 500 MB.
