@@ -1,13 +1,16 @@
 # Notes
 
 ## Open questions
-None.
+- May `--leanings` show a habit that had fewer than `--min-choices` real choices? Its ticket sets no
+  minimum, which would allow "leans oldest first (1 of 1)". But SPEC.md names a habit only on enough
+  real choices (rule 3), and the ticket doesn't lift that, so for now it may not. `--min-choices 1`
+  shows such leanings, but lowers the minimum for habits too.
 
 ## Rules that must always hold
 1. A folder's four parts add up to its whole wait in minutes, and none is negative. It's on hold
    only from an `out` until its next entry.
 2. A folder is passed over only if it was already in the tray when another was stamped.
-3. A desk's habit is named only when its piles offered enough real choices.
+3. A desk's habit is named only when its piles offered enough real choices, even as a leaning.
 4. Every stamp belongs to exactly one sitting, and only a long pause ends a sitting.
 5. A wait is blamed on just missing a sitting only if that sitting had just ended.
 6. The order of the rows in the file never changes a finding.
@@ -19,6 +22,10 @@ None.
 10. A folder is stuck only if later arrivals were stamped ahead of it in enough sittings.
 11. A log with no `out` keeps every figure that it had before there was such an event, unless I ask
     for `--skip-stuck`.
+12. A leaning's two numbers are those that `habits` shows for that desk and habit, and the first is
+    at least two thirds of the second.
+13. `--leanings` changes no figure, and never replaces a habit that was found or a "can't tell".
+    Without it, no leaning is shown.
 
 ## Other rules
 - A folder's whole wait runs from its first entry to its last stamp or `out`, or to the log's last
@@ -29,6 +36,8 @@ None.
   scanned `out`.
 - Any stamp on another folder passes one over once it's in the tray, even if the other is older.
 - The thresholds for naming a habit and for just missing a sitting are the ones in README.md.
+- A habit with too few real choices of its own is left out before leanings are compared, so it
+  doesn't hide a leaning toward one that has enough.
 - A folder can't just miss a sitting whose last stamp is within `--pause` of the log's last scan,
   since the official may still be at work. One that's taken out can just miss a sitting like any
   other, however soon the `out` comes, if it waited longer than it was late.
