@@ -1,4 +1,4 @@
-// Decides whether a desk's choices are enough to name its habit.
+// Decides whether a desk's choices are enough to name its habit, or one that it leans toward.
 import ./choices { Choice, Habit }
 
 pub type MinChoices = Int where it >= 1, "must be at least 1"
@@ -14,7 +14,15 @@ const min_lead = 5
 // `choices` counts the real ones, and `by_chance` is how many of them blind picking would follow.
 pub data Evidence { choices: Size, followed: Size, by_chance: F64 }
 
-pub type Verdict = named(Habit) | too_few_choices | no_clear_habit | cannot_tell(List<Habit>)
+// A habit that was mostly followed, though that may be luck.
+pub data Leaning { habit: Habit, followed: Size, choices: Size }
+
+pub type Verdict =
+  | named(Habit)
+  | leans(Leaning)
+  | too_few_choices
+  | no_clear_habit
+  | cannot_tell(List<Habit>)
 
 pub fn evidence(made: [Choice], habit: Habit) -> Evidence {
   Evidence {
@@ -47,6 +55,35 @@ pub fn verdict(made: [Choice], min_choices: MinChoices) -> Verdict {
   }
 
   :cannot_tell(fitting)
+}
+
+// The verdict that's printed. A leaning only ever stands in for "no clear habit".
+pub fn shown_verdict(made: [Choice], min_choices: MinChoices, with_leanings: Bool) -> Verdict {
+  plain = verdict(made, min_choices)
+  if with_leanings and plain is :no_clear_habit and leaning(made, min_choices) is some(closest) {
+    return :leans(closest)
+  }
+
+  plain
+}
+
+// A leaning names a habit too, so it needs as many real choices. A tie goes to the first habit.
+fn leaning(made: [Choice], min_choices: MinChoices) -> Leaning? {
+  var best: Leaning? = none
+  for habit in Habit.all {
+    seen = evidence(made, habit)
+    if seen.choices < min_choices or 3 * seen.followed < 2 * seen.choices { continue }
+
+    candidate = Leaning { habit, followed: seen.followed, choices: seen.choices }
+    if best is some(rival) and not candidate.has_larger_share(rival) { continue }
+    best = candidate
+  }
+
+  best
+}
+
+fn Leaning.has_larger_share(self, other: Leaning) -> Bool {
+  @followed * other.choices > other.followed * @choices
 }
 
 spec fn real_choices(made: [Choice], habit: Habit) -> Int {
@@ -87,6 +124,7 @@ fn Evidence.luck(self) -> F64 {
 pub fn Verdict.describe(self) -> Text {
   match self {
     :named(habit) => habit.title
+    :leans(toward) => "leans {toward.habit.title} ({toward.followed} of {toward.choices})"
     :too_few_choices => "too few choices"
     :no_clear_habit => "no clear habit"
     :cannot_tell(rivals) => "can't tell " + rivals.map(habit => habit.name).join(" from ")

@@ -65,6 +65,54 @@ test "two habits that both fit are told apart only where they disagree" {
   expect verdict(disputed + times(8, broke, kept), 10) == :named(:urgent)
 }
 
+// Choices that are real for just one habit. Luck would explain any number that followed it.
+fn tally(habit: Habit, followed: Size, real: Size) -> List<Choice> {
+  List.filled_by(real, i => {
+    trial = Trial { is_followed: i < followed, chance: 0.999 }
+    Choice {
+      oldest: if habit is :oldest { trial } else { none },
+      newest: if habit is :newest { trial } else { none },
+      urgent: if habit is :urgent { trial } else { none },
+    }
+  })
+}
+
+fn cell(made: [Choice], min_choices: MinChoices = 10) -> Text {
+  shown_verdict(made, min_choices, with_leanings: true).describe()
+}
+
+test "a desk leans toward a habit that two thirds of its choices followed" {
+  expect cell(tally(:oldest, 8, 12)) == "leans oldest first (8 of 12)"
+  expect cell(tally(:newest, 2000, 3000)) == "leans newest first (2000 of 3000)"
+  expect cell(tally(:newest, 1999, 2999)) == "no clear habit"
+  expect cell(tally(:urgent, 10, 10)) == "leans most urgent first (10 of 10)"
+  expect shown_verdict(tally(:oldest, 8, 12), 10, with_leanings: false) == :no_clear_habit
+}
+
+test "the largest share leads, however narrowly, and a tie goes to the first habit" {
+  expect cell(tally(:oldest, 70, 100) + tally(:urgent, 9, 12))
+    == "leans most urgent first (9 of 12)"
+  expect cell(tally(:oldest, 700, 1000) + tally(:newest, 698, 997))
+    == "leans newest first (698 of 997)"
+
+  tied = tally(:newest, 10, 15) + tally(:urgent, 20, 30)
+  expect cell(tied) == "leans newest first (10 of 15)"
+  expect cell(tied + tally(:oldest, 8, 12)) == "leans oldest first (8 of 12)"
+}
+
+test "a leaning needs enough real choices of its own" {
+  expect cell([], 1) == "too few choices"
+  expect cell(tally(:oldest, 9, 9)) == "too few choices"
+  expect cell(tally(:oldest, 9, 9), 9) == "leans oldest first (9 of 9)"
+  expect cell(tally(:oldest, 6, 12) + tally(:urgent, 9, 9)) == "no clear habit"
+  expect cell(tally(:oldest, 8, 12) + tally(:urgent, 9, 9)) == "leans oldest first (8 of 12)"
+}
+
+test "a leaning replaces no habit, even with a larger share, and no can't tell" {
+  expect cell(times(80, kept) + times(20, broke) + tally(:urgent, 10, 10)) == "oldest first"
+  expect cell(times(50, kept, kept)) == "can't tell oldest from urgent"
+}
+
 // Forty days at a desk that gets five folders each morning. An official with no habit picks
 // blindly.
 fn simulated_desk(habit: Habit?, seed: u32) -> Desk {
