@@ -37,12 +37,13 @@ fn stamp_cell(visit: Visit, local: Zone) -> Text {
   }
 }
 
-pub fn desks(found: Study) -> Table {
+pub fn desks(found: Study, with_leanings: Bool) -> Table {
   var listing =
     Table(["desk", "habit"].map(words) + ["sittings", "visits"].map(numbers) + wait_columns)
   for name, legs in found.legs_by_desk() {
     desk = found.desks[name]
-    verdict = habits.verdict(choices.made_at(desk), found.thresholds.min_choices)
+    verdict =
+      habits.shown_verdict(choices.made_at(desk), found.thresholds.min_choices, with_leanings)
     listing.add(
       [name, verdict.describe(), "{desk.sittings.size}", "{legs.size}"] + wait_cells(legs)
     )
@@ -114,7 +115,7 @@ pub fn sittings(found: Study, only_desk: Text?, local: Zone) -> Table {
   listing
 }
 
-pub fn habit_evidence(found: Study) -> Table {
+pub fn habit_evidence(found: Study, with_leanings: Bool) -> Table {
   var listing = Table(
     ["desk", "habit"].map(words)
       + ["real choices", "followed", "by chance"].map(numbers)
@@ -122,7 +123,7 @@ pub fn habit_evidence(found: Study) -> Table {
   )
   for name, desk in found.desks {
     made = choices.made_at(desk)
-    verdict = habits.verdict(made, found.thresholds.min_choices).describe()
+    verdict = habits.shown_verdict(made, found.thresholds.min_choices, with_leanings).describe()
     for habit in Habit.all {
       seen = habits.evidence(made, habit)
       listing.add([

@@ -23,7 +23,8 @@ data Options {
   zone: Text = "UTC",            // the scanners' time zone, such as Europe/Berlin
   pause: Minutes = 30,           // the longest pause within one sitting
   missed_within: Minutes = 30,   // how soon after a sitting counts as just missing it
-  min_choices: MinChoices = 10,  // the fewest real choices on which a habit is named
+  min_choices: MinChoices = 10,  // the fewest real choices for a habit or a leaning
+  leanings: Bool,                // show the habit that a desk with no clear one leans toward
   stuck_after: MinSittings = 3,  // the fewest sittings that leave a stuck folder for later ones
   skip_stuck: Bool,              // leave the folders that may be stuck out of the waits
   csv: Bool,                     // print the command's table as CSV
@@ -86,13 +87,13 @@ fn legs_of(folder: Str, found: Study) -> List<Leg> {
   legs
 }
 
-fn table_for(command: Command, found: Study, local: Zone) -> Table {
+fn table_for(command: Command, found: Study, with_leanings: Bool, local: Zone) -> Table {
   match command {
-    :desks => listings.desks(found)
+    :desks => listings.desks(found, with_leanings)
     :folders => listings.folders(found, local)
     :visits(none) => listings.visits(found.legs, local)
     :visits(some(folder)) => listings.visits(legs_of(folder, found), local)
-    :habits => listings.habit_evidence(found)
+    :habits => listings.habit_evidence(found, with_leanings)
     :sittings(desk) => {
       if desk is some(name) and not found.desks.has(name) {
         fail bad_request("no desk is called \"{name}\"")
@@ -107,8 +108,8 @@ fn table_for(command: Command, found: Study, local: Zone) -> Table {
 }
 
 fn output_for(options: Options, found: Study, local: Zone) -> Text {
-  command = options.command else return report.summary(found, local)
-  listing = table_for(command, found, local)
+  command = options.command else return report.summary(found, options.leanings, local)
+  listing = table_for(command, found, options.leanings, local)
   if options.csv { listing.to_csv() } else { listing.to_text() }
 }
 
