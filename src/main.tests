@@ -925,6 +925,28 @@ test "skipping takes just the stuck folders from the waits, and changes nothing 
   })
 }
 
+test "a leaning repeats the numbers that habits shows, and changes no other cell" (rows: List<Row>)
+    with scenarios {
+  log = log_of(rows) + pairs_at("A", "o o n")
+  with_tool(() => {
+    evidence = cells_of("habits --min-choices 2", log)
+    for (command, column) in [("desks", 1), ("habits", 5)] {
+      plain = cells_of("{command} --min-choices 2", log)
+      var shown = cells_of("{command} --min-choices 2 --leanings", log)
+      expect shown[0][column] == "leans oldest first (2 of 3)"
+      for edit row in shown {
+        if evidence.any(seen => {
+          seen[0] == row[0] and row[column] == "leans {seen[1]} ({seen[3]} of {seen[2]})"
+        }) {
+          row[column] = "no clear habit"
+        }
+      }
+
+      expect shown == plain
+    }
+  })
+}
+
 test "a reader that goes away ends the tool with 141" with scenarios {
   with_tool(() => {
     process = start_command("morning.csv gaps")

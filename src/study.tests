@@ -232,6 +232,21 @@ fn model_choices(hall: Hall, desk: Str, habit: Habit) -> (Int, Int) {
   (real, followed)
 }
 
+// Returns the habit that a desk comes closest to, if any was followed often enough.
+fn model_leaning(hall: Hall, desk: Str, min_choices: Int) -> habits.Leaning? {
+  counted = Habit.all.map(habit => {
+    (real, followed) = model_choices(hall, desk, habit)
+    habits.Leaning { habit, followed, choices: real }
+  })
+
+  counted
+    .filter(one => one.choices >= min_choices and share_of(one) >= 2.0 / 3.0)
+    .sorted_by(one => -share_of(one))
+    .first()
+}
+
+fn share_of(one: habits.Leaning) -> F64 { F64(one.followed) / F64(one.choices) }
+
 // The folders in a tray once every scan up to a tick was made.
 fn model_pile(hall: Hall, desk: Str, until: Int) -> List<Text> {
   here = hall.piled_stays(desk)
@@ -308,6 +323,22 @@ test "every desk's choices match the model's" (seed: u32, habit: Habit) {
   for name, desk in found.desks {
     seen = habits.evidence(choices.made_at(desk), habit)
     expect (seen.choices, seen.followed) == model_choices(hall, name, habit)
+  }
+}
+
+test "every desk's leaning matches the model's" (seed: u32) {
+  (hall, found) = studied_hall(seed)
+  for name, desk in found.desks {
+    made = choices.made_at(desk)
+    for min_choices in 1..=4 {
+      var expected = habits.verdict(made, min_choices)
+      if expected is :no_clear_habit | :too_few_choices
+          and model_leaning(hall, name, min_choices) is some(closest) {
+        expected = :leans(closest)
+      }
+
+      expect habits.shown_verdict(made, min_choices, with_leanings: true) == expected
+    }
   }
 }
 
