@@ -1,4 +1,6 @@
 // Decides whether a desk's choices are enough to name its habit, or one that it leans toward.
+part proofs/habits
+
 import ./choices { Choice, Habit }
 
 pub type MinChoices = Int where it >= 1, "must be at least 1"
@@ -59,6 +61,25 @@ pub fn verdict(made: [Choice], min_choices: MinChoices) -> Verdict {
 
 // The verdict that's printed. A leaning only ever stands in for "no clear habit".
 pub fn shown_verdict(made: [Choice], min_choices: MinChoices, with_leanings: Bool) -> Verdict {
+  // A leaning is shown only if it's asked for. It hides no finding, and no other verdict changes.
+  claim if result is :leans(toward) {
+    with_leanings
+      and verdict(made, min_choices) is :no_clear_habit
+      and toward == leaning(made, min_choices)
+  } else {
+    result == verdict(made, min_choices)
+  }
+
+  claim if with_leanings and result is :no_clear_habit { leaning(made, min_choices) is none }
+
+  // No habit is shown on thin evidence, or with other numbers than those that `habits` lists.
+  claim if result is :leans(toward) {
+    seen = evidence(made, toward.habit)
+    (toward.followed, toward.choices) == (seen.followed, seen.choices)
+      and toward.choices >= min_choices
+      and 3 * toward.followed >= 2 * toward.choices
+  }
+
   plain = verdict(made, min_choices)
   if with_leanings and plain is :no_clear_habit and leaning(made, min_choices) is some(closest) {
     return :leans(closest)
@@ -69,13 +90,30 @@ pub fn shown_verdict(made: [Choice], min_choices: MinChoices, with_leanings: Boo
 
 // A leaning names a habit too, so it needs as many real choices. A tie goes to the first habit.
 fn leaning(made: [Choice], min_choices: MinChoices) -> Leaning? {
+  claim (result is not none) == any habit in Habit.all { may_lean(made, habit, min_choices) }
+  claim if result is some(toward) { is_closest(toward, Habit.all, made, min_choices) }
+
   var best: Leaning? = none
-  for habit in Habit.all {
+  for index, habit in Habit.all {
+    invariant if best is some(toward) {
+      Int(toward.habit) < index and is_closest(toward, Habit.all[..index], made, min_choices)
+    } else {
+      every done in Habit.all[..index] { not may_lean(made, done, min_choices) }
+    }
+
     seen = evidence(made, habit)
     if seen.choices < min_choices or 3 * seen.followed < 2 * seen.choices { continue }
 
     candidate = Leaning { habit, followed: seen.followed, choices: seen.choices }
-    if best is some(rival) and not candidate.has_larger_share(rival) { continue }
+    if best is some(rival) {
+      if not candidate.has_larger_share(rival) { continue }
+      prove every done in Habit.all[..index] {
+        if may_lean(made, done, min_choices) { is_closer(made, habit, done) }
+      } by {
+        shares_are_ordered(candidate, rival, times_followed(made, done), real_choices(made, done))
+      }
+    }
+
     best = candidate
   }
 
@@ -92,6 +130,30 @@ spec fn real_choices(made: [Choice], habit: Habit) -> Int {
 
 spec fn times_followed(made: [Choice], habit: Habit) -> Int {
   made.count(choice => choice.trial(habit) is some(trial) and trial.is_followed)
+}
+
+spec fn may_lean(made: [Choice], habit: Habit, min_choices: Int) -> Bool {
+  real_choices(made, habit) >= min_choices
+    and 3 * times_followed(made, habit) >= 2 * real_choices(made, habit)
+}
+
+// Whether a leaning has its habit's own numbers, and beats every other that these habits allow.
+spec fn is_closest(toward: Leaning, among: [Habit], made: [Choice], min_choices: Int) -> Bool {
+  may_lean(made, toward.habit, min_choices)
+    and toward.followed == times_followed(made, toward.habit)
+    and toward.choices == real_choices(made, toward.habit)
+    and every rival in among {
+      if rival != toward.habit and may_lean(made, rival, min_choices) {
+        is_closer(made, toward.habit, rival)
+      }
+    }
+}
+
+// Whether a habit has the larger share followed, or has the same share and comes first.
+spec fn is_closer(made: [Choice], habit: Habit, rival: Habit) -> Bool {
+  own = times_followed(made, habit) * real_choices(made, rival)
+  other = times_followed(made, rival) * real_choices(made, habit)
+  own > other or (own == other and Int(habit) < Int(rival))
 }
 
 fn follows(choice: Choice, habit: Habit) -> Bool { choice.trial(habit)?.is_followed == true }
