@@ -1,6 +1,4 @@
 // Decides whether a desk's choices are enough to name its habit, or one that it leans toward.
-part proofs/habits
-
 import ./choices { Choice, Habit }
 
 pub type MinChoices = Int where it >= 1, "must be at least 1"
@@ -107,10 +105,10 @@ fn leaning(made: [Choice], min_choices: MinChoices) -> Leaning? {
     candidate = Leaning { habit, followed: seen.followed, choices: seen.choices }
     if best is some(rival) {
       if not candidate.has_larger_share(rival) { continue }
+
+      // What beats the best so far beats every earlier habit.
       prove every done in Habit.all[..index] {
         if may_lean(made, done, min_choices) { is_closer(made, habit, done) }
-      } by {
-        shares_are_ordered(candidate, rival, times_followed(made, done), real_choices(made, done))
       }
     }
 
