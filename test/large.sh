@@ -53,3 +53,18 @@ test "$(grep -c '^L.*,50000,' stuck)" = 50000
 "$PROGRAM" stuck.csv --skip-stuck > summary 2> warning
 grep -q '^on hold  *50,000  *33%' summary
 echo 'piles: the waits leave out 50,000 folders that may be stuck: see stuck' | diff - warning
+
+# 50,000 piles of two, of which seven in ten are taken in order.
+python3 - > leaning.csv <<END
+from datetime import datetime, timedelta
+print("time,folder,desk,event")
+for i in range(50_000):
+    order = "ON" + ("ON" if i % 10 < 7 else "NO")
+    for minute, event in enumerate(["in", "in", "stamp", "stamp"]):
+        time = datetime(2000, 1, 1) + timedelta(hours=i, minutes=minute)
+        print(f"{time},{order[minute]}{i},Attic,{event}")
+END
+for command in "" desks habits; do
+  "$PROGRAM" leaning.csv $command --leanings > leaning
+  grep -qF 'leans oldest first (35000 of 50000)' leaning
+done
