@@ -59,7 +59,8 @@ A command follows the file, as in `out/piles examples/town-hall.csv visits F012`
 | `--zone NAME` | UTC | the zone in which times are read and shown. Set it so that clock changes are allowed for |
 | `--pause MINUTES` | 30 | the longest pause within one sitting |
 | `--missed-within MINUTES` | 30 | how soon after a sitting counts as just missing it |
-| `--min-choices N` | 10 | the fewest real choices on which a habit is named |
+| `--min-choices N` | 10 | the fewest real choices on which a habit is named, even as a leaning |
+| `--leanings` | | shows the habit that a desk with no clear one leans toward, in the summary, `desks` and `habits`. It changes no figure |
 | `--stuck-after N` | 3 | the fewest sittings after which a folder is stuck. It's at least 1 |
 | `--skip-stuck` | | leaves stuck folders out of the waits, with a warning. Sittings, piles, habits and `stuck` stay the same |
 | `--csv` | | prints a command's table as CSV |
@@ -82,6 +83,20 @@ early, as `head` does.
 - A **habit** is named if it had enough real choices, at least four in five followed it, and blind
   picking would do as well at most one time in 100, by an estimate that errs toward luck. If two
   fit, one has to be five choices ahead where they disagree.
+
+## Leanings
+With `--leanings`, a desk that has "no clear habit" shows the one that it comes closest to, as in
+`leans oldest first (8 of 12)`. Those are the choices that followed the habit and its real choices,
+as `habits` counts them.
+- A habit counts if it had at least `--min-choices` real choices, and at least two thirds of them
+  followed it. If none does, the cell stays as it was.
+- The largest share followed wins, with no rounding. A tie goes to oldest first, then newest first,
+  then most urgent first.
+- A named habit, "can't tell" and "too few choices" are never replaced.
+
+**A leaning may be luck, above all where piles are small,** since there's no test against it. A desk
+that picks blindly from twelve piles of two leans one way or the other about two times in five.
+Compare "followed" with "by chance" in `habits` before you act on one.
 
 ## Stuck folders
 A folder is **stuck** if it has no missed scan, is in a tray when the log ends, and at least
@@ -149,9 +164,14 @@ That's only tested. Given the pairing, it's proved that:
 - Skipping them takes all of their visits from the waits and no others, and changes no desk's
   sittings or visits. It isn't done without `--skip-stuck`.
 
-Three more proofs stand by themselves:
+Four more proofs stand by themselves:
 - A habit is named only on enough real choices, of which four in five followed it. Judging which
   choices were real, the test against luck, and finding a true habit are only tested.
+- Given a desk's choices, its leaning is the one that the rule names, and it has one whenever the
+  rule gives one. Its numbers are that habit's own, on enough real choices, of which two thirds
+  followed it. It's given only if it's asked for, and replaces only "no clear habit". The order for
+  ties, the cell's words, and that the option reaches the tables and changes no other cell are only
+  tested.
 - If any folder is left out for a missed scan, every command but `gaps` follows its figures with a
   warning, even if printing them fails. The table for `gaps` has a row for each such folder. If any
   is skipped as stuck, every command but `stuck` warns likewise. That table is only tested.
@@ -163,12 +183,12 @@ that, and don't say that the program never crashes.
 
 The rest is only tested: reading the file and the options, urgencies, the pile at a given time, the
 minutes shown as "(just missed)", the stuck folders' share, filling in and printing the tables, and
-that the order of the rows changes nothing. Waits, near misses, sittings, piles, choices, gaps and
-stuck folders are compared with a slow model, on logs that have seconds, outs, missed scans and
-double scans. Those logs leave out scans that could be paired in two ways. For scans at one instant,
-drawn routes are recovered with any one scan doubled or missed, and outs are paired just as stamps
-are. Files with stray quotes are refused, or lose no scan. Habits are recovered from simulated
-officials, and each held folder costs a strict oldest-first one a choice at most. Once a folder is
-set aside, stamping it later or never changes no choice.
+that the order of the rows changes nothing. Waits, near misses, sittings, piles, choices, leanings,
+gaps and stuck folders are compared with a slow model, on logs that have seconds, outs, missed scans
+and double scans. Those logs leave out scans that could be paired in two ways. For scans at one
+instant, drawn routes are recovered with any one scan doubled or missed, and outs are paired just as
+stamps are. Files with stray quotes are refused, or lose no scan. Habits are recovered from
+simulated officials, and each held folder costs a strict oldest-first one a choice at most. Once a
+folder is set aside, stamping it later or never changes no choice.
 
 A million scans take about two seconds and up to 500 MB.
