@@ -136,8 +136,10 @@ The rule has limits:
   unless it's scanned `out`.
 
 ## What's proved, and what's tested
-Proved for any scans, from when they've been read until the figures go into a table, and before
-`--skip-stuck` leaves any out:
+The proofs are about how the figures are worked out. Reading the file and the options, and filling
+in and printing the tables, are only tested.
+
+Proved for any scans, before `--skip-stuck` leaves any folder out:
 - Every scan is part of a visit that's counted, or repeats a scan that is, or its folder is listed
   as having a missed scan. Every visit that's counted starts at a real entry, and ends at a real
   stamp, a real `out` or the log's last scan.
@@ -147,48 +149,55 @@ Proved for any scans, from when they've been read until the figures go into a ta
 - A folder is on hold from an `out` until its next visit, and at no other time. That visit has no
   courier time.
 - A folder is passed over only if the log has a stamp at that desk, on another folder, made while
-  this one was already in the tray. The time runs from the desk's first such stamp.
+  this one was already in the tray.
 
-Those leave open just how scans are paired into visits, and which count as repeats or as missed.
-That's only tested. Given the pairing, it's proved that:
+Which scans are paired into a visit, and which count as double or missed, is only tested. The rules
+below are proved for the visits and stamps that result, with double scans left out:
 - Each desk has all of its own visits and stamps, and no others.
-- "Times passed" is the number of its desk's stamps that a folder sat through.
+- A folder is passed over from the first stamp that it sat through at its desk, and "times passed"
+  is the number of those stamps.
 - Every stamp is in exactly one sitting. Every long pause ends a sitting, and only a long pause
   separates two.
-- A folder is said to have just missed a sitting exactly when the desk's last stamp before it came
-  was within the window, a long pause followed, and it waited longer for a sitting than it was late.
+- A folder just missed a sitting exactly when it came within `--missed-within` of the desk's latest
+  stamp, the log shows a long pause after that stamp, and it waited longer for a sitting than it was
+  late.
 - A choice that overtakes any folders sets aside exactly one of them, the one that the rule names,
   and no other folder is set aside. That it's then left out of the evidence is only tested.
 - The stuck folders are exactly those that the rule names, each with the right number of sittings.
   None is stuck unless its desk stamped a folder that came later.
-- Skipping them takes all of their visits from the waits and no others, and changes no desk's
-  sittings or visits. It isn't done without `--skip-stuck`.
+- Skipping stuck folders takes all of their visits from the waits and no others, and changes no
+  desk's sittings or piles. It isn't done without `--skip-stuck`.
 
-Four more proofs stand by themselves:
-- A habit is named only on enough real choices, of which four in five followed it. Judging which
-  choices were real, the test against luck, and finding a true habit are only tested.
-- Given a desk's choices, its leaning is the one that the rule names, and it has one whenever the
-  rule gives one. Its numbers are that habit's own, on enough real choices, of which two thirds
-  followed it. It's given only if it's asked for, and replaces only "no clear habit". The order for
-  ties, the cell's words, and that the option reaches the tables and changes no other cell are only
-  tested.
-- If any folder is left out for a missed scan, every command but `gaps` follows its figures with a
-  warning, even if printing them fails. The table for `gaps` has a row for each such folder. If any
-  is skipped as stuck, every command but `stuck` warns likewise. That table is only tested.
-- If its time is after the log's last scan, `trays` gives a warning. Reading that time, the words of
-  the warning, and that it's printed at no other time are only tested.
+For habits, judging which choices were real, and which of those followed a habit, is only tested.
+Given those judgments, it's proved that:
+- A habit is named only on enough real choices, of which at least four in five followed it. The test
+  against luck, choosing between two that fit, and that a true habit is found are only tested.
+- A desk leans toward the habit that the rule names, whenever there is one. The two numbers are that
+  habit's own, there are enough real choices, and at least two thirds followed it. The order for
+  ties is only tested.
+- A leaning is given only if it's asked for, and replaces only "no clear habit". That `--leanings`
+  changes no other cell is only tested.
+
+These warnings are proved to be given. What they say, including their numbers, is only tested.
+- If a folder is left out for a missed scan, every command but `gaps` warns after its figures, even
+  if printing them fails. `gaps` is proved to have a row for each such folder.
+- If a folder is skipped as stuck, every command but `stuck` warns likewise. That `stuck` lists each
+  one is only tested.
+- `trays` warns if its time is after the log's last scan. That it gives this warning at no other
+  time is only tested.
 
 It's checked at run time that a folder's visits are in order and never overlap. The proofs rely on
 that, and don't say that the program never crashes.
 
-The rest is only tested: reading the file and the options, urgencies, the pile at a given time, the
-minutes shown as "(just missed)", the stuck folders' share, filling in and printing the tables, and
-that the order of the rows changes nothing. Waits, near misses, sittings, piles, choices, leanings,
-gaps and stuck folders are compared with a slow model, on logs that have seconds, outs, missed scans
-and double scans. Those logs leave out scans that could be paired in two ways. For scans at one
-instant, drawn routes are recovered with any one scan doubled or missed, and outs are paired just as
-stamps are. Files with stray quotes are refused, or lose no scan. Habits are recovered from
-simulated officials, and each held folder costs a strict oldest-first one a choice at most. Once a
-folder is set aside, stamping it later or never changes no choice.
+The rest is only tested: urgencies, the piles in `trays` and `sittings`, the minutes shown as "(just
+missed)", the summary's shares and largest delays, and that the order of the rows changes nothing.
+
+In the tests, waits, near misses, sittings, piles, choices, leanings, gaps and stuck folders are
+compared with a slow model, on logs that have seconds, outs, missed scans and double scans. Those
+logs leave out scans that could be paired in two ways. For scans at one instant, drawn routes are
+recovered with any one scan doubled or missed, and outs are paired just as stamps are. Files with
+stray quotes are refused, or lose no scan. Habits are recovered from simulated officials, and each
+held folder costs a strict oldest-first one a choice at most. Once a folder is set aside, stamping
+it later or never changes no choice.
 
 A million scans take about two seconds and up to 500 MB.
