@@ -438,6 +438,63 @@ test "a folder that's stamped with one that was set aside is judged without it" 
   with_tool(() => expect_habits(rows, "too few choices", "2,0,0.5", "2,2,0.5", "0,0,0.0"))
 }
 
+test "a desk that starts stamping in the minute of a delivery is given no habit" with scenarios {
+  var rows = ""
+  for i in 0..40 {
+    day = if i < 28 { "2027-01-{(4 + i).zero_pad(2)}" } else { "2027-02-{(i - 27).zero_pad(2)}" }
+    (first, second) = if i % 10 < 7 { ("O{i}", "N{i}") } else { ("N{i}", "O{i}") }
+    rows.add("{day} 09:00,O{i},A,in,\n{day} 14:00,N{i},A,in,\n")
+    rows.add("{day} 14:00,{first},A,stamp,\n{day} 14:02,{second},A,stamp,\n")
+  }
+
+  expected = """
+    desk  habit              real choices  followed  by chance  desk's verdict
+    A     oldest first                  0         0        0.0  too few choices
+    A     newest first                  0         0        0.0  too few choices
+    A     most urgent first             0         0        0.0  too few choices
+    """
+  with_tool(() => {
+    expect run_command("- habits --leanings", input: headings + rows) == printed(expected)
+  })
+}
+
+// At A, Q is judged without N. At B, M sets nothing aside. At C, V lay in the tray for a second.
+test "a stamp at its folder's arrival is no choice, but one a second later is" with scenarios {
+  log = """
+    2027-01-04 08:00,P,A,in,
+    2027-01-04 08:00,R,B,in,
+    2027-01-04 08:00,U,C,in,
+    2027-01-04 08:10,Q,A,in,
+    2027-01-04 08:10,S,B,in,
+    2027-01-04 10:00,N,A,in,urgent
+    2027-01-04 10:00,N,A,stamp,
+    2027-01-04 10:00,Q,A,stamp,
+    2027-01-04 10:00,M,B,in,
+    2027-01-04 10:00,M,B,stamp,
+    2027-01-04 10:00,V,C,in,
+    2027-01-04 10:00:01,V,C,stamp,
+    2027-01-04 10:02,P,A,stamp,
+    2027-01-04 10:02,R,B,stamp,
+    2027-01-04 10:02,U,C,stamp,
+    2027-01-04 10:04,S,B,stamp,
+    """
+  expected = """
+    desk  habit              real choices  followed  by chance  desk's verdict
+    A     oldest first                  1         0        0.5  too few choices
+    A     newest first                  1         1        0.5  too few choices
+    A     most urgent first             0         0        0.0  too few choices
+    B     oldest first                  1         1        0.5  too few choices
+    B     newest first                  1         0        0.5  too few choices
+    B     most urgent first             0         0        0.0  too few choices
+    C     oldest first                  1         0        0.5  too few choices
+    C     newest first                  1         1        0.5  too few choices
+    C     most urgent first             0         0        0.0  too few choices
+    """
+  with_tool(() => {
+    expect run_command("- habits", input: headings + log) == printed(expected)
+  })
+}
+
 // Each day from 4 January, two folders reach the desk, and both are stamped. `days` has a word for
 // each: "o" if the older is taken first or "n" if the newer is, and then "+" if that one is urgent
 // or "-" if the other is.
