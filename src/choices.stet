@@ -67,6 +67,11 @@ pub fn made_at(desk: Desk) -> List<Choice> {
 // `dropped` has the visits that leave the pile with no stamp, in the order that they do. One that's
 // taken out at the instant of a choice goes before it, and one that's set aside goes after it.
 fn replay(habit: Habit, desk: Desk, batches: [[Visit]], dropped: [Visit]) -> List<Trial?> {
+  // Only a stamp on a folder that was already in the tray is judged.
+  proved require every batch in batches {
+    every visit in batch { visit.arrived < visit.until }
+  }
+
   var pile = Pile {}, trials = List<Trial?>(), next = 0, next_dropped = 0
   for batch in batches {
     now = batch[0].until

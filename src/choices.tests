@@ -69,6 +69,15 @@ test "what becomes of a folder once it's set aside changes no choice" (
   }
 }
 
+test "stamps on folders that have only just arrived change no choice" (
+  drawn: List<(Minute, Minute, Urgency)>,
+  on_the_spot: List<(Minute, Urgency)>,
+) {
+  visits = drawn.map(((arrived, length, urgency)) => stay(arrived, arrived + length, urgency))
+  extra = on_the_spot.map(((minute, urgency)) => stay(minute, minute, urgency))
+  expect made_at(desk_with(visits + extra)) == made_at(desk_with(visits))
+}
+
 test "a folder that's stamped on the spot is the newest" {
   expect judged(:newest, [stay(0, 10), stay(5, 5)]) == "followed 50"
 }

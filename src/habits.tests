@@ -147,6 +147,27 @@ test "a simulated official's habit is recovered, and none is pinned on a blind o
   expect verdict(choices.made_at(simulated_desk(none, seed)), 10) == :no_clear_habit
 }
 
+// For 120 days, a desk gets one or two folders in the morning, and later a bundle. The official
+// picks blindly, and begins `delay` minutes after the bundle is scanned in.
+fn blind_desk_with_bundles(seed: u32, delay: Int) -> Desk {
+  var rng = random.new(seed), visits = List<Visit>()
+  largest_bundle = 1 + rng.below(10)
+  for day in 0..120 {
+    delivery = day * 1440 + 300
+    var arrivals = List.filled_by(1 + rng.below(2), i => day * 1440 + i)
+    arrivals.grow_by(1 + rng.below(largest_bundle), delivery)
+    rng.shuffle(edit arrivals)
+    for turn, arrived in arrivals { visits.push(stay(arrived, delivery + delay + turn)) }
+  }
+
+  desk_with(visits)
+}
+
+test "a blind official is given no habit, even if work begins as a bundle arrives" {
+  made = choices.made_at(blind_desk_with_bundles(u32(each(0..50)), delay: each(0, 1)))
+  expect verdict(made, 10) == :no_clear_habit
+}
+
 fn never_stamped(arrived: Int) -> Visit {
   Visit { ..stay(arrived, 40 * 1440), ending: :still_in_tray }
 }

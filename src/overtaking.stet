@@ -99,6 +99,7 @@ pub fn set_aside_times(desk: Desk) -> List<Moment?> {
 spec fn overtakes(taken: Int, left: Int, visits: [Visit], times: [Moment?]) -> Bool {
   now = visits[taken].until
   visits[taken].is_stamped()
+    and visits[taken].arrived < now
     and times[taken] is none
     and minute_of(visits[left].arrived) < minute_of(visits[taken].arrived)
     and (visits[left].ending is :still_in_tray or now < visits[left].until)

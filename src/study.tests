@@ -211,7 +211,7 @@ fn prefers(habit: Habit, one: Stay, other: Stay) -> Bool {
 fn model_choices(hall: Hall, desk: Str, habit: Habit) -> (Int, Int) {
   var counted = hall.piled_stays(desk), real = 0, followed = 0
   for tick in 0..=hall.log_end() {
-    taken = counted.filter(stay => stay.seen_stamp() == tick)
+    taken = counted.filter(stay => stay.seen_stamp() == tick and stay.arrived != tick)
     left = counted.filter(stay => stay.arrived < tick < (stay.left_at else Int.max_value()))
     if taken.is_empty() or left.is_empty() { continue }
 
