@@ -20,12 +20,13 @@
 9. Setting a folder aside changes no minute of any wait, no sitting and no pile that `trays` or
    `sittings` shows.
 10. A folder is stuck only if later arrivals were stamped ahead of it in enough sittings.
-11. A log with no `out` keeps every figure that it had before there was such an event, unless I ask
-    for `--skip-stuck`.
+11. That there is such an event as `out` changes no figure of a log that has none, and nor do stuck
+    folders, unless I ask for `--skip-stuck`.
 12. A leaning's two numbers are those that `habits` shows for that desk and habit, and the first is
     at least two thirds of the second.
 13. `--leanings` changes no figure, and never replaces a habit that was found or a "can't tell".
     Without it, no leaning is shown.
+14. A stamp at the instant of its folder's arrival is never evidence for or against a habit.
 
 ## Other rules
 - A folder's whole wait runs from its first entry to its last stamp or `out`, or to the log's last
@@ -50,6 +51,8 @@
 - Folders that are stamped at the same instant are one choice, and those that arrive in the same
   minute are equally old.
 - A folder that's scanned into the tray that it's already in keeps its first arrival.
+- A stamp is at its folder's arrival only if the visit that it ends began at that instant. A double
+  scan or a return at the instant of the stamp doesn't stop it from being a choice.
 - A folder's scans at one instant are taken as a journey: it leaves its tray, passes any desks that
   stamp it on the spot, and ends up at the desk that stamps it next. Where that leaves the order of
   desks open, they go by name.

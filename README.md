@@ -80,6 +80,10 @@ early, as `head` does.
   the next sitting than it was late. Those minutes are among the ones spent waiting for a sitting.
 - A stamp was a **real choice** for a habit if something stayed in the pile, and the habit doesn't
   rank the whole pile alike. Folders that have been set aside, as below, don't count.
+- A stamp at the instant of its folder's arrival is no choice and overtakes nothing, since the scans
+  can't show whether that folder was there to choose. Other stamps at that instant are judged
+  without it. So a log without seconds offers fewer choices, where work begins in the minute of a
+  delivery. Such a stamp still counts for waits, sittings, piles and stuck folders.
 - A **habit** is named if it had enough real choices, at least four in five followed it, and blind
   picking would do as well at most one time in 100, by an estimate that errs toward luck. If two
   fit, one has to be five choices ahead where they disagree.

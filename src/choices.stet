@@ -43,7 +43,7 @@ pub fn made_at(desk: Desk) -> List<Choice> {
     visit = desk.visits[index]
     if time is some(until) {
       dropped.push(Visit { ..visit, until, ending: :still_in_tray })
-    } else if visit.is_stamped() {
+    } else if visit.is_picked_from_pile() {
       stamped.push(visit)
     } else if visit.ending is :taken_out and visit.arrived < visit.until {
       dropped.push(visit)
@@ -84,11 +84,6 @@ fn replay(habit: Habit, desk: Desk, batches: [[Visit]], dropped: [Visit]) -> Lis
         and (visit.until < now or visit.is_over_by(now)) {
       pile.remove(habit.rank(visit))
       next_dropped += 1
-    }
-
-    // A folder that's stamped as it arrives is in the pile for just that choice.
-    for visit in batch {
-      if visit.arrived == now { pile.add(habit.rank(visit)) }
     }
 
     trials.push(pile.draw(batch.map(visit => habit.rank(visit))))

@@ -78,8 +78,9 @@ test "stamps on folders that have only just arrived change no choice" (
   expect made_at(desk_with(visits + extra)) == made_at(desk_with(visits))
 }
 
-test "a folder that's stamped on the spot is the newest" {
-  expect judged(:newest, [stay(0, 10), stay(5, 5)]) == "followed 50"
+test "a stamp on the spot is no choice, and leaves the older folder in the evidence" {
+  expect judged(:newest, [stay(0, 10), stay(5, 5)]) == "no choice"
+  expect judged(:oldest, [stay(0, 10), stay(5, 5), stay(6, 11)]) == "followed 50, no choice"
 }
 
 test "folders that are stamped together are one choice" {

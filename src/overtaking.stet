@@ -112,12 +112,15 @@ spec fn goes_before(one: Visit, other: Visit) -> Bool {
   if one.arrived != other.arrived { one.arrived < other.arrived } else { one.folder < other.folder }
 }
 
-// Returns the positions of the stamped visits. Of those that were stamped together, the last to
-// arrive comes first, since it overtakes every folder that the others do.
+// Returns the positions of the visits that were picked from the pile. Of those that were stamped
+// together, the last to arrive comes first, since it overtakes every folder that the others do.
 fn in_stamp_order(visits: [Visit]) -> List<Int> {
-  claim every index in result { 0 <= index < visits.size and visits[index].is_stamped() }
+  claim every index in result {
+    0 <= index < visits.size and visits[index].is_picked_from_pile()
+  }
+
   claim every index, visit in visits {
-    if visit.is_stamped() { result.has(index) }
+    if visit.is_picked_from_pile() { result.has(index) }
   }
 
   claim every i in 0..result.size {
@@ -127,8 +130,9 @@ fn in_stamp_order(visits: [Visit]) -> List<Int> {
     }
   }
 
-  stamped = List.filled_by(visits.size, index => index).filter(index => visits[index].is_stamped())
-  stamped.sorted_by(index => (visits[index].until, -index))
+  positions = List.filled_by(visits.size, index => index)
+  picked = positions.filter(index => visits[index].is_picked_from_pile())
+  picked.sorted_by(index => (visits[index].until, -index))
 }
 
 // Returns the first position from `start` on whose visit has this urgency and isn't over by

@@ -23,7 +23,7 @@ test "the most urgent goes first, then the first to arrive, then the first by na
     named("C", stay(1, 99)),
     named("E", stay(2, 99, :high)),
   ]
-  expect set_aside(lying + List.filled_by(5, i => stay(10 + i, 10 + i)))
+  expect set_aside(lying + List.filled_by(5, i => stay(9 + i, 10 + i)))
     == "A 14, C 11, D 12, B 13, E 10"
 }
 
@@ -41,6 +41,12 @@ test "folders that are stamped together set aside one, which any of them may ove
 test "the stamp on a folder that was set aside overtakes nothing" {
   expect set_aside([named("A", stay(0, 99)), named("B", stay(1, 20, :urgent)), stay(2, 10)])
     == "B 10"
+}
+
+test "a stamp at its folder's arrival overtakes nothing, and hides no other stamp" {
+  lying = named("A", stay(1, 99))
+  expect set_aside([lying, stay(0, 10), stay(10, 10)]) == ""
+  expect set_aside([lying, stay(2, 10), stay(10, 10)]) == "A 10"
 }
 
 test "a folder that comes back can be set aside again" {
