@@ -612,6 +612,52 @@ test "a desk with too few choices has no leaning" with scenarios {
   })
 }
 
+test "seven of nine choices are too few for a leaning" with scenarios {
+  log = headings + pairs_at("A", "o o o o o o o n n")
+  expected = """
+    desk  habit              real choices  followed  by chance  desk's verdict
+    A     oldest first                  9         7        4.5  too few choices
+    A     newest first                  9         2        4.5  too few choices
+    A     most urgent first             0         0        0.0  too few choices
+    """
+  with_tool(() => {
+    expect run_command("- habits --leanings", input: log) == printed(expected)
+  })
+}
+
+// Each day from 4 January, one folder reaches the desk, and later a bundle of three. The desk
+// starts on the bundle on the first `bundle_days` of twelve, and on the old folder on the rest.
+fn bundles_at(desk: Str, bundle_days: Int) -> Text {
+  var rows = ""
+  for index in 0..12 {
+    day = "2027-01-{(4 + index).zero_pad(2)}"
+    order = if index < bundle_days { "x y z o" } else { "o x y z" }
+    for turn, letter in order.words().list() {
+      folder = "{desk}{index}{letter}"
+      rows.add("{day} {if letter == "o" { "09:00" } else { "09:30" }},{folder},{desk},in,\n")
+      rows.add("{day} 10:0{2 * turn},{folder},{desk},stamp,\n")
+    }
+  }
+
+  rows
+}
+
+test "a desk that does just what blind picking would has no leaning" with scenarios {
+  log = headings + bundles_at("A", 9) + bundles_at("B", 10)
+  expected = """
+    desk  habit              real choices  followed  by chance  desk's verdict
+    A     oldest first                 12         3        3.0  no clear habit
+    A     newest first                 12         9        9.0  no clear habit
+    A     most urgent first             0         0        0.0  no clear habit
+    B     oldest first                 12         2        3.0  leans newest first (10 of 12)
+    B     newest first                 12        10        9.0  leans newest first (10 of 12)
+    B     most urgent first             0         0        0.0  leans newest first (10 of 12)
+    """
+  with_tool(() => {
+    expect run_command("- habits --leanings", input: log) == printed(expected)
+  })
+}
+
 test "every other command accepts --leanings, and prints the same" with scenarios {
   sittings = """
     desk  first stamp       last stamp        pile before  stamps  pile after
