@@ -14,6 +14,13 @@ const min_lead = 5
 // `choices` counts the real ones, and `by_chance` is how many of them blind picking would follow.
 pub data Evidence { choices: Size, followed: Size, by_chance: F64 }
 
+pub fn Evidence.shown_chance(self) -> Text { @by_chance.to_fixed(1) }
+
+// It's read back from the text, since rounding ten times the number can differ near a tie.
+fn Evidence.shown_chance_in_tenths(self) -> Int {
+  @shown_chance().replace(".", "").to_int() else panic("a sum of chances is a number")
+}
+
 // A habit that was mostly followed, though that may be luck.
 pub data Leaning { habit: Habit, followed: Size, choices: Size }
 
@@ -76,6 +83,11 @@ pub fn shown_verdict(made: [Choice], min_choices: MinChoices, with_leanings: Boo
     (toward.followed, toward.choices) == (seen.followed, seen.choices)
       and toward.choices >= min_choices
       and 3 * toward.followed >= 2 * toward.choices
+  }
+
+  // Nor is one shown that blind picking would have followed as often.
+  claim if result is :leans(toward) {
+    10 * toward.followed > evidence(made, toward.habit).shown_chance_in_tenths()
   }
 
   plain = verdict(made, min_choices)

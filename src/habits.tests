@@ -66,9 +66,9 @@ test "two habits that both fit are told apart only where they disagree" {
 }
 
 // Choices that are real for just one habit. Luck would explain any number that followed it.
-fn tally(habit: Habit, followed: Size, real: Size) -> List<Choice> {
+fn tally(habit: Habit, followed: Size, real: Size, chance: F64 = 0.999) -> List<Choice> {
   List.filled_by(real, i => {
-    trial = Trial { is_followed: i < followed, chance: 0.999 }
+    trial = Trial { is_followed: i < followed, chance }
     Choice {
       oldest: if habit is :oldest { trial } else { none },
       newest: if habit is :newest { trial } else { none },
@@ -111,6 +111,21 @@ test "a leaning needs enough real choices of its own" {
 test "a leaning replaces no habit, even with a larger share, and no can't tell" {
   expect cell(times(80, kept) + times(20, broke) + tally(:urgent, 10, 10)) == "oldest first"
   expect cell(times(50, kept, kept)) == "can't tell oldest from urgent"
+}
+
+type Percent = Int where 1 <= it <= 99
+
+test "no desk leans toward a habit that it followed no more often than by chance" (
+  drawn: List<(Habit, Bool, Percent)>,
+) {
+  made = drawn.flat_map(((habit, is_followed, percent)) => {
+    tally(habit, if is_followed { 1 } else { 0 }, 1, chance: F64(percent) / 100.0)
+  })
+
+  if shown_verdict(made, 1, with_leanings: true) is :leans(toward) {
+    own = drawn.filter(((habit, _, _)) => habit == toward.habit)
+    expect 100 * toward.followed > own.sum(((_, _, percent)) => percent)
+  }
 }
 
 // Forty days at a desk that gets five folders each morning. An official with no habit picks
@@ -166,6 +181,13 @@ fn blind_desk_with_bundles(seed: u32, delay: Int) -> Desk {
 test "a blind official is given no habit, even if work begins as a bundle arrives" {
   made = choices.made_at(blind_desk_with_bundles(u32(each(0..50)), delay: each(0, 1)))
   expect verdict(made, 10) == :no_clear_habit
+}
+
+test "in a long log, few blind officials lean, even where folders come in bundles" {
+  leaning_desks = List
+    .filled_by(100, seed => blind_desk_with_bundles(u32(seed), delay: 1))
+    .count(desk => shown_verdict(choices.made_at(desk), 10, with_leanings: true) is :leans(_))
+  expect leaning_desks <= 2
 }
 
 fn never_stamped(arrived: Int) -> Visit {

@@ -131,7 +131,7 @@ pub fn habit_evidence(found: Study, with_leanings: Bool) -> Table {
         habit.title,
         "{seen.choices}",
         "{seen.followed}",
-        seen.by_chance.to_fixed(1),
+        seen.shown_chance(),
         verdict,
       ])
     }

@@ -1,7 +1,7 @@
 // Compares a study with a slow model, which never sees the scans. It knows where each folder really
 // was and which scans were missed, and watches the town hall a tick at a time.
 import random
-import ./choices { Habit }
+import ./choices { Choice, Habit }
 import ./fixtures { entry, stamp }
 import ./scans { Event, Urgency }
 import ./sittings
@@ -232,8 +232,9 @@ fn model_choices(hall: Hall, desk: Str, habit: Habit) -> (Int, Int) {
   (real, followed)
 }
 
-// Returns the habit that a desk comes closest to, if any was followed often enough.
-fn model_leaning(hall: Hall, desk: Str, min_choices: Int) -> habits.Leaning? {
+// Returns the habit that a desk comes closest to, if any was followed often enough. The rule
+// takes "by chance" as it's printed, so that comes from the program's own choices.
+fn model_leaning(hall: Hall, desk: Str, made: [Choice], min_choices: Int) -> habits.Leaning? {
   counted = Habit.all.map(habit => {
     (real, followed) = model_choices(hall, desk, habit)
     habits.Leaning { habit, followed, choices: real }
@@ -241,8 +242,16 @@ fn model_leaning(hall: Hall, desk: Str, min_choices: Int) -> habits.Leaning? {
 
   counted
     .filter(one => one.choices >= min_choices and share_of(one) >= 2.0 / 3.0)
+    .filter(one => beats_chance(one, habits.evidence(made, one.habit).shown_chance()))
     .sorted_by(one => -share_of(one))
     .first()
+}
+
+// The margin is far less than a tenth, and only lets exactly a third pass in floating point.
+fn beats_chance(one: habits.Leaning, printed: Str) -> Bool {
+  chance = printed.to_float() else panic("it's a number")
+  F64(one.followed) > chance
+    and F64(one.followed) + 1e-9 >= chance + (F64(one.choices) - chance) / 3.0
 }
 
 fn share_of(one: habits.Leaning) -> F64 { F64(one.followed) / F64(one.choices) }
@@ -333,7 +342,7 @@ test "every desk's leaning matches the model's" (seed: u32) {
     for min_choices in 1..=4 {
       var expected = habits.verdict(made, min_choices)
       if expected is :no_clear_habit | :too_few_choices
-          and model_leaning(hall, name, min_choices) is some(closest) {
+          and model_leaning(hall, name, made, min_choices) is some(closest) {
         expected = :leans(closest)
       }
 
