@@ -1,10 +1,7 @@
 # Notes
 
 ## Open questions
-- May `--leanings` show a habit that had fewer than `--min-choices` real choices? Its ticket sets no
-  minimum, which would allow "leans oldest first (1 of 1)". But SPEC.md names a habit only on enough
-  real choices (rule 3), and the ticket doesn't lift that, so for now it may not. `--min-choices 1`
-  shows such leanings, but lowers the minimum for habits too.
+None.
 
 ## Rules that must always hold
 1. A folder's four parts add up to its whole wait in minutes, and none is negative. It's on hold
@@ -27,6 +24,7 @@
 13. `--leanings` changes no figure, and never replaces a habit that was found or a "can't tell".
     Without it, no leaning is shown.
 14. A stamp at the instant of its folder's arrival is never evidence for or against a habit.
+15. A desk never leans toward a habit that it followed no more often than by chance.
 
 ## Other rules
 - A folder's whole wait runs from its first entry to its last stamp or `out`, or to the log's last
@@ -37,8 +35,8 @@
   scanned `out`.
 - Any stamp on another folder passes one over once it's in the tray, even if the other is older.
 - The thresholds for naming a habit and for just missing a sitting are the ones in README.md.
-- A habit with too few real choices of its own is left out before leanings are compared, so it
-  doesn't hide a leaning toward one that has enough.
+- A habit that has too few real choices of its own, or isn't far enough above chance, is left out
+  before leanings are compared, so it doesn't hide a leaning toward another.
 - A folder can't just miss a sitting whose last stamp is within `--pause` of the log's last scan,
   since the official may still be at work. One that's taken out can just miss a sitting like any
   other, however soon the `out` comes, if it waited longer than it was late.

@@ -92,15 +92,17 @@ early, as `head` does.
 With `--leanings`, a desk that has "no clear habit" shows the one that it comes closest to, as in
 `leans oldest first (8 of 12)`. Those are the choices that followed the habit and its real choices,
 as `habits` counts them.
-- A habit counts if it had at least `--min-choices` real choices, and at least two thirds of them
-  followed it. If none does, the cell stays as it was.
+- A habit counts if it had at least `--min-choices` real choices of its own, and at least two thirds
+  of them followed it. "Followed" also has to be above "by chance", as `habits` prints it, by at
+  least a third of the way from there to "real choices". So with 9.0 of 12 by chance, it takes 10.
+  If no habit counts, the cell stays as it was.
 - The largest share followed wins, with no rounding. A tie goes to oldest first, then newest first,
   then most urgent first.
 - A named habit, "can't tell" and "too few choices" are never replaced.
 
-**A leaning may be luck, above all where piles are small,** since there's no test against it. A desk
-that picks blindly from twelve piles of two leans one way or the other about two times in five.
-Compare "followed" with "by chance" in `habits` before you act on one.
+**A leaning may still be luck, above all in a short log,** since it needn't pass the test that a
+habit does. A desk that picks blindly from twelve piles of two leans one way or the other about two
+times in five. Compare "followed" with "by chance" in `habits` before you act on one.
 
 ## Stuck folders
 A folder is **stuck** if it has no missed scan, is in a tray when the log ends, and at least
@@ -177,8 +179,9 @@ Given those judgments, it's proved that:
 - A habit is named only on enough real choices, of which at least four in five followed it. The test
   against luck, choosing between two that fit, and that a true habit is found are only tested.
 - A desk leans toward the habit that the rule names, whenever there is one. The two numbers are that
-  habit's own, there are enough real choices, and at least two thirds followed it. The order for
-  ties is only tested.
+  habit's own, there are enough real choices, and at least two thirds followed it. That's more than
+  "by chance", by at least a third of the way. Working out "by chance" and reading it to one
+  decimal, and the order for ties, are only tested.
 - A leaning is given only if it's asked for, and replaces only "no clear habit". That `--leanings`
   changes no other cell is only tested.
 

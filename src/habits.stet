@@ -113,6 +113,7 @@ fn leaning(made: [Choice], min_choices: MinChoices) -> Leaning? {
 
     seen = evidence(made, habit)
     if seen.choices < min_choices or 3 * seen.followed < 2 * seen.choices { continue }
+    if not seen.beats_chance() { continue }
 
     candidate = Leaning { habit, followed: seen.followed, choices: seen.choices }
     if best is some(rival) {
@@ -130,6 +131,14 @@ fn leaning(made: [Choice], min_choices: MinChoices) -> Leaning? {
   best
 }
 
+// Where folders come in bundles, most blind picks follow a habit. So "followed" has to be above "by
+// chance", by at least a third of the way from there to "real choices".
+fn Evidence.beats_chance(self) -> Bool {
+  chance = @shown_chance_in_tenths()
+  above = 10 * @followed - chance
+  above > 0 and 3 * above >= 10 * @choices - chance
+}
+
 fn Leaning.has_larger_share(self, other: Leaning) -> Bool {
   @followed * other.choices > other.followed * @choices
 }
@@ -143,8 +152,11 @@ spec fn times_followed(made: [Choice], habit: Habit) -> Int {
 }
 
 spec fn may_lean(made: [Choice], habit: Habit, min_choices: Int) -> Bool {
+  tenths = evidence(made, habit).shown_chance_in_tenths()
   real_choices(made, habit) >= min_choices
     and 3 * times_followed(made, habit) >= 2 * real_choices(made, habit)
+    and 10 * times_followed(made, habit) > tenths
+    and 30 * times_followed(made, habit) >= 2 * tenths + 10 * real_choices(made, habit)
 }
 
 // Whether a leaning has its habit's own numbers, and beats every other that these habits allow.

@@ -65,8 +65,8 @@ test "two habits that both fit are told apart only where they disagree" {
   expect verdict(disputed + times(8, broke, kept), 10) == :named(:urgent)
 }
 
-// Choices that are real for just one habit. Luck would explain any number that followed it.
-fn tally(habit: Habit, followed: Size, real: Size, chance: F64 = 0.999) -> List<Choice> {
+// Choices that are real for just one habit. By default, two thirds of them are well above chance.
+fn tally(habit: Habit, followed: Size, real: Size, chance: F64 = 0.45) -> List<Choice> {
   List.filled_by(real, i => {
     trial = Trial { is_followed: i < followed, chance }
     Choice {
@@ -85,7 +85,7 @@ test "a desk leans toward a habit that two thirds of its choices followed" {
   expect cell(tally(:oldest, 8, 12)) == "leans oldest first (8 of 12)"
   expect cell(tally(:newest, 2000, 3000)) == "leans newest first (2000 of 3000)"
   expect cell(tally(:newest, 1999, 2999)) == "no clear habit"
-  expect cell(tally(:urgent, 10, 10)) == "leans most urgent first (10 of 10)"
+  expect cell(tally(:urgent, 10, 10, chance: 0.9)) == "leans most urgent first (10 of 10)"
   expect shown_verdict(tally(:oldest, 8, 12), 10, with_leanings: false) == :no_clear_habit
 }
 
@@ -102,15 +102,41 @@ test "the largest share leads, however narrowly, and a tie goes to the first hab
 
 test "a leaning needs enough real choices of its own" {
   expect cell([], 1) == "too few choices"
-  expect cell(tally(:oldest, 9, 9)) == "too few choices"
-  expect cell(tally(:oldest, 9, 9), 9) == "leans oldest first (9 of 9)"
-  expect cell(tally(:oldest, 6, 12) + tally(:urgent, 9, 9)) == "no clear habit"
-  expect cell(tally(:oldest, 8, 12) + tally(:urgent, 9, 9)) == "leans oldest first (8 of 12)"
+  expect cell(tally(:oldest, 9, 9, chance: 0.9)) == "too few choices"
+  expect cell(tally(:oldest, 9, 9, chance: 0.9), 9) == "leans oldest first (9 of 9)"
+  expect cell(tally(:oldest, 6, 12) + tally(:urgent, 9, 9, chance: 0.9)) == "no clear habit"
+  expect cell(tally(:oldest, 8, 12) + tally(:urgent, 9, 9, chance: 0.9))
+    == "leans oldest first (8 of 12)"
 }
 
 test "a leaning replaces no habit, even with a larger share, and no can't tell" {
-  expect cell(times(80, kept) + times(20, broke) + tally(:urgent, 10, 10)) == "oldest first"
+  expect cell(times(80, kept) + times(20, broke) + tally(:urgent, 10, 10, chance: 0.9))
+    == "oldest first"
   expect cell(times(50, kept, kept)) == "can't tell oldest from urgent"
+}
+
+test "a leaning has to get a third of the way from chance to all of its choices" {
+  expect cell(tally(:newest, 9, 12, chance: 0.75)) == "no clear habit"
+  expect cell(tally(:newest, 10, 12, chance: 0.75)) == "leans newest first (10 of 12)"
+  expect cell(tally(:newest, 879, 1200, chance: 0.6)) == "no clear habit"
+  expect cell(tally(:newest, 880, 1200, chance: 0.6)) == "leans newest first (880 of 1200)"
+}
+
+test "chance counts as it's printed, to one decimal" {
+  expect cell(tally(:oldest, 10, 12, chance: 9.04 / 12.0)) == "leans oldest first (10 of 12)"
+  expect cell(tally(:oldest, 10, 12, chance: 9.06 / 12.0)) == "no clear habit"
+  expect cell(tally(:oldest, 10, 10, chance: 0.994)) == "leans oldest first (10 of 10)"
+  expect cell(tally(:oldest, 10, 10, chance: 0.996)) == "no clear habit"
+
+  // This is a hair below 0.95, but ten times it rounds to 10.
+  expect cell(tally(:oldest, 1, 1, chance: 0.95), 1) == "leans oldest first (1 of 1)"
+}
+
+test "a habit that doesn't beat chance hides no other, and the largest share still wins" {
+  expect cell(tally(:newest, 11, 12, chance: 0.9) + tally(:urgent, 8, 12))
+    == "leans most urgent first (8 of 12)"
+  expect cell(tally(:oldest, 9, 12, chance: 0.2) + tally(:newest, 10, 12, chance: 0.75))
+    == "leans newest first (10 of 12)"
 }
 
 type Percent = Int where 1 <= it <= 99
