@@ -25,6 +25,8 @@ None.
     Without it, no leaning is shown.
 14. A stamp at the instant of its folder's arrival is never evidence for or against a habit.
 15. A desk never leans toward a habit that it followed no more often than by chance.
+16. The warnings of ignored urgencies, of a long stretch with no scans and of folders that may be
+    back in a tray change no figure and no exit status.
 
 ## Other rules
 - A folder's whole wait runs from its first entry to its last stamp or `out`, or to the log's last
@@ -56,7 +58,10 @@ None.
   desks open, they go by name.
 - A folder that's scanned in at the instant of its stamp at the same desk has come back only if that
   desk's stamp is its next scan. Otherwise it's a double scan, so a real return isn't counted while
-  it's still waiting.
+  it's still waiting, but is warned of.
+- For that warning, a folder was already in a tray only if it entered at an earlier instant. So one
+  that's scanned in twice and stamped, all at one instant, isn't warned of. Its last scan may be a
+  double scan.
 - A second stamp by the same desk within five minutes, with no entry between, is a double scan, and
   is ignored.
 - Scans are paired as if an `out` were a stamp, so one that comes within five minutes of that desk's
@@ -84,3 +89,9 @@ None.
   has any two of these: a time, an event, and a cell for every column. The word "out" counts only in
   the event's own column, so that older logs' notes are still read.
 - A local time that a change of the clocks skips or repeats is refused.
+- A heading isn't one of its column's cells, so a column that's headed "urgent" holds no urgency for
+  that. A column with a blank heading is an ignored one, and counts in the numbering.
+- A stretch with no scans is measured in minutes as a wait is, with the seconds dropped from each
+  end. That decides both whether it's more than 30 days and which stretches are equal.
+- The warnings of slips in the log are also given if output was lost or its reader stopped early,
+  since some figures may have been seen. A command that's refused gives none.
