@@ -69,6 +69,18 @@ It exits with 1 for bad scans or for `visits` of a folder that's left out, with 
 line or a file that can't be read, with 3 if output was lost, and with 141 if its reader stopped
 early, as `head` does.
 
+## Slips in a log
+Every command that succeeds warns of these on standard error, in this order, after any other
+warnings. They change no figure and no exit status.
+
+**Urgencies under another heading.** If no column is headed urgency, the first ignored column that
+has `low`, `normal`, `high` or `urgent` in any cell is named, counting from 1.
+
+    piles: column 5 holds urgencies, but is ignored: head it urgency
+
+It knows only those four words, so a column of 1, 2 and 3 goes unnoticed, and a note that just says
+"low" is enough to set it off. If any column is headed urgency, even a blank one, there's no warning.
+
 ## What the words mean
 - **Courier** time runs from one desk's stamp until the folder enters the next tray.
 - It's then **waiting for a sitting** until that desk next stamps anything.

@@ -63,7 +63,7 @@ data Stop { exit_code: u8, message: Text }
 fn bad_scans(message: Str) -> Stop { Stop { exit_code: 1, message } }
 fn bad_request(message: Str) -> Stop { Stop { exit_code: 2, message } }
 
-fn read_log(file: cli.FileOrDash, local: Zone) -> List<scans.Scan> {
+fn read_log(file: cli.FileOrDash, local: Zone) -> scans.Log {
   input = io.reader_or_stdin(file.path()).read_all() catch e { fail bad_request("{e}") }
   text = input.utf8() else fail bad_scans("the scans aren't UTF-8 text")
   scans.parse(text, local) catch e { fail bad_scans("line {e.line}: {e.reason}") }
@@ -158,7 +158,11 @@ fn end_warning(options: Options, found: Study, local: Zone) -> Text? {
   "piles: the scans end at {clock.show(end, local)}, so later changes to the piles aren't shown"
 }
 
-fn present(options: Options, found: Study, local: Zone) -> u8 {
+fn urgency_warning(column: Int) -> Text {
+  "piles: column {column} holds urgencies, but is ignored: head it urgency"
+}
+
+fn present(options: Options, found: Study, ignored_urgencies: Int?, local: Zone) -> u8 {
   claim if succeeds { io.write_stdout called }
 
   // Once any figure may have been printed, the folders that it leaves out are warned of, however
@@ -190,14 +194,12 @@ fn present(options: Options, found: Study, local: Zone) -> u8 {
   if options.command is not some(:gaps) { warn_of_gaps(found) }
   if options.command is not some(:stuck) { warn_of_skipped(found) }
   if of_end is some(warning) { io.print_error(warning) }
+  if ignored_urgencies is some(column) { io.print_error(urgency_warning(column)) }
   exit_code
 }
 
-fn run(options: Options) -> u8 {
-  claim if not options.skip_stuck { Study.skip_stuck never called }
-
-  local =
-    tzdata.load(options.zone) else fail bad_request("no time zone is called \"{options.zone}\"")
+// Also returns the column of any ignored urgencies. The scans are freed before a table is built.
+fn study_log(options: Options, local: Zone) -> (Study, Int?) {
   thresholds = Thresholds {
     max_pause: options.pause,
     miss_window: options.missed_within,
@@ -205,9 +207,19 @@ fn run(options: Options) -> u8 {
     stuck_after: options.stuck_after,
   }
 
-  var found = Study(read_log(options.file, local), thresholds)
+  log = read_log(options.file, local)
+  var found = Study(log.scans, thresholds)
   if options.skip_stuck { found.skip_stuck() }
-  present(options, found, local)
+  (found, log.ignored_urgencies)
+}
+
+fn run(options: Options) -> u8 {
+  claim if not options.skip_stuck { Study.skip_stuck never called }
+
+  local =
+    tzdata.load(options.zone) else fail bad_request("no time zone is called \"{options.zone}\"")
+  (found, ignored_urgencies) = study_log(options, local)
+  present(options, found, ignored_urgencies, local)
 }
 
 fn main() -> u8 {

@@ -859,6 +859,28 @@ test "gaps lists the missed scans, and other commands warn of them" with scenari
   })
 }
 
+const column_five_ignored = "piles: column 5 holds urgencies, but is ignored: head it urgency\n"
+
+test "urgencies under another heading are warned of, and still ignored" with scenarios {
+  log = """
+    time,folder,desk,event,priority
+    2027-01-04 08:00,P,A,in,Medium
+    2027-01-04 08:10,Q,A,in,High
+    2027-01-04 10:00,Q,A,stamp,
+    2027-01-04 10:02,P,A,stamp,
+    """
+  expected = """
+    desk  habit              real choices  followed  by chance  desk's verdict
+    A     oldest first                  1         0        0.5  too few choices
+    A     newest first                  1         1        0.5  too few choices
+    A     most urgent first             0         0        0.0  too few choices
+    """
+  with_tool(() => {
+    expect run_command("- habits", input: log)
+      == CommandResult { ..printed(expected), stderr: column_five_ignored }
+  })
+}
+
 test "bad scans exit with 1, and bad requests with 2" with scenarios {
   with_tool(() => {
     expect run_command("- gaps", input: morning + ",F4,Mayor,in,")

@@ -12,19 +12,22 @@ pub type Urgency = low | normal | high | urgent
 
 pub data Scan { time: Moment, folder: Text, desk: Text, event: Event, urgency: Urgency? }
 
+// If no column is headed urgency, `ignored_urgencies` is the first that holds any, counting from 1.
+pub data Log { scans: List<Scan>, ignored_urgencies: Int? }
+
 pub data BadLine { line: Int, reason: Text }
 
 const required_columns: List<Text> = ["time", "folder", "desk", "event"]
 
 const stray_quote = "a quote mark opens a cell that has other scans inside it"
 
-pub fn parse(text: Str, local: Zone) -> List<Scan> {
+pub fn parse(text: Str, local: Zone) -> Log {
   read_rows(text, local) catch csv.ParseError(e) {
     fail BadLine { line: e.line, reason: "{e.kind.message()}" }
   }
 }
 
-fn read_rows(text: Str, local: Zone) -> List<Scan> {
+fn read_rows(text: Str, local: Zone) -> Log {
   separator = csv.guess_separator(text)
   var reader = csv.named_reader(text, separator)
   event_column = reader.names.find_where(name => column_called(name) == "event")
@@ -34,16 +37,28 @@ fn read_rows(text: Str, local: Zone) -> List<Scan> {
     if not reader.names.has(column) { fail bad_line(reader, "there's no column called {column}") }
   }
 
-  var scans = List<Scan>()
+  suspects = suspect_columns(reader.names)
+  var scans = List<Scan>(), leftmost: Int? = none
   while reader.next() {
     if scans_within(reader.row, separator, event_column) > 1 { fail bad_line(reader, stray_quote) }
 
     // A spreadsheet saves an empty row as a line of separators.
     if not reader.row.all(value => value.is_blank()) { scans.push(read_scan(reader, local)) }
+    if suspects.first_where(at => holds_urgency(reader.row[at])) is some(at) {
+      leftmost = min(at, leftmost else at)
+    }
   }
 
-  scans
+  Log { scans, ignored_urgencies: leftmost.map(at => at + 1) }
 }
+
+// The positions of the columns that may be urgencies under another heading.
+fn suspect_columns(names: [Text]) -> List<Int> {
+  if names.has("urgency") { return [] }
+  List.filled_by(names.size, at => at).filter(at => not required_columns.has(names[at]))
+}
+
+fn holds_urgency(value: Str) -> Bool { urgency_called(unicode.trim(value)) is not none }
 
 fn column_called(heading: Str) -> Text { unicode.trim(heading).lower_ascii() }
 
@@ -100,10 +115,12 @@ fn event_called(word: Str) -> Event? {
 
 fn read_urgency(reader: csv.Reader) -> Urgency? {
   word = try cell(reader, "urgency")
-  urgency = Urgency.from_name(word.lower_ascii())
+  urgency = urgency_called(word)
     else fail bad_line(reader, "the urgency \"{word}\" isn't low, normal, high or urgent")
   urgency
 }
+
+fn urgency_called(word: Str) -> Urgency? { Urgency.from_name(word.lower_ascii()) }
 
 // Returns none if the cell is blank, or its column is missing.
 fn cell(reader: csv.Reader, column: Str) -> Str? {

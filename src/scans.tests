@@ -1,4 +1,6 @@
-fn parse_utc(text: Str) -> List<Scan> { parse(text, Zone.new_utc()) }
+import arrays
+
+fn parse_utc(text: Str) -> List<Scan> { parse(text, Zone.new_utc()).scans }
 
 fn refusal(row: Str) -> Text {
   _ = parse_utc("time,folder,desk,event,urgency\n{row}\n") catch e { return "{e.line}: {e.reason}" }
@@ -21,6 +23,50 @@ test "a heading may have any kind of space around it" {
 test "urgency may be left out" {
   expect parse_utc("time,folder,desk,event\n2027-01-04 09:00,F1,A,stamp")[0].urgency is none
   expect refusal("2027-01-04 09:00,F1,A,in,") == "accepted"
+}
+
+fn ignored_urgencies(lines: [Text]) -> Int? {
+  parse(lines.join("\n"), Zone.new_utc()).ignored_urgencies
+}
+
+test "urgencies are noticed in an ignored column, just as they would be read" {
+  word = each("low", "Normal", " HIGH ", "urgent\u{a0}", "\"high\"")
+  heading = each("priority", "")
+  expect ignored_urgencies(["time,folder,{heading},desk,event", "2027-01-04 09:00,F,{word},A,in"])
+    == 3
+}
+
+test "blanks, other words, headings and the names of folders and desks are no urgencies" {
+  word = each("", " ", "medium", "very high", "1")
+  expect ignored_urgencies(["time,folder,desk,event,urgent", "2027-01-04 09:00,low,High,in,{word}"])
+    is none
+}
+
+test "no column is suspected if one is headed urgency, even a blank one" {
+  expect ignored_urgencies([
+    "time,folder,desk,event,risk, Urgency",
+    "2027-01-04 09:00,F,A,in,high,",
+  ]) is none
+}
+
+type Remark = blank | other | urgency
+
+test "the first column that holds an urgency is named, whichever row has it" (
+  rows: List<[Remark; 3]>,
+) {
+  var lines: List<Text> = ["a,time,folder,b,desk,event,c"]
+  for row in rows {
+    [a, b, c] = arrays.map(row, remark => match remark {
+      :blank => ""
+      :other => "x"
+      :urgency => "low"
+    })
+
+    lines.push("{a},2027-01-04 09:00,F,{b},A,in,{c}")
+  }
+
+  first = [0, 1, 2].find_where(at => rows.any(row => row[at] is :urgency))
+  expect ignored_urgencies(lines) == first.map(at => [1, 4, 7][at])
 }
 
 test "a bad row is refused with its line and the reason" {
