@@ -81,6 +81,15 @@ has `low`, `normal`, `high` or `urgent` in any cell is named, counting from 1.
 It knows only those four words, so a column of 1, 2 and 3 goes unnoticed, and a note that just says
 "low" is enough to set it off. If any column is headed urgency, even a blank one, there's no warning.
 
+**A mistyped date** can swamp the figures, since every folder in a tray waits until the last scan.
+If more than 30 days (43,200 minutes) pass between one scan and the next in the whole log, the
+longest such stretch is named, or the first of equals.
+
+    piles: no scans from 2026-11-14 08:16 to 2062-11-13 09:00: check those dates
+
+A wrong date within 30 days of the other scans goes unnoticed, and a real closure is warned of too.
+Only one stretch is named, so run it again once you've mended that one.
+
 ## What the words mean
 - **Courier** time runs from one desk's stamp until the folder enters the next tray.
 - It's then **waiting for a sitting** until that desk next stamps anything.

@@ -9,6 +9,7 @@ import ./habits { MinChoices }
 import ./listings
 import ./report
 import ./scans
+import ./silences { Silence }
 import ./stuck { MinSittings }
 import ./study { Study, Thresholds }
 import ./tables { Table }
@@ -162,6 +163,11 @@ fn urgency_warning(column: Int) -> Text {
   "piles: column {column} holds urgencies, but is ignored: head it urgency"
 }
 
+fn silence_warning(silence: Silence, local: Zone) -> Text {
+  start = clock.show(silence.start, local)
+  "piles: no scans from {start} to {clock.show(silence.end, local)}: check those dates"
+}
+
 fn present(options: Options, found: Study, ignored_urgencies: Int?, local: Zone) -> u8 {
   claim if succeeds { io.write_stdout called }
 
@@ -195,6 +201,7 @@ fn present(options: Options, found: Study, ignored_urgencies: Int?, local: Zone)
   if options.command is not some(:stuck) { warn_of_skipped(found) }
   if of_end is some(warning) { io.print_error(warning) }
   if ignored_urgencies is some(column) { io.print_error(urgency_warning(column)) }
+  if found.silence is some(silence) { io.print_error(silence_warning(silence, local)) }
   exit_code
 }
 

@@ -881,6 +881,58 @@ test "urgencies under another heading are warned of, and still ignored" with sce
   })
 }
 
+fn no_scans_from(start: Str, end: Str) -> Text {
+  "piles: no scans from {start} to {end}: check those dates\n"
+}
+
+test "a mistyped year is warned of, and still counted" with scenarios {
+  log = """
+    2027-01-04 08:00,F,A,in,
+    2027-01-04 08:30,G,A,in,
+    2027-01-04 09:00,F,A,stamp,
+    2028-01-05 09:00,H,A,in,
+    """
+  expected = """
+    folder  last desk  stamped           minutes  courier  for sitting  (just missed)  passed over  on hold
+    G       A          not yet            527070        0           30              0       527040        0
+    F       A          2027-01-04 09:00       60        0           60              0            0        0
+    H       A          not yet                 0        0            0              0            0        0
+    """
+  with_tool(() => {
+    expect run_command("- folders", input: headings + log) == CommandResult {
+      ..printed(expected),
+      stderr: no_scans_from("2027-01-04 09:00", "2028-01-05 09:00"),
+    }
+  })
+}
+
+test "of two equal stretches with no scans, the first is warned of" with scenarios {
+  log = """
+    2027-01-04 09:00,F,A,in,
+    2027-02-03 09:01,F,A,stamp,
+    2027-03-05 09:02,G,A,in,
+    """
+  with_tool(() => {
+    expect run_command("- gaps", input: headings + log) == CommandResult {
+      ..printed("folder  desk  time  problem"),
+      stderr: no_scans_from("2027-01-04 09:00", "2027-02-03 09:01"),
+    }
+  })
+}
+
+test "double and unpaired scans count toward a stretch, which is shown in the zone" with scenarios {
+  log = """
+    2027-01-04 09:00Z,F,A,in,
+    2027-01-24 09:00:30Z,F,A,in,
+    2027-06-01 09:00Z,G,B,out,
+    2027-06-02 09:00Z,F,A,stamp,
+    """
+  with_tool(() => {
+    expect run_command("- gaps --zone Europe/Berlin", input: headings + log).stderr
+      == no_scans_from("2027-01-24 10:00", "2027-06-01 11:00")
+  })
+}
+
 test "bad scans exit with 1, and bad requests with 2" with scenarios {
   with_tool(() => {
     expect run_command("- gaps", input: morning + ",F4,Mayor,in,")

@@ -6,6 +6,7 @@ import ./desks { Desk }
 import ./habits { MinChoices }
 import ./journeys { Journey }
 import ./scans { Scan }
+import ./silences { Silence }
 import ./stuck { MinSittings, Stuck }
 import ./waits { Leg, minutes_of, sits_through }
 
@@ -24,6 +25,7 @@ pub data Period { start: Moment, end: Moment }
 pub type Study {
   pub readonly thresholds: Thresholds,
   pub readonly period: Period?,
+  pub readonly silence: Silence?,
   pub readonly desks: Map<Text, Desk>,
   pub readonly legs: List<Leg>,
   pub readonly incomplete: List<Journey>,
@@ -76,12 +78,14 @@ pub fn Study.new(log: [Scan], thresholds: Thresholds) -> Study {
   period = period_of(log) else return Study {
     thresholds,
     period: none,
+    silence: none,
     desks: Map(),
     legs: [],
     incomplete: [],
     stuck: [],
   }
 
+  silence = silences.longest(log)
   all = journeys.rebuild(log)
   spec rebuilt = all
   all_desks = desks.gather(all, thresholds.max_pause, period.end)
@@ -119,7 +123,7 @@ pub fn Study.new(log: [Scan], thresholds: Thresholds) -> Study {
   }
 
   lying = stuck.find(legs, all_desks, thresholds.stuck_after)
-  Study { thresholds, period, desks: all_desks, legs, incomplete, stuck: lying }
+  Study { thresholds, period, silence, desks: all_desks, legs, incomplete, stuck: lying }
 }
 
 // Whether a scan belongs to a visit that's counted, or its folder is listed as left out.

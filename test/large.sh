@@ -52,7 +52,10 @@ END
 test "$(grep -c '^L.*,50000,' stuck)" = 50000
 "$PROGRAM" stuck.csv --skip-stuck > summary 2> warning
 grep -q '^on hold  *50,000  *33%' summary
-echo 'piles: the waits leave out 50,000 folders that may be stuck: see stuck' | diff - warning
+diff - warning <<END
+piles: the waits leave out 50,000 folders that may be stuck: see stuck
+piles: no scans from 2000-02-04 17:19 to 2010-01-01 00:00: check those dates
+END
 
 # 50,000 piles of two, of which seven in ten are taken in order.
 python3 - > leaning.csv <<END
