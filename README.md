@@ -90,6 +90,18 @@ longest such stretch is named, or the first of equals.
 A wrong date within 30 days of the other scans goes unnoticed, and a real closure is warned of too.
 Only one stretch is named, so run it again once you've mended that one.
 
+**A folder that may have come straight back.** If a folder leaves a tray, by a stamp or an `out`,
+and is scanned in there at the same instant, the scans can't tell a return from a double scan. If
+that's the instant of its last scan, it counts as finished, and is in neither `trays` nor `gaps`. One
+line gives the number of such folders, and the first by name. They may have passed other desks in
+that instant, but have no missed scan.
+
+    piles: 1 finished folder may be back in a tray, such as F
+
+Only a look in the tray can say whether it's there. If it is, give that entry a time one second
+later. There's no warning for a folder that only reached the tray at that instant, or that has any
+later scan.
+
 ## What the words mean
 - **Courier** time runs from one desk's stamp until the folder enters the next tray.
 - It's then **waiting for a sitting** until that desk next stamps anything.

@@ -40,8 +40,14 @@ fn Unpaired.new(scan: Scan) -> Unpaired {
   Unpaired { time: scan.time, desk: scan.desk, event: scan.event }
 }
 
-pub data Journey { folder: Text, visits: List<Visit>, unpaired: List<Unpaired> }
-  where every i in 1..visits.size { visits[i - 1].until <= visits[i].arrived }
+// With `may_be_back`, the folder counts as finished, but an entry that was taken for a double scan
+// may have been a return to the tray that it had just left.
+pub data Journey {
+  folder: Text,
+  visits: List<Visit>,
+  unpaired: List<Unpaired>,
+  may_be_back: Bool = false,
+} where every i in 1..visits.size { visits[i - 1].until <= visits[i].arrived }
 
 pub fn Journey.is_complete(self) -> Bool { @unpaired.is_empty() }
 
@@ -129,7 +135,7 @@ fn follow(folder: Str, own: [Scan], log_end: Moment) -> Journey {
   claim result.folder == folder and result.is_made_of(own, log_end)
   claim every scan in own { result.explains(scan) }
 
-  var trail = Trail {}
+  var trail = Trail {}, has_entered_again = false
   by_time = own.sorted_by(scan => scan.time)
   instants = by_time.chunks_by(scan => scan.time)
   proof chunks_are_instants(by_time)
@@ -141,14 +147,16 @@ fn follow(folder: Str, own: [Scan], log_end: Moment) -> Journey {
 
     invariant every scan in trail.seen { index > 0 and scan.time <= instants[index - 1][0].time }
 
+    has_entered_again = together.any(scan => scan.event is :entry and trail.is_in_tray(scan.desk))
     trail.add_simultaneous(together, instants.get(index + 1) else [])
   }
 
   prove every scan in own { trail.seen.has(scan) }
   still_open = trail.open_visit(log_end, ending: :still_in_tray)
+  may_be_back = has_entered_again and still_open is none and trail.unpaired.is_empty()
   var visits = take trail.visits
   if still_open is some(visit) { visits.push(visit) }
-  Journey { folder, visits, unpaired: trail.unpaired }
+  Journey { folder, visits, unpaired: trail.unpaired, may_be_back }
 }
 
 type Place = unseen | in_tray(entry: Scan, urgency: Urgency) | left(exit: Scan)

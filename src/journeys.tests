@@ -65,6 +65,26 @@ test "an entry that's repeated as the folder is stamped isn't another visit" {
   expect rebuild(log + [entry(9, "F", "B")])[0].is_complete()
 }
 
+fn may_be_back(log: [Scan]) -> Bool { rebuild(log)[0].may_be_back }
+
+test "a folder may be back if it's scanned in as it leaves, and then never again" {
+  exit = each(stamp(5, "F", "A"), out(5, "F", "A"))
+  log: List<Scan> = [entry(0, "F", "A"), exit, entry(5, "F", "A")]
+  expect may_be_back(log)
+  expect may_be_back(log + [entry(5, "F", "B"), stamp(5, "F", "B")])
+
+  expect not may_be_back(log + [stamp(99, "F", "A")])
+  expect not may_be_back(log + [entry(9, "F", "B"), stamp(9, "F", "B")])
+  expect not may_be_back(log + [entry(5, "F", "B")])   // It's in that tray.
+  expect not may_be_back(log + [stamp(-9, "F", "B")])  // It has a missed scan.
+}
+
+test "a folder that's stamped on the spot wasn't already in that tray" {
+  on_the_spot: List<Scan> = [entry(5, "F", "A"), stamp(5, "F", "A")]
+  expect not may_be_back(on_the_spot.repeat(each(1, 2)))
+  expect not may_be_back([entry(0, "F", "A"), stamp(4, "F", "A")] + on_the_spot)
+}
+
 test "a scan from another desk at the same instant doesn't break a visit" {
   other = each("A", "C")
   stray = each(entry(0, "F", other), stamp(5, "F", other))
@@ -152,6 +172,23 @@ test "an out is ignored if its desk stamps the folder at that instant" (rows: Li
   expect rebuild(outs + log) == rebuild(log)
 }
 
+test "just the finished folders whose last scans repeat an entry may be back" (rows: List<Row>) {
+  log = scans_of(rows)
+  for journey in rebuild(log) {
+    own = log.filter(scan => scan.folder == journey.folder)
+    last = own.filter(scan => own.all(other => other.time <= scan.time))
+    has_entered_again = last.any(scan => {
+      scan.event is :entry
+        and journey.visits.any(
+          visit => visit.desk == scan.desk and visit.arrived < scan.time <= visit.until
+        )
+    })
+
+    is_finished = journey.is_complete() and not journey.visits.any(visit => visit.is_open())
+    expect journey.may_be_back == (is_finished and has_entered_again)
+  }
+}
+
 fn out_for_stamp(event: Event) -> Event {
   if event is :stamp { :out } else { event }
 }
@@ -160,7 +197,7 @@ test "outs are paired just as stamps are" (rows: List<Row>) {
   stamps = scans_of(rows).filter(scan => scan.event is not :out)
   outs = stamps.map(scan => Scan { ..scan, event: out_for_stamp(scan.event) })
   expect rebuild(outs) == rebuild(stamps).map(journey => Journey {
-    folder: journey.folder,
+    ..journey,
     visits: journey.visits.map(visit => if visit.is_open() { visit } else { taken_out(visit) }),
     unpaired: journey.unpaired.map(half => Unpaired { ..half, event: out_for_stamp(half.event) }),
   })
@@ -216,6 +253,18 @@ fn expect_journey(log: [Scan], visits: [Visit], unpaired: [Scan] = []) {
 test "a route is recovered from its scans" (first: Step, rest: List<Step>) {
   route = route_of([first] + rest)
   expect_journey(log_of(route), route)
+}
+
+test "a folder that ends its route by going straight back never vanishes unnoticed" (
+  first: Step,
+  rest: List<Step>,
+) {
+  route = route_of([first] + rest)
+  end = route[route.size - 1].until
+  expect not may_be_back(log_of(route))
+  if route.first_where(visit => visit.arrived < end and visit.until == end) is some(left) {
+    expect may_be_back(log_of(route) + [Scan { ..entry_of(left), time: end }])
+  }
 }
 
 // At a desk that's visited twice, a slip can give the very scans of another route.

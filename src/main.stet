@@ -1,6 +1,7 @@
 // The command line. This is the only module that reads or prints anything.
 import cli
 import io
+import printf
 import system
 import tzdata
 import zone { Zone }
@@ -168,6 +169,12 @@ fn silence_warning(silence: Silence, local: Zone) -> Text {
   "piles: no scans from {start} to {clock.show(silence.end, local)}: check those dates"
 }
 
+// The name comes from the scans, so it's kept from breaking the line, as it is in a table.
+fn return_warning(count: Int, first: Str) -> Text {
+  folders = count.with_noun("finished folder", "finished folders")
+  "piles: {folders} may be back in a tray, such as {printf.replace_control_chars(first)}"
+}
+
 fn present(options: Options, found: Study, ignored_urgencies: Int?, local: Zone) -> u8 {
   claim if succeeds { io.write_stdout called }
 
@@ -202,6 +209,10 @@ fn present(options: Options, found: Study, ignored_urgencies: Int?, local: Zone)
   if of_end is some(warning) { io.print_error(warning) }
   if ignored_urgencies is some(column) { io.print_error(urgency_warning(column)) }
   if found.silence is some(silence) { io.print_error(silence_warning(silence, local)) }
+  if found.may_be_back.first() is some(folder) {
+    io.print_error(return_warning(found.may_be_back.size, folder))
+  }
+
   exit_code
 }
 

@@ -933,6 +933,52 @@ test "double and unpaired scans count toward a stretch, which is shown in the zo
   })
 }
 
+test "folders that may have come straight back are warned of, and count as finished"
+    with scenarios {
+  log = """
+    2027-01-04 09:00,F,A,in,
+    2027-01-04 09:10,E,A,in,
+    2027-01-04 09:20,C,A,in,
+    2027-01-04 10:00,F,A,stamp,
+    2027-01-04 10:00,F,A,in,
+    2027-01-04 10:05,E,A,out,
+    2027-01-04 10:05,E,A,in,
+    2027-01-04 10:10,D,A,in,
+    2027-01-04 10:10,D,A,stamp,
+    2027-01-04 10:15,C,A,stamp,
+    2027-01-04 10:15,C,A,in,
+    2027-01-08 10:00,C,A,stamp,
+    """
+  expected = """
+    folder  last desk  stamped               minutes  courier  for sitting  (just missed)  passed over  on hold
+    C       A          2027-01-08 10:00         5800        0         5785           5745           15        0
+    F       A          2027-01-04 10:00           60        0           60              0            0        0
+    E       A          out 2027-01-04 10:05       55        0           50              0            5        0
+    D       A          2027-01-04 10:10            0        0            0              0            0        0
+    """
+  with_tool(() => {
+    expect run_command("- folders", input: headings + log) == CommandResult {
+      ..printed(expected),
+      stderr: "piles: 2 finished folders may be back in a tray, such as E\n",
+    }
+  })
+}
+
+fn straight_back(folder: Str) -> Text {
+  visit_rows(folder, "04 09:00", "04 10:00") + visit_rows(folder, "04 10:00", none)
+}
+
+fn one_may_be_back(folder: Str) -> Text {
+  "piles: 1 finished folder may be back in a tray, such as {folder}\n"
+}
+
+test "a folder's name can't add a line to its warning, or control a terminal" with scenarios {
+  log = headings + straight_back("\"F\n\u{1b}[8m\"")
+  with_tool(() => {
+    expect run_command("- gaps", input: log).stderr == one_may_be_back("F\u{fffd}\u{fffd}[8m")
+  })
+}
+
 test "bad scans exit with 1, and bad requests with 2" with scenarios {
   with_tool(() => {
     expect run_command("- gaps", input: morning + ",F4,Mayor,in,")
@@ -1013,7 +1059,9 @@ test "trays warns exactly when its time is after the last scan of any kind" (row
   nine_in_berlin = clock.parse("2027-01-04T08:00Z", Zone.new_utc())
   last_scan = rows.map(row => 60 * row.minute + if row.is_half_past { 30 } else { 0 }).max()
   with_tool(() => {
-    of_gaps = run_command("- desks", input: log).stderr
+    others = run_command("- desks", input: log).stderr.lines().map(line => "{line}\n")
+    of_gaps = others.filter(line => line.contains("missed scan")).join("")
+    of_slips = others.filter(line => not line.contains("missed scan")).join("")
     for offset in [-1, 0, 1, 3000] {
       time = nine_in_berlin + 1s * ((last_scan else 0) + offset)
       of_end = if last_scan is some(second) and offset > 0 {
@@ -1023,7 +1071,7 @@ test "trays warns exactly when its time is after the last scan of any kind" (row
       }
 
       ran = run_command("- trays {time} --zone Europe/Berlin", input: log)
-      expect (ran.exit_code, ran.stderr) == (0, of_gaps + of_end)
+      expect (ran.exit_code, ran.stderr) == (0, of_gaps + of_end + of_slips)
     }
   })
 }

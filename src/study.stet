@@ -21,7 +21,8 @@ pub data Thresholds {
 pub data Period { start: Moment, end: Moment }
 
 // A folder with a missed scan is in `incomplete`. Each of the others has a run of `legs`, unless
-// it's stuck and has been `skipped`.
+// it's stuck and has been `skipped`. `may_be_back` has the finished folders that may be back in a
+// tray, in the order of their names.
 pub type Study {
   pub readonly thresholds: Thresholds,
   pub readonly period: Period?,
@@ -30,6 +31,7 @@ pub type Study {
   pub readonly legs: List<Leg>,
   pub readonly incomplete: List<Journey>,
   pub readonly stuck: List<Stuck>,
+  pub readonly may_be_back: List<Text>,
   pub readonly skipped: Set<Text> = Set(),
 }
   claim every name, desk in @desks {
@@ -83,6 +85,7 @@ pub fn Study.new(log: [Scan], thresholds: Thresholds) -> Study {
     legs: [],
     incomplete: [],
     stuck: [],
+    may_be_back: [],
   }
 
   silence = silences.longest(log)
@@ -93,6 +96,7 @@ pub fn Study.new(log: [Scan], thresholds: Thresholds) -> Study {
     desks.stamps_are_kept(name, desk, all)
   }
 
+  may_be_back = all.filter(journey => journey.may_be_back).map(journey => copy journey.folder)
   var legs = List<Leg>(), incomplete = List<Journey>()
   for index, journey in take all {
     invariant identical(incomplete, rebuilt[..index].filter(done => done.unpaired.size > 0))
@@ -123,7 +127,16 @@ pub fn Study.new(log: [Scan], thresholds: Thresholds) -> Study {
   }
 
   lying = stuck.find(legs, all_desks, thresholds.stuck_after)
-  Study { thresholds, period, silence, desks: all_desks, legs, incomplete, stuck: lying }
+  Study {
+    thresholds,
+    period,
+    silence,
+    desks: all_desks,
+    legs,
+    incomplete,
+    stuck: lying,
+    may_be_back,
+  }
 }
 
 // Whether a scan belongs to a visit that's counted, or its folder is listed as left out.

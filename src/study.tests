@@ -99,6 +99,9 @@ fn add_slips(edit route: List<Stay>, has_outs: Bool, edit rng: random.Rng) {
       too_late = next_arrival else tick + 5 * ticks_per_minute + 1
       event: Event = if has_outs and rng.below(2) == 0 { :out } else { stay.exit }
       stay.repeats.push((event, tick + rng.below(too_late - tick)))
+    } else if next_arrival is none and stay.missed is none and rng.below(3) == 0 {
+      // It's scanned in again just as it leaves for good.
+      if stay.left_at is some(tick) { stay.repeats.push((:entry, tick)) }
     }
   }
 }
@@ -365,4 +368,13 @@ test "the stuck folders match the model's" (seed: u32) {
   expect found.stuck.map(one => (one.visit.folder, one.visit.desk, one.sittings))
     == hall.counted_stays()
       .filter_map(stay => (stay.folder, stay.desk, try model_stuck(stay, hall)))
+}
+
+test "the folders that may be back match the model's" (seed: u32) {
+  (hall, found) = studied_hall(seed)
+  doubtful = hall.counted_stays().filter(stay => {
+    stay.left_at is some(tick) and stay.arrived < tick and stay.repeats.has((:entry, tick))
+  })
+
+  expect found.may_be_back == doubtful.map(stay => stay.folder)
 }
