@@ -979,6 +979,55 @@ test "a folder's name can't add a line to its warning, or control a terminal" wi
   })
 }
 
+// It has all three slips, as well as a stuck folder and a missed scan.
+fn slipshod() -> Text {
+  late = "2062-11-13 09:00,Z,Intake,in,high\n"
+  lying.replace(",urgency\n", ",priority\n") + stray_stamp + straight_back("F") + late
+}
+
+fn of_all_slips() -> Text {
+  column_five_ignored + no_scans_from("2027-01-06 16:00", "2062-11-13 09:00") + one_may_be_back("F")
+}
+
+test "every command that succeeds warns of the slips, in order, after its other warnings"
+    with scenarios {
+  left_out = one_left_out + one_skipped
+  with_tool(() => {
+    for (command, others) in [
+      ("", left_out),
+      ("desks", left_out),
+      ("folders --csv", left_out),
+      ("visits", left_out),
+      ("visits M", left_out),
+      ("habits", left_out),
+      ("sittings Mayor", left_out),
+      ("gaps", one_skipped),
+      ("stuck", one_left_out),
+      ("trays 2063-01-01T00:00", left_out + scans_end_at("2062-11-13 09:00")),
+    ] {
+      ran = run_command("- {command} --skip-stuck", input: slipshod())
+      expect (ran.exit_code, ran.stderr) == (0, others + of_all_slips())
+    }
+
+    expect run_command("- visits X", input: slipshod()) == refused(2, `no folder is called "X"`)
+  })
+}
+
+test "an ignored urgency and a doubtful return change nothing but the warnings" (rows: List<Row>)
+    with scenarios {
+  plain =
+    log_of(rows.map(row => Row { ..row, urgency: none })) + visit_rows("F", "04 09:00", "04 10:00")
+  slipped = log_of(rows).replace(",urgency\n", ",priority\n") + straight_back("F")
+  with_tool(() => {
+    for command in ["", "visits", "habits", "gaps", "trays 2027-01-04T10:00"] {
+      ran = run_command("- {command}", input: slipped)
+      expect (ran.exit_code, ran.stdout) == (0, run_command("- {command}", input: plain).stdout)
+      expect ran.stderr.contains(column_five_ignored) == rows.any(row => row.urgency is not none)
+      expect ran.stderr.ends_with(" may be back in a tray, such as F\n")
+    }
+  })
+}
+
 test "bad scans exit with 1, and bad requests with 2" with scenarios {
   with_tool(() => {
     expect run_command("- gaps", input: morning + ",F4,Mayor,in,")
@@ -1204,5 +1253,14 @@ test "a reader that goes away is still warned that the scans ended" with scenari
     process.close_output()
     expect process.wait_for_exit(1m) == 141
     expect process.stderr() == scans_end_at("2027-01-04 12:00")
+  })
+}
+
+test "a reader that goes away is still warned of slips" with scenarios {
+  scenarios.run(main, autostart: false, files: [("slips.csv", slipshod())], () => {
+    process = start_command("slips.csv gaps")
+    process.close_output()
+    expect process.wait_for_exit(1m) == 141
+    expect process.stderr() == of_all_slips()
   })
 }

@@ -71,3 +71,22 @@ for command in "" desks habits; do
   "$PROGRAM" leaning.csv $command --leanings > leaning
   grep -qF 'leans oldest first (35000 of 50000)' leaning
 done
+
+# 100,000 folders come straight back, one of them by way of 50,000 other desks in that instant. Only
+# the last row has an urgency, under another heading, and its year is mistyped.
+python3 - > slips.csv <<END
+from datetime import datetime, timedelta
+print("time,folder,desk,event,note,priority")
+for i in range(100_000):
+    for minute, event in [(0, "in"), (1, "stamp"), (1, "in")]:
+        print(f"{datetime(2000, 1, 1) + timedelta(minutes=i + minute)},F{i},Attic,{event},permit,")
+for i in range(50_000):
+    print(f"2000-01-01 00:01,F0,D{i},in,,\n2000-01-01 00:01,F0,D{i},stamp,,")
+print("2062-11-13 09:00,G,Attic,in,,high")
+END
+"$PROGRAM" slips.csv > summary 2> warning
+diff - warning <<END
+piles: column 6 holds urgencies, but is ignored: head it urgency
+piles: no scans from 2000-03-10 10:40 to 2062-11-13 09:00: check those dates
+piles: 100,000 finished folders may be back in a tray, such as F0
+END
