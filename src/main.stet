@@ -202,6 +202,22 @@ fn present(options: Options, found: Study, ignored_urgencies: Int?, local: Zone)
     io.print_error(warning) called
   }
 
+  // Every command warns of each slip that was found in the log.
+  claim if succeeds and ignored_urgencies is some(column) {
+    io.print_error(urgency_warning(column)) called
+  }
+
+  claim if succeeds and found.silence is some(silence) {
+    io.print_error(silence_warning(silence, local)) called
+  }
+
+  claim if succeeds and found.may_be_back.first() is some(folder) {
+    io.print_error(return_warning(found.may_be_back.size, folder)) called
+  }
+
+  // No warning changes the exit code.
+  claim if succeeds { print_output returned result }
+
   of_end = end_warning(options, found, local)
   exit_code = print_output(output_for(options, found, local))
   if options.command is not some(:gaps) { warn_of_gaps(found) }

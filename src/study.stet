@@ -77,6 +77,8 @@ pub fn Study.new(log: [Scan], thresholds: Thresholds) -> Study {
   claim stuck.are_all_in(result.stuck, result.legs, result.desks, thresholds.stuck_after)
   claim result.skipped.size == 0
 
+  claim result.silence == silences.longest(log)
+
   period = period_of(log) else return Study {
     thresholds,
     period: none,
