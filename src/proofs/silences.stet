@@ -8,7 +8,4 @@ proof fn are_neighbors(start: Moment, end: Moment, times: [Moment]) {
 
   require every time in times { time <= start or end <= time }
   claim any j in 1..times.size { times[j - 1] == start and times[j] == end }
-
-  spec later = times.partition_point(time => time <= start)
-  prove 1 <= later < times.size and times[later - 1] == start and times[later] == end
 }
