@@ -60,8 +60,7 @@ None.
   desk's stamp is its next scan. Otherwise it's a double scan, so a real return isn't counted while
   it's still waiting, but is warned of.
 - For that warning, a folder was already in a tray only if it entered at an earlier instant. So one
-  that's scanned in twice and stamped, all at one instant, isn't warned of. Its last scan may be a
-  double scan.
+  that's scanned in twice and stamped, all at one instant, isn't warned of.
 - A second stamp by the same desk within five minutes, with no entry between, is a double scan, and
   is ignored.
 - Scans are paired as if an `out` were a stamp, so one that comes within five minutes of that desk's
@@ -89,8 +88,8 @@ None.
   has any two of these: a time, an event, and a cell for every column. The word "out" counts only in
   the event's own column, so that older logs' notes are still read.
 - A local time that a change of the clocks skips or repeats is refused.
-- A heading isn't one of its column's cells, so a column that's headed "urgent" holds no urgency for
-  that. A column with a blank heading is an ignored one, and counts in the numbering.
+- A heading isn't one of its column's cells, so the heading "urgent" doesn't bring the warning of
+  ignored urgencies. A column with a blank heading is an ignored one, and counts in the numbering.
 - A stretch with no scans is measured in minutes as a wait is, with the seconds dropped from each
   end. That decides both whether it's more than 30 days and which stretches are equal.
 - The warnings of slips in the log are also given if output was lost or its reader stopped early,

@@ -79,7 +79,8 @@ has `low`, `normal`, `high` or `urgent` in any cell is named, counting from 1.
     piles: column 5 holds urgencies, but is ignored: head it urgency
 
 It knows only those four words, so a column of 1, 2 and 3 goes unnoticed, and a note that just says
-"low" is enough to set it off. If any column is headed urgency, even a blank one, there's no warning.
+"low" is enough to set it off. If any column is headed urgency, even a blank one, there's no
+warning.
 
 **A mistyped date** can swamp the figures, since every folder in a tray waits until the last scan.
 If more than 30 days (43,200 minutes) pass between one scan and the next in the whole log, the
@@ -92,9 +93,9 @@ Only one stretch is named, so run it again once you've mended that one.
 
 **A folder that may have come straight back.** If a folder leaves a tray, by a stamp or an `out`,
 and is scanned in there at the same instant, the scans can't tell a return from a double scan. If
-that's the instant of its last scan, it counts as finished, and is in neither `trays` nor `gaps`. One
-line gives the number of such folders, and the first by name. They may have passed other desks in
-that instant, but have no missed scan.
+that's the instant of its last scan, and it has no missed scan and ends up in no other tray, it
+counts as finished, and is in neither `trays` nor `gaps`. It may have passed other desks in that
+instant. One line gives the number of such folders, and the first by name.
 
     piles: 1 finished folder may be back in a tray, such as F
 
@@ -202,6 +203,8 @@ below are proved for the visits and stamps that result, with double scans left o
   late.
 - A choice that overtakes any folders sets aside exactly one of them, the one that the rule names,
   and no other folder is set aside. That it's then left out of the evidence is only tested.
+- A stamp at the instant of its folder's arrival sets nothing aside, and is never judged as a
+  choice. That other stamps are judged without that folder is only tested.
 - The stuck folders are exactly those that the rule names, each with the right number of sittings.
   None is stuck unless its desk stamped a folder that came later.
 - Skipping stuck folders takes all of their visits from the waits and no others, and changes no
@@ -225,6 +228,9 @@ These warnings are proved to be given. What they say, including their numbers, i
   one is only tested.
 - `trays` warns if its time is after the log's last scan. That it gives this warning at no other
   time is only tested.
+- Every command that succeeds warns of each slip that was found in the log, and no warning changes
+  its exit status. The stretch with no scans is found exactly as the rule says. Finding the other
+  two slips, the order of the warnings and that they change no figure are only tested.
 
 It's checked at run time that a folder's visits are in order and never overlap. The proofs rely on
 that, and don't say that the program never crashes.
@@ -232,12 +238,13 @@ that, and don't say that the program never crashes.
 The rest is only tested: urgencies, the piles in `trays` and `sittings`, the minutes shown as "(just
 missed)", the summary's shares and largest delays, and that the order of the rows changes nothing.
 
-In the tests, waits, near misses, sittings, piles, choices, leanings, gaps and stuck folders are
-compared with a slow model, on logs that have seconds, outs, missed scans and double scans. Those
-logs leave out scans that could be paired in two ways. For scans at one instant, drawn routes are
-recovered with any one scan doubled or missed, and outs are paired just as stamps are. Files with
-stray quotes are refused, or lose no scan. Habits are recovered from simulated officials, and each
-held folder costs a strict oldest-first one a choice at most. Once a folder is set aside, stamping
-it later or never changes no choice.
+In the tests, waits, near misses, sittings, piles, choices, leanings, gaps, stuck folders and
+folders that may be back are compared with a slow model, on logs that have seconds, outs, missed
+scans and double scans. Those logs leave out scans that could be paired in two ways. For scans at
+one instant, drawn routes are recovered with any one scan doubled or missed, and outs are paired
+just as stamps are. Files with stray quotes are refused, or lose no scan. Habits are recovered from
+simulated officials. Blind ones are given none and seldom lean in a long log, even where folders
+come in bundles. Each held folder costs a strict oldest-first one a choice at most. Once a folder is
+set aside, stamping it later or never changes no choice.
 
 A million scans take about two seconds and up to 500 MB.
