@@ -1,5 +1,3 @@
-import arrays
-
 fn parse_utc(text: Str) -> List<Scan> { parse(text, Zone.new_utc()).scans }
 
 fn refusal(row: Str) -> Text {
@@ -49,20 +47,18 @@ test "no column is suspected if one is headed urgency, even a blank one" {
   ]) is none
 }
 
-type Remark = blank | other | urgency
+table Remark | word: Str {
+  blank      | ""
+  other      | "x"
+  urgency    | "low"
+}
 
 test "the first column that holds an urgency is named, whichever row has it" (
   rows: List<[Remark; 3]>,
 ) {
   var lines: List<Text> = ["a,time,folder,b,desk,event,c"]
   for row in rows {
-    [a, b, c] = arrays.map(row, remark => match remark {
-      :blank => ""
-      :other => "x"
-      :urgency => "low"
-    })
-
-    lines.push("{a},2027-01-04 09:00,F,{b},A,in,{c}")
+    lines.push("{row[0].word},2027-01-04 09:00,F,{row[1].word},A,in,{row[2].word}")
   }
 
   first = [0, 1, 2].find_where(at => rows.any(row => row[at] is :urgency))
