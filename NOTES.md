@@ -1,32 +1,25 @@
 # Notes
 
-## Open questions
-None.
-
 ## Rules that must always hold
 1. A folder's four parts add up to its whole wait in minutes, and none is negative. It's on hold
    only from an `out` until its next entry.
 2. A folder is passed over only if it was already in the tray when another was stamped.
-3. A desk's habit is named only when its piles offered enough real choices, even as a leaning.
-4. Every stamp belongs to exactly one sitting, and only a long pause ends a sitting.
-5. A wait is blamed on just missing a sitting only if that sitting had just ended.
-6. The order of the rows in the file never changes a finding.
-7. No folder is left out of the figures without my being told.
-8. A choice sets aside at most one folder, and only one that it overtook. On that visit, the folder
-   is never again evidence for or against a habit.
-9. Setting a folder aside changes no minute of any wait, no sitting and no pile that `trays` or
-   `sittings` shows.
-10. A folder is stuck only if later arrivals were stamped ahead of it in enough sittings.
-11. That there is such an event as `out` changes no figure of a log that has none, and nor do stuck
-    folders, unless I ask for `--skip-stuck`.
-12. A leaning's two numbers are those that `habits` shows for that desk and habit, and the first is
-    at least two thirds of the second.
-13. `--leanings` changes no figure, and never replaces a habit that was found or a "can't tell".
-    Without it, no leaning is shown.
-14. A stamp at the instant of its folder's arrival is never evidence for or against a habit.
-15. A desk never leans toward a habit that it followed no more often than by chance.
-16. The warnings of ignored urgencies, of a long stretch with no scans and of folders that may be
-    back in a tray change no figure and no exit status.
+3. A desk's habit is named only when its piles offered enough real choices, even as a leaning. A
+   leaning's two numbers are those that `habits` shows for that desk and habit. The first is at
+   least two thirds of the second, and is more than chance would give.
+4. A leaning is shown only with `--leanings`, which changes no figure, and never replaces a habit
+   that was found or a "can't tell".
+5. Every stamp belongs to exactly one sitting, and only a long pause ends a sitting.
+6. A wait is blamed on just missing a sitting only if that sitting had just ended.
+7. The order of the rows in the file never changes a finding.
+8. No folder is left out of the figures without the user being told.
+9. A choice sets aside at most one folder, and only one that it overtook. On that visit, the folder
+   is never again evidence for or against a habit. Setting it aside changes no minute of any wait,
+   no sitting and no pile that `trays` or `sittings` shows.
+10. A stamp at the instant of its folder's arrival is never evidence for or against a habit.
+11. A folder is stuck only if later arrivals were stamped ahead of it in enough sittings. Being
+    stuck changes no figure, unless the user asks for `--skip-stuck`.
+12. No warning changes a figure or the exit status.
 
 ## Other rules
 - A folder's whole wait runs from its first entry to its last stamp or `out`, or to the log's last
