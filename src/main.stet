@@ -175,7 +175,7 @@ fn return_warning(count: Int, first: Str) -> Text {
   "piles: {folders} may be back in a tray, such as {printf.replace_control_chars(first)}"
 }
 
-fn present(options: Options, found: Study, ignored_urgencies: Int?, local: Zone) -> u8 {
+fn present(options: Options, found: Study, local: Zone) -> u8 {
   claim if succeeds { io.write_stdout called }
 
   // Once any figure may have been printed, the folders that it leaves out are warned of, however
@@ -203,16 +203,16 @@ fn present(options: Options, found: Study, ignored_urgencies: Int?, local: Zone)
   }
 
   // Every command warns of each slip that was found in the log.
-  claim if succeeds and ignored_urgencies is some(column) {
+  claim if succeeds and found.slips.ignored_urgencies is some(column) {
     io.print_error(urgency_warning(column)) called
   }
 
-  claim if succeeds and found.silence is some(silence) {
+  claim if succeeds and found.slips.silence is some(silence) {
     io.print_error(silence_warning(silence, local)) called
   }
 
-  claim if succeeds and found.may_be_back.first() is some(folder) {
-    io.print_error(return_warning(found.may_be_back.size, folder)) called
+  claim if succeeds and found.slips.may_be_back.first() is some(folder) {
+    io.print_error(return_warning(found.slips.may_be_back.size, folder)) called
   }
 
   // No warning changes the exit code.
@@ -223,17 +223,17 @@ fn present(options: Options, found: Study, ignored_urgencies: Int?, local: Zone)
   if options.command is not some(:gaps) { warn_of_gaps(found) }
   if options.command is not some(:stuck) { warn_of_skipped(found) }
   if of_end is some(warning) { io.print_error(warning) }
-  if ignored_urgencies is some(column) { io.print_error(urgency_warning(column)) }
-  if found.silence is some(silence) { io.print_error(silence_warning(silence, local)) }
-  if found.may_be_back.first() is some(folder) {
-    io.print_error(return_warning(found.may_be_back.size, folder))
+  if found.slips.ignored_urgencies is some(column) { io.print_error(urgency_warning(column)) }
+  if found.slips.silence is some(silence) { io.print_error(silence_warning(silence, local)) }
+  if found.slips.may_be_back.first() is some(folder) {
+    io.print_error(return_warning(found.slips.may_be_back.size, folder))
   }
 
   exit_code
 }
 
-// Also returns the column of any ignored urgencies. The scans are freed before a table is built.
-fn study_log(options: Options, local: Zone) -> (Study, Int?) {
+// The scans are freed before a table is built.
+fn study_log(options: Options, local: Zone) -> Study {
   thresholds = Thresholds {
     max_pause: options.pause,
     miss_window: options.missed_within,
@@ -241,10 +241,9 @@ fn study_log(options: Options, local: Zone) -> (Study, Int?) {
     stuck_after: options.stuck_after,
   }
 
-  log = read_log(options.file, local)
-  var found = Study(log.scans, thresholds)
+  var found = Study(read_log(options.file, local), thresholds)
   if options.skip_stuck { found.skip_stuck() }
-  (found, log.ignored_urgencies)
+  found
 }
 
 fn run(options: Options) -> u8 {
@@ -252,8 +251,7 @@ fn run(options: Options) -> u8 {
 
   local =
     tzdata.load(options.zone) else fail bad_request("no time zone is called \"{options.zone}\"")
-  (found, ignored_urgencies) = study_log(options, local)
-  present(options, found, ignored_urgencies, local)
+  present(options, study_log(options, local), local)
 }
 
 fn main() -> u8 {

@@ -13,7 +13,7 @@ pub type Urgency = low | normal | high | urgent
 pub data Scan { time: Moment, folder: Text, desk: Text, event: Event, urgency: Urgency? }
 
 // If no column is headed urgency, `ignored_urgencies` is the first that holds any, counting from 1.
-pub data Log { scans: List<Scan>, ignored_urgencies: Int? }
+pub data Log { scans: List<Scan>, ignored_urgencies: Int? = none }
 
 pub data BadLine { line: Int, reason: Text }
 

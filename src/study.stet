@@ -5,7 +5,7 @@ import ./clock { Minutes, minutes_between }
 import ./desks { Desk }
 import ./habits { MinChoices }
 import ./journeys { Journey }
-import ./scans { Scan }
+import ./scans { Log, Scan }
 import ./silences { Silence }
 import ./stuck { MinSittings, Stuck }
 import ./waits { Leg, minutes_of, sits_through }
@@ -20,18 +20,23 @@ pub data Thresholds {
 // From the first scan to the last.
 pub data Period { start: Moment, end: Moment }
 
+// What looks like a mistake in the log. A slip is warned of, and changes no figure.
+pub data Slips {
+  ignored_urgencies: Int?,  // The column that holds them, counting from 1.
+  silence: Silence?,
+  may_be_back: List<Text>,  // Finished folders that may be back in a tray, in order of name.
+}
+
 // A folder with a missed scan is in `incomplete`. Each of the others has a run of `legs`, unless
-// it's stuck and has been `skipped`. `may_be_back` has the finished folders that may be back in a
-// tray, in the order of their names.
+// it's stuck and has been `skipped`.
 pub type Study {
   pub readonly thresholds: Thresholds,
   pub readonly period: Period?,
-  pub readonly silence: Silence?,
   pub readonly desks: Map<Text, Desk>,
   pub readonly legs: List<Leg>,
   pub readonly incomplete: List<Journey>,
   pub readonly stuck: List<Stuck>,
-  pub readonly may_be_back: List<Text>,
+  pub readonly slips: Slips,
   pub readonly skipped: Set<Text> = Set(),
 }
   claim every name, desk in @desks {
@@ -44,54 +49,55 @@ pub type Study {
     @desks.get(leg.visit.desk) is some(desk) and leg.is_right_for(desk, @thresholds.miss_window)
   }
 
-pub fn Study.new(log: [Scan], thresholds: Thresholds) -> Study {
+pub fn Study.new(log: Log, thresholds: Thresholds) -> Study {
   claim result.thresholds == thresholds
   claim if result.period is some(period) {
-    journeys.ends_at(log, period.end)
+    journeys.ends_at(log.scans, period.end)
   } else {
-    log.size == 0
+    log.scans.size == 0
   }
 
   // Each visit was really scanned, and only a stamp on another folder passes it over.
   claim every leg in result.legs {
-    leg.visit.is_scanned_in(log) and is_passed_by_another(leg, log)
+    leg.visit.is_scanned_in(log.scans) and is_passed_by_another(leg, log.scans)
   }
 
   // No folder is dropped, and only those with a missed scan are left out.
-  claim every scan in log { is_accounted_for(scan, result.legs, result.incomplete) }
-  claim result.incomplete == journeys.rebuild(log).filter(journey => journey.unpaired.size > 0)
+  claim every scan in log.scans { is_accounted_for(scan, result.legs, result.incomplete) }
+  claim result.incomplete
+    == journeys.rebuild(log.scans).filter(journey => journey.unpaired.size > 0)
 
   // Each of the others has a leg for every visit, and its parts add up.
-  claim every journey in journeys.rebuild(log) {
+  claim every journey in journeys.rebuild(log.scans) {
     are_legs_of(legs_of(journey.folder, result.legs), journey)
   }
 
   // Each desk that's scanned is there, with its own stamps for sittings and visits for piles.
-  claim every scan in log { result.desks.has(scan.desk) }
+  claim every scan in log.scans { result.desks.has(scan.desk) }
   claim every name, desk in result.desks {
-    is_permutation(desk.stamps, desks.stamps_at(name, journeys.rebuild(log)))
-      and is_permutation(desk.visits, desks.visits_at(name, journeys.rebuild(log)))
+    is_permutation(desk.stamps, desks.stamps_at(name, journeys.rebuild(log.scans)))
+      and is_permutation(desk.visits, desks.visits_at(name, journeys.rebuild(log.scans)))
   }
 
   // The stuck folders are found, and none is left out yet.
   claim stuck.are_all_in(result.stuck, result.legs, result.desks, thresholds.stuck_after)
   claim result.skipped.size == 0
 
-  claim result.silence == silences.longest(log)
+  claim result.slips.ignored_urgencies == log.ignored_urgencies
+  claim result.slips.silence == silences.longest(log.scans)
 
-  period = period_of(log) else return Study {
+  period = period_of(log.scans) else return Study {
     thresholds,
     period: none,
-    silence: none,
     desks: Map(),
     legs: [],
     incomplete: [],
     stuck: [],
-    may_be_back: [],
+    slips: Slips { ignored_urgencies: log.ignored_urgencies, silence: none, may_be_back: [] },
   }
 
-  silence = silences.longest(log)
-  all = journeys.rebuild(log)
+  silence = silences.longest(log.scans)
+  all = journeys.rebuild(log.scans)
   spec rebuilt = all
   all_desks = desks.gather(all, thresholds.max_pause, period.end)
   prove every name, desk in all_desks { desk.has_its_stamps() } by {
@@ -107,7 +113,9 @@ pub fn Study.new(log: [Scan], thresholds: Thresholds) -> Study {
 
     if journey.is_complete() {
       own = waits.divide(journey, all_desks, thresholds.miss_window)
-      proof are_scanned_and_passed(own, journey, rebuilt, all_desks, log, thresholds.miss_window)
+      proof are_scanned_and_passed(
+        own, journey, rebuilt, all_desks, log.scans, thresholds.miss_window,
+      )
       prove every leg in own { leg.visit.folder == journey.folder }
       prove every i, other in rebuilt {
         earlier = legs_of(other.folder, legs)
@@ -122,7 +130,7 @@ pub fn Study.new(log: [Scan], thresholds: Thresholds) -> Study {
     }
   }
 
-  prove every scan in log { is_accounted_for(scan, legs, incomplete) } by {
+  prove every scan in log.scans { is_accounted_for(scan, legs, incomplete) } by {
     if rebuilt.first_where(journey => journey.explains(scan)) is some(journey) {
       if journey.is_complete() { has_a_leg(scan, journey, legs) }
     }
@@ -132,12 +140,11 @@ pub fn Study.new(log: [Scan], thresholds: Thresholds) -> Study {
   Study {
     thresholds,
     period,
-    silence,
     desks: all_desks,
     legs,
     incomplete,
     stuck: lying,
-    may_be_back,
+    slips: Slips { ignored_urgencies: log.ignored_urgencies, silence, may_be_back },
   }
 }
 

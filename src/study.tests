@@ -131,7 +131,7 @@ fn studied_hall(seed: u32) -> (Hall, Study) {
     stuck_after: hall.stuck_after,
   }
 
-  (hall, Study(log, thresholds))
+  (hall, Study(Log { scans: log }, thresholds))
 }
 
 fn Hall.log_end(self) -> Int {
@@ -376,5 +376,5 @@ test "the folders that may be back match the model's" (seed: u32) {
     stay.left_at is some(tick) and stay.arrived < tick and stay.repeats.has((:entry, tick))
   })
 
-  expect found.may_be_back == doubtful.map(stay => stay.folder)
+  expect found.slips.may_be_back == doubtful.map(stay => stay.folder)
 }
