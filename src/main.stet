@@ -1,7 +1,6 @@
 // The command line. This is the only module that reads or prints anything.
 import cli
 import io
-import printf
 import system
 import tzdata
 import zone { Zone }
@@ -10,11 +9,11 @@ import ./habits { MinChoices }
 import ./listings
 import ./report
 import ./scans
-import ./silences { Silence }
 import ./stuck { MinSittings }
 import ./study { Study, Thresholds }
 import ./tables { Table }
 import ./waits { Leg }
+import ./warnings { Warning }
 
 // Finds what slows folders, from scans of them entering trays and being stamped.
 // SCANS is a CSV file, or - for standard input. Its columns are time, folder, desk,
@@ -53,8 +52,12 @@ Options is cli.Cli {
   command as "COMMAND"
 }
 
-// Findings are printed in just one way, which can't end the run before its warning.
+// Only `present` prints findings, so none can get around its claims about warnings. The `cli` calls
+// are let off so that they can print the help.
 claim never uses Stdout except [present, cli.read, cli.report]
+
+// The claim above lets `present` print in any way. This one holds it to `io.write_stdout`, the call
+// that its claims are about. Other ways end the run at a closed pipe, before any warning.
 claim never uses Stdout except [io.write_stdout, cli.read, cli.report]
 
 const closed_pipe_exit_code: u8 = 141  // A shell gives this for a command that SIGPIPE ended.
@@ -126,109 +129,78 @@ fn print_output(output: Str) -> u8 {
   0
 }
 
-fn warn_of_gaps(found: Study) {
-  if not found.incomplete.is_empty() { io.print_error(gap_warning(found.incomplete.size)) }
-}
+// Returns every warning that's due, in the order that they're printed.
+fn warnings_for(command: Command?, found: Study, local: Zone) -> List<Warning> {
+  // Folders that are left out are warned of, except by the command that lists them.
+  claim if succeeds and found.incomplete.size > 0 and command is not some(:gaps) {
+    result.has(:missed_scans(found.incomplete.size))
+  }
 
-fn gap_warning(left_out: Int) -> Text {
-  folders = left_out.with_noun("folder", "folders")
-  "piles: the waits leave out {folders} with a missed scan: see gaps"
-}
+  claim if succeeds and found.skipped.size > 0 and command is not some(:stuck) {
+    result.has(:skipped_as_stuck(found.skipped.size))
+  }
 
-fn warn_of_skipped(found: Study) {
-  if not found.skipped.is_empty() { io.print_error(stuck_warning(found.skipped.size)) }
-}
-
-fn stuck_warning(left_out: Int) -> Text {
-  folders = left_out.with_noun("folder", "folders")
-  "piles: the waits leave out {folders} that may be stuck: see stuck"
-}
-
-// Returns a warning if the piles are asked for at a time after the last scan.
-fn end_warning(options: Options, found: Study, local: Zone) -> Text? {
+  // The end of the scans is warned of exactly when the piles are asked for after it.
   claim if succeeds {
-    (result is not none)
-      == (options.command is some(:trays(text))
+    result.any(warning => warning is :scans_ended(_))
+      == (command is some(:trays(text))
         and found.period is some(period)
         and period.end < clock.parse(text, local))
   }
 
-  some(:trays(text)) = options.command else return none
-  end = try found.period?.end
-  if read_time(text, local) <= end { return none }
+  // Every command warns of each slip that was found in the log.
+  claim if succeeds and found.slips.ignored_urgencies is some(column) {
+    result.has(:ignored_urgencies(column))
+  }
 
-  "piles: the scans end at {clock.show(end, local)}, so later changes to the piles aren't shown"
-}
+  claim if succeeds and found.slips.silence is some(silence) { result.has(:long_silence(silence)) }
+  claim if succeeds and found.slips.may_be_back.first() is some(folder) {
+    result.has(:may_be_back(found.slips.may_be_back.size, folder))
+  }
 
-fn urgency_warning(column: Int) -> Text {
-  "piles: column {column} holds urgencies, but is ignored: head it urgency"
-}
+  var due = List<Warning>()
+  if not found.incomplete.is_empty() and command is not some(:gaps) {
+    due.push(:missed_scans(found.incomplete.size))
+  }
 
-fn silence_warning(silence: Silence, local: Zone) -> Text {
-  start = clock.show(silence.start, local)
-  "piles: no scans from {start} to {clock.show(silence.end, local)}: check those dates"
-}
+  if not found.skipped.is_empty() and command is not some(:stuck) {
+    due.push(:skipped_as_stuck(found.skipped.size))
+  }
 
-// The name comes from the scans, so it's kept from breaking the line, as it is in a table.
-fn return_warning(count: Int, first: Str) -> Text {
-  folders = count.with_noun("finished folder", "finished folders")
-  "piles: {folders} may be back in a tray, such as {printf.replace_control_chars(first)}"
+  if command is some(:trays(text)) and found.period is some(period) {
+    if period.end < read_time(text, local) { due.push(:scans_ended(period.end)) }
+  }
+
+  slips = found.slips
+  if slips.ignored_urgencies is some(column) { due.push(:ignored_urgencies(column)) }
+  if slips.silence is some(silence) { due.push(:long_silence(silence)) }
+  if slips.may_be_back.first() is some(folder) {
+    due.push(:may_be_back(slips.may_be_back.size, folder))
+  }
+
+  due
 }
 
 fn present(options: Options, found: Study, local: Zone) -> u8 {
   claim if succeeds { io.write_stdout called }
 
-  // Once any figure may have been printed, the folders that it leaves out are warned of, however
-  // the printing went. Only `gaps`, which lists them, has no warning.
-  claim if found.incomplete.size > 0 and options.command is not some(:gaps) {
-    after io.write_stdout(_) returned _ {
-      io.print_error(gap_warning(found.incomplete.size)) called
+  // Once any figure may have been printed, every warning follows, however the printing went.
+  claim if succeeds {
+    every warning in warnings_for(options.command, found, local) {
+      after io.write_stdout(_) returned _ { io.print_error(warning.line(local)) called }
+        and after io.write_stdout(_) failed _ { io.print_error(warning.line(local)) called }
     }
-      and after io.write_stdout(_) failed _ {
-        io.print_error(gap_warning(found.incomplete.size)) called
-      }
   }
 
-  // So are the stuck folders that were skipped, by every command but `stuck`.
-  claim if found.skipped.size > 0 and options.command is not some(:stuck) {
-    after io.write_stdout(_) returned _ { io.print_error(stuck_warning(found.skipped.size)) called }
-      and after io.write_stdout(_) failed _ {
-        io.print_error(stuck_warning(found.skipped.size)) called
-      }
-  }
-
-  // So is the end of the scans, if the piles were asked for after it.
-  claim if succeeds and end_warning(options, found, local) is some(warning) {
-    io.print_error(warning) called
-  }
-
-  // Every command warns of each slip that was found in the log.
-  claim if succeeds and found.slips.ignored_urgencies is some(column) {
-    io.print_error(urgency_warning(column)) called
-  }
-
-  claim if succeeds and found.slips.silence is some(silence) {
-    io.print_error(silence_warning(silence, local)) called
-  }
-
-  claim if succeeds and found.slips.may_be_back.first() is some(folder) {
-    io.print_error(return_warning(found.slips.may_be_back.size, folder)) called
-  }
+  // A command that's refused prints no figure.
+  claim if fails { io.write_stdout never called }
 
   // No warning changes the exit code.
   claim if succeeds { print_output returned result }
 
-  of_end = end_warning(options, found, local)
+  due = warnings_for(options.command, found, local)
   exit_code = print_output(output_for(options, found, local))
-  if options.command is not some(:gaps) { warn_of_gaps(found) }
-  if options.command is not some(:stuck) { warn_of_skipped(found) }
-  if of_end is some(warning) { io.print_error(warning) }
-  if found.slips.ignored_urgencies is some(column) { io.print_error(urgency_warning(column)) }
-  if found.slips.silence is some(silence) { io.print_error(silence_warning(silence, local)) }
-  if found.slips.may_be_back.first() is some(folder) {
-    io.print_error(return_warning(found.slips.may_be_back.size, folder))
-  }
-
+  for warning in due { io.print_error(warning.line(local)) }
   exit_code
 }
 
