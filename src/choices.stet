@@ -36,27 +36,44 @@ pub fn Choice.trial(self, habit: Habit) -> Trial? {
   }
 }
 
+// A folder that stops being evidence without being picked: it's scanned `out`, or it's set aside,
+// whatever becomes of it later.
+data Removal { visit: read Visit, time: Moment, is_set_aside: Bool }
+
+// A folder that's taken out at the instant of a choice is no part of it, but one that's set aside
+// still counts in the choice that does so.
+fn Removal.is_before_choice_at(self, now: Moment) -> Bool {
+  if @is_set_aside { @time < now } else { @time <= now }
+}
+
 pub fn made_at(desk: Desk) -> List<Choice> {
-  // A visit that's set aside ends there as evidence, whether or not it's stamped later.
-  var stamped = List<Visit>(), dropped = List<Visit>()
-  for index, time in overtaking.set_aside_times(desk) {
+  var arrivals = List<read Visit>(), stamped = List<read Visit>(), removals = List<Removal>()
+  for index, set_aside_at in overtaking.set_aside_times(desk) {
     visit = desk.visits[index]
-    if time is some(until) {
-      dropped.push(Visit { ..visit, until, ending: :still_in_tray })
-    } else if visit.is_picked_from_pile() {
-      stamped.push(visit)
-    } else if visit.ending is :taken_out and visit.arrived < visit.until {
-      dropped.push(visit)
+    if not visit.joins_pile() { continue }
+
+    arrivals.push(visit)
+    if set_aside_at is some(time) {
+      removals.push(Removal { visit, time, is_set_aside: true })
+      continue
+    }
+
+    match visit.ending {
+      :stamped => stamped.push(visit)
+      :taken_out => removals.push(Removal { visit, time: visit.until, is_set_aside: false })
+      :still_in_tray => {}
     }
   }
 
   stamped.sort_by(visit => visit.until)
-  dropped.sort_by(visit => (visit.until, visit.is_open()))
   batches = stamped.chunks_by(visit => visit.until)
 
-  oldest = replay(:oldest, desk, batches, dropped)
-  newest = replay(:newest, desk, batches, dropped)
-  urgent = replay(:urgent, desk, batches, dropped)
+  // At one instant, the outs go before the choice, and the folder that it sets aside goes after.
+  removals.sort_by(removal => (removal.time, removal.is_set_aside))
+
+  oldest = replay(:oldest, arrivals, batches, removals)
+  newest = replay(:newest, arrivals, batches, removals)
+  urgent = replay(:urgent, arrivals, batches, removals)
   List.filled_by(batches.size, i => Choice {
     oldest: oldest[i],
     newest: newest[i],
@@ -64,26 +81,30 @@ pub fn made_at(desk: Desk) -> List<Choice> {
   })
 }
 
-// `dropped` has the visits that leave the pile with no stamp, in the order that they do. One that's
-// taken out at the instant of a choice goes before it, and one that's set aside goes after it.
-fn replay(habit: Habit, desk: Desk, batches: [[Visit]], dropped: [Visit]) -> List<Trial?> {
+// Judges each batch, which has the folders that were stamped at one instant. All three lists are in
+// the order of time.
+fn replay(
+  habit: Habit,
+  arrivals: [read Visit],
+  batches: [[read Visit]],
+  removals: [Removal],
+) -> List<Trial?> {
   // Only a stamp on a folder that was already in the tray is judged.
   proved require every batch in batches {
     every visit in batch { visit.arrived < visit.until }
   }
 
-  var pile = Pile {}, trials = List<Trial?>(), next = 0, next_dropped = 0
+  var pile = Pile {}, trials = List<Trial?>(), next_arrival = 0, next_removal = 0
   for batch in batches {
     now = batch[0].until
-    while desk.visits.get(next) is some(visit) and visit.arrived < now {
-      if visit.arrived < visit.until { pile.add(habit.rank(visit)) }
-      next += 1
+    while arrivals.get(next_arrival) is some(visit) and visit.arrived < now {
+      pile.add(habit.rank(visit))
+      next_arrival += 1
     }
 
-    while dropped.get(next_dropped) is some(visit)
-        and (visit.until < now or visit.is_over_by(now)) {
-      pile.remove(habit.rank(visit))
-      next_dropped += 1
+    while removals.get(next_removal) is some(removal) and removal.is_before_choice_at(now) {
+      pile.remove(habit.rank(removal.visit))
+      next_removal += 1
     }
 
     trials.push(pile.draw(batch.map(visit => habit.rank(visit))))

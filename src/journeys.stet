@@ -19,9 +19,12 @@ pub data Visit {
 pub fn Visit.is_stamped(self) -> Bool { @ending is :stamped }
 pub fn Visit.is_open(self) -> Bool { @ending is :still_in_tray }
 
-// Whether its stamp can show a habit. If it was stamped at the instant of its arrival, the scans
-// don't say whether it was there to choose when the official took anything else.
-pub fn Visit.is_picked_from_pile(self) -> Bool { @is_stamped() and @arrived < @until }
+// Whether it can be evidence for a habit. If it left at the instant of its arrival, the scans don't
+// say whether it was there to choose when the official took anything else.
+pub fn Visit.joins_pile(self) -> Bool { @arrived < @until }
+
+// Whether its stamp can show a habit.
+pub fn Visit.is_picked_from_pile(self) -> Bool { @is_stamped() and @joins_pile() }
 
 // Whether the folder is gone from the tray once every scan up to `time` was made.
 pub fn Visit.is_over_by(self, time: Moment) -> Bool { not @is_open() and @until <= time }
