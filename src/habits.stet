@@ -11,6 +11,19 @@ const max_luck = 0.01
 // When two habits both fit, one has to be this many choices ahead where they disagree.
 const min_lead = 5
 
+// A leaning needs this share of its real choices to have followed the habit.
+const min_share_to_lean = Fraction { numerator: 2, denominator: 3 }
+
+// Where folders come in bundles, most blind picks follow a habit. So a leaning's "followed" also
+// has to be above "by chance", by this share of the way from there to "real choices".
+const min_share_above_chance = Fraction { numerator: 1, denominator: 3 }
+
+data Fraction { numerator: Int, denominator: Int }
+
+fn Fraction.is_reached_by(self, count: Int, out_of: Int) -> Bool {
+  @denominator * count >= @numerator * out_of
+}
+
 // `choices` counts the real ones, and `by_chance` is how many of them blind picking would follow.
 pub data Evidence { choices: Size, followed: Size, by_chance: F64 }
 
@@ -112,8 +125,9 @@ fn leaning(made: [Choice], min_choices: MinChoices) -> Leaning? {
     }
 
     seen = evidence(made, habit)
-    if seen.choices < min_choices or 3 * seen.followed < 2 * seen.choices { continue }
-    if not seen.beats_chance() { continue }
+    if seen.choices < min_choices or not seen.is_mostly_followed() or not seen.beats_chance() {
+      continue
+    }
 
     candidate = Leaning { habit, followed: seen.followed, choices: seen.choices }
     if best is some(rival) {
@@ -131,12 +145,14 @@ fn leaning(made: [Choice], min_choices: MinChoices) -> Leaning? {
   best
 }
 
-// Where folders come in bundles, most blind picks follow a habit. So "followed" has to be above "by
-// chance", by at least a third of the way from there to "real choices".
+fn Evidence.is_mostly_followed(self) -> Bool {
+  min_share_to_lean.is_reached_by(@followed, out_of: @choices)
+}
+
 fn Evidence.beats_chance(self) -> Bool {
   chance = @shown_chance_in_tenths()
   above = 10 * @followed - chance
-  above > 0 and 3 * above >= 10 * @choices - chance
+  above > 0 and min_share_above_chance.is_reached_by(above, out_of: 10 * @choices - chance)
 }
 
 fn Leaning.has_larger_share(self, other: Leaning) -> Bool {

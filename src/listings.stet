@@ -1,10 +1,10 @@
 // The table that each command prints.
 import zone { Zone }
-import ./choices { Habit }
+import ./choices { Choice, Habit }
 import ./clock { minutes_between }
 import ./habits
 import ./journeys { Visit }
-import ./study { Study }
+import ./study { Settings, Study }
 import ./tables { Column, Table, numbers, words }
 import ./waits { Leg }
 
@@ -37,16 +37,17 @@ fn stamp_cell(visit: Visit, local: Zone) -> Text {
   }
 }
 
-pub fn desks(found: Study, with_leanings: Bool) -> Table {
+fn verdict_cell(made: [Choice], settings: Settings) -> Text {
+  habits.shown_verdict(made, settings.min_choices, settings.with_leanings).describe()
+}
+
+pub fn desks(found: Study) -> Table {
   var listing =
     Table(["desk", "habit"].map(words) + ["sittings", "visits"].map(numbers) + wait_columns)
   for name, legs in found.legs_by_desk() {
     desk = found.desks[name]
-    verdict =
-      habits.shown_verdict(choices.made_at(desk), found.thresholds.min_choices, with_leanings)
-    listing.add(
-      [name, verdict.describe(), "{desk.sittings.size}", "{legs.size}"] + wait_cells(legs)
-    )
+    verdict = verdict_cell(choices.made_at(desk), found.settings)
+    listing.add([name, verdict, "{desk.sittings.size}", "{legs.size}"] + wait_cells(legs))
   }
 
   listing
@@ -115,7 +116,7 @@ pub fn sittings(found: Study, only_desk: Text?, local: Zone) -> Table {
   listing
 }
 
-pub fn habit_evidence(found: Study, with_leanings: Bool) -> Table {
+pub fn habit_evidence(found: Study) -> Table {
   var listing = Table(
     ["desk", "habit"].map(words)
       + ["real choices", "followed", "by chance"].map(numbers)
@@ -123,7 +124,7 @@ pub fn habit_evidence(found: Study, with_leanings: Bool) -> Table {
   )
   for name, desk in found.desks {
     made = choices.made_at(desk)
-    verdict = habits.shown_verdict(made, found.thresholds.min_choices, with_leanings).describe()
+    verdict = verdict_cell(made, found.settings)
     for habit in Habit.all {
       seen = habits.evidence(made, habit)
       listing.add([

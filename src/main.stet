@@ -10,7 +10,7 @@ import ./listings
 import ./report
 import ./scans
 import ./stuck { MinSittings }
-import ./study { Study, Thresholds }
+import ./study { Settings, Study }
 import ./tables { Table }
 import ./waits { Leg }
 import ./warnings { Warning }
@@ -92,13 +92,13 @@ fn legs_of(folder: Str, found: Study) -> List<Leg> {
   legs
 }
 
-fn table_for(command: Command, found: Study, with_leanings: Bool, local: Zone) -> Table {
+fn table_for(command: Command, found: Study, local: Zone) -> Table {
   match command {
-    :desks => listings.desks(found, with_leanings)
+    :desks => listings.desks(found)
     :folders => listings.folders(found, local)
     :visits(none) => listings.visits(found.legs, local)
     :visits(some(folder)) => listings.visits(legs_of(folder, found), local)
-    :habits => listings.habit_evidence(found, with_leanings)
+    :habits => listings.habit_evidence(found)
     :sittings(desk) => {
       if desk is some(name) and not found.desks.has(name) {
         fail bad_request("no desk is called \"{name}\"")
@@ -113,8 +113,8 @@ fn table_for(command: Command, found: Study, with_leanings: Bool, local: Zone) -
 }
 
 fn output_for(options: Options, found: Study, local: Zone) -> Text {
-  command = options.command else return report.summary(found, options.leanings, local)
-  listing = table_for(command, found, options.leanings, local)
+  command = options.command else return report.summary(found, local)
+  listing = table_for(command, found, local)
   if options.csv { listing.to_csv() } else { listing.to_text() }
 }
 
@@ -206,14 +206,15 @@ fn present(options: Options, found: Study, local: Zone) -> u8 {
 
 // The scans are freed before a table is built.
 fn study_log(options: Options, local: Zone) -> Study {
-  thresholds = Thresholds {
+  settings = Settings {
     max_pause: options.pause,
     miss_window: options.missed_within,
     min_choices: options.min_choices,
+    with_leanings: options.leanings,
     stuck_after: options.stuck_after,
   }
 
-  var found = Study(read_log(options.file, local), thresholds)
+  var found = Study(read_log(options.file, local), settings)
   if options.skip_stuck { found.skip_stuck() }
   found
 }

@@ -8,7 +8,7 @@ import ./waits { Leg }
 
 const delays_shown = 3
 
-pub fn summary(found: Study, with_leanings: Bool, local: Zone) -> Text {
+pub fn summary(found: Study, local: Zone) -> Text {
   period = found.period else return "There are no scans.\n"
   folders = found.legs_by_folder().size.with_noun("folder", "folders")
   whole = waits.total(found.legs).whole()
@@ -40,7 +40,7 @@ pub fn summary(found: Study, with_leanings: Bool, local: Zone) -> Text {
     sections += [causes(found.legs), largest_delays(found, whole)]
   }
 
-  sections.push(listings.desks(found, with_leanings).to_text())
+  sections.push(listings.desks(found).to_text())
   sections.join("\n")
 }
 

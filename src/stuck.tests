@@ -1,11 +1,11 @@
 import ./fixtures { at, entry, out, stamp }
 import ./scans { Log, Scan }
-import ./study { Study, Thresholds }
+import ./study { Settings, Study }
 
 // Each stuck folder, with the sittings that count.
 fn stuck_in(log: [Scan], stuck_after: MinSittings = 1) -> Text {
-  thresholds = Thresholds { max_pause: 30, miss_window: 30, min_choices: 10, stuck_after }
-  found = Study(Log { scans: log }, thresholds)
+  settings = Settings { max_pause: 30, miss_window: 30, min_choices: 10, stuck_after }
+  found = Study(Log { scans: log }, settings)
   found.stuck.map(one => "{one.visit.folder} {one.sittings}").join(", ")
 }
 

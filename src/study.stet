@@ -10,10 +10,12 @@ import ./silences { Silence }
 import ./stuck { MinSittings, Stuck }
 import ./waits { Leg, minutes_of, sits_through }
 
-pub data Thresholds {
+// What the user chose on the command line.
+pub data Settings {
   max_pause: Minutes,
   miss_window: Minutes,
   min_choices: MinChoices,
+  with_leanings: Bool = false,
   stuck_after: MinSittings,
 }
 
@@ -30,7 +32,7 @@ pub data Slips {
 // A folder with a missed scan is in `incomplete`. Each of the others has a run of `legs`, unless
 // it's stuck and has been `skipped`.
 pub type Study {
-  pub readonly thresholds: Thresholds,
+  pub readonly settings: Settings,
   pub readonly period: Period?,
   pub readonly desks: Map<Text, Desk>,
   pub readonly legs: List<Leg>,
@@ -40,17 +42,17 @@ pub type Study {
   pub readonly skipped: Set<Text> = Set(),
 }
   claim every name, desk in @desks {
-    desk.name == name and desk.max_pause == @thresholds.max_pause and @period?.end == desk.log_end
+    desk.name == name and desk.max_pause == @settings.max_pause and @period?.end == desk.log_end
   }
   claim every journey in @incomplete { journey.unpaired.size > 0 }
   claim are_grouped(@legs)
   // Every leg keeps the rules for its own desk.
   claim every leg in @legs {
-    @desks.get(leg.visit.desk) is some(desk) and leg.is_right_for(desk, @thresholds.miss_window)
+    @desks.get(leg.visit.desk) is some(desk) and leg.is_right_for(desk, @settings.miss_window)
   }
 
-pub fn Study.new(log: Log, thresholds: Thresholds) -> Study {
-  claim result.thresholds == thresholds
+pub fn Study.new(log: Log, settings: Settings) -> Study {
+  claim result.settings == settings
   claim if result.period is some(period) {
     journeys.ends_at(log.scans, period.end)
   } else {
@@ -80,14 +82,14 @@ pub fn Study.new(log: Log, thresholds: Thresholds) -> Study {
   }
 
   // The stuck folders are found, and none is left out yet.
-  claim stuck.are_all_in(result.stuck, result.legs, result.desks, thresholds.stuck_after)
+  claim stuck.are_all_in(result.stuck, result.legs, result.desks, settings.stuck_after)
   claim result.skipped.size == 0
 
   claim result.slips.ignored_urgencies == log.ignored_urgencies
   claim result.slips.silence == silences.longest(log.scans)
 
   period = period_of(log.scans) else return Study {
-    thresholds,
+    settings,
     period: none,
     desks: Map(),
     legs: [],
@@ -99,7 +101,7 @@ pub fn Study.new(log: Log, thresholds: Thresholds) -> Study {
   silence = silences.longest(log.scans)
   all = journeys.rebuild(log.scans)
   spec rebuilt = all
-  all_desks = desks.gather(all, thresholds.max_pause, period.end)
+  all_desks = desks.gather(all, settings.max_pause, period.end)
   prove every name, desk in all_desks { desk.has_its_stamps() } by {
     desks.stamps_are_kept(name, desk, all)
   }
@@ -112,9 +114,9 @@ pub fn Study.new(log: Log, thresholds: Thresholds) -> Study {
     invariant every i in index..rebuilt.size { legs_of(rebuilt[i].folder, legs).size == 0 }
 
     if journey.is_complete() {
-      own = waits.divide(journey, all_desks, thresholds.miss_window)
+      own = waits.divide(journey, all_desks, settings.miss_window)
       proof are_scanned_and_passed(
-        own, journey, rebuilt, all_desks, log.scans, thresholds.miss_window,
+        own, journey, rebuilt, all_desks, log.scans, settings.miss_window,
       )
       prove every leg in own { leg.visit.folder == journey.folder }
       prove every i, other in rebuilt {
@@ -136,9 +138,9 @@ pub fn Study.new(log: Log, thresholds: Thresholds) -> Study {
     }
   }
 
-  lying = stuck.find(legs, all_desks, thresholds.stuck_after)
+  lying = stuck.find(legs, all_desks, settings.stuck_after)
   Study {
-    thresholds,
+    settings,
     period,
     desks: all_desks,
     legs,

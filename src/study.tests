@@ -124,14 +124,14 @@ fn studied_hall(seed: u32) -> (Hall, Study) {
   }
 
   rng.shuffle(edit log)
-  thresholds = Thresholds {
+  settings = Settings {
     max_pause: hall.max_pause,
     miss_window: hall.miss_window,
     min_choices: 1,
     stuck_after: hall.stuck_after,
   }
 
-  (hall, Study(Log { scans: log }, thresholds))
+  (hall, Study(Log { scans: log }, settings))
 }
 
 fn Hall.log_end(self) -> Int {
