@@ -83,7 +83,7 @@ fn legs_of(folder: Str, found: Study) -> List<Leg> {
     fail bad_scans("the wait of \"{folder}\" can't be divided, since a scan was missed: see gaps")
   }
 
-  if found.skipped.has(folder) {
+  if found.skipped_stuck().any(one => one.visit.folder == folder) {
     fail bad_scans("the wait of \"{folder}\" is left out, since it may be stuck: see stuck")
   }
 
@@ -136,8 +136,8 @@ fn warnings_for(command: Command?, found: Study, local: Zone) -> List<Warning> {
     result.has(:missed_scans(found.incomplete.size))
   }
 
-  claim if succeeds and found.skipped.size > 0 and command is not some(:stuck) {
-    result.has(:skipped_as_stuck(found.skipped.size))
+  claim if succeeds and found.skips_stuck and found.stuck.size > 0 and command is not some(:stuck) {
+    result.has(:skipped_as_stuck(found.stuck.size))
   }
 
   // The end of the scans is warned of exactly when the piles are asked for after it.
@@ -163,8 +163,8 @@ fn warnings_for(command: Command?, found: Study, local: Zone) -> List<Warning> {
     due.push(:missed_scans(found.incomplete.size))
   }
 
-  if not found.skipped.is_empty() and command is not some(:stuck) {
-    due.push(:skipped_as_stuck(found.skipped.size))
+  if not found.skipped_stuck().is_empty() and command is not some(:stuck) {
+    due.push(:skipped_as_stuck(found.skipped_stuck().size))
   }
 
   if command is some(:trays(text)) and found.period is some(period) {

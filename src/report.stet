@@ -20,20 +20,18 @@ pub fn summary(found: Study, local: Zone) -> Text {
     opening.add("That includes {waiting} still in a tray, counted up to the last scan.\n")
   }
 
-  if not found.stuck.is_empty() and found.skipped.is_empty() {
+  counted = found.counted_stuck().size
+  if counted > 0 {
     of_all = share(stuck_minutes(found), whole)
-    opening.add(
-      "Of those, {found.stuck.size} may be stuck, with {of_all} of all the minutes: see stuck.\n"
-    )
+    opening.add("Of those, {counted} may be stuck, with {of_all} of all the minutes: see stuck.\n")
   }
 
   if not found.incomplete.is_empty() {
     opening.add("It leaves out {found.incomplete.size} with a missed scan.\n")
   }
 
-  if not found.skipped.is_empty() {
-    opening.add("It leaves out {found.skipped.size} that may be stuck.\n")
-  }
+  skipped = found.skipped_stuck().size
+  if skipped > 0 { opening.add("It leaves out {skipped} that may be stuck.\n") }
 
   var sections: List<Text> = [opening]
   if whole > 0 {

@@ -30,7 +30,7 @@ pub data Slips {
 }
 
 // A folder with a missed scan is in `incomplete`. Each of the others has a run of `legs`, unless
-// it's stuck and has been `skipped`.
+// it's in `stuck` and the study `skips_stuck`.
 pub type Study {
   pub readonly settings: Settings,
   pub readonly period: Period?,
@@ -38,8 +38,8 @@ pub type Study {
   pub readonly legs: List<Leg>,
   pub readonly incomplete: List<Journey>,
   pub readonly stuck: List<Stuck>,
+  pub readonly skips_stuck: Bool = false,
   pub readonly slips: Slips,
-  pub readonly skipped: Set<Text> = Set(),
 }
   claim every name, desk in @desks {
     desk.name == name and desk.max_pause == @settings.max_pause and @period?.end == desk.log_end
@@ -83,7 +83,7 @@ pub fn Study.new(log: Log, settings: Settings) -> Study {
 
   // The stuck folders are found, and none is left out yet.
   claim stuck.are_all_in(result.stuck, result.legs, result.desks, settings.stuck_after)
-  claim result.skipped.size == 0
+  claim not result.skips_stuck
 
   claim result.slips.ignored_urgencies == log.ignored_urgencies
   claim result.slips.silence == silences.longest(log.scans)
@@ -191,20 +191,33 @@ fn period_of(log: [Scan]) -> Period? {
   Period { start: try times.min(), end: try times.max() }
 }
 
-pub fn Study.stuck_folders(self) -> Set<Text> { Set.of(@stuck.map(one => one.visit.folder)) }
+pub fn Study.stuck_folders(self) -> Set<Text> {
+  claim every folder: Text {
+    result.has(folder) == any one in @stuck { one.visit.folder == folder }
+  }
+
+  Set.of(@stuck.map(one => one.visit.folder))
+}
+
+// The stuck folders that are in the waits.
+pub fn Study.counted_stuck(self) -> [Stuck] {
+  if @skips_stuck { [] } else { @stuck }
+}
+
+// The stuck folders that are left out of the waits.
+pub fn Study.skipped_stuck(self) -> [Stuck] {
+  if @skips_stuck { @stuck } else { [] }
+}
 
 // Leaves the stuck folders out of the waits.
 pub fn Study.skip_stuck(edit self) {
-  claim every folder: Text {
-    @skipped.has(folder) == any one in @stuck { one.visit.folder == folder }
-  }
-
-  claim @legs == (old @legs).filter(leg => not @skipped.has(leg.visit.folder))
-  claim identical(self, Study { ..old self, legs: @legs, skipped: @skipped })
+  claim @legs == (old @legs).filter(leg => not (old self).stuck_folders().has(leg.visit.folder))
+  claim identical(self, Study { ..old self, legs: @legs, skips_stuck: true })
 
   folders = @stuck_folders()
+  proof stay_grouped(@legs, folders)
   @legs.retain(leg => not folders.has(leg.visit.folder))
-  @skipped = folders
+  @skips_stuck = true
 }
 
 // Every desk has an entry, even if all of its folders were left out.

@@ -116,3 +116,9 @@ proof fn never_returns(legs: [Leg], end: Int) {
 
   if end + 1 < legs.size { never_returns(legs[..legs.size - 1], end) }
 }
+
+// Taking out whole folders leaves each of the others' legs next to one another.
+proof fn stay_grouped(legs: [Leg], gone: Set<Text>) {
+  require are_grouped(legs)
+  claim are_grouped(legs.filter(leg => not gone.has(leg.visit.folder)))
+}
