@@ -88,57 +88,16 @@ pub fn Study.new(log: Log, settings: Settings) -> Study {
   claim result.slips.ignored_urgencies == log.ignored_urgencies
   claim result.slips.silence == silences.longest(log.scans)
 
-  period = period_of(log.scans) else return Study {
-    settings,
-    period: none,
-    desks: Map(),
-    legs: [],
-    incomplete: [],
-    stuck: [],
-    slips: Slips { ignored_urgencies: log.ignored_urgencies, silence: none, may_be_back: [] },
-  }
-
+  period = period_of(log.scans)
   silence = silences.longest(log.scans)
   all = journeys.rebuild(log.scans)
-  spec rebuilt = all
-  all_desks = desks.gather(all, settings.max_pause, period.end)
-  prove every name, desk in all_desks { desk.has_its_stamps() } by {
-    desks.stamps_are_kept(name, desk, all)
-  }
-
   may_be_back = all.filter(journey => journey.may_be_back).map(journey => copy journey.folder)
-  var legs = List<Leg>(), incomplete = List<Journey>()
-  for index, journey in take all {
-    invariant identical(incomplete, rebuilt[..index].filter(done => done.unpaired.size > 0))
-    invariant every i in 0..index { are_legs_of(legs_of(rebuilt[i].folder, legs), rebuilt[i]) }
-    invariant every i in index..rebuilt.size { legs_of(rebuilt[i].folder, legs).size == 0 }
-
-    if journey.is_complete() {
-      own = waits.divide(journey, all_desks, settings.miss_window)
-      proof are_scanned_and_passed(
-        own, journey, rebuilt, all_desks, log.scans, settings.miss_window,
-      )
-      prove every leg in own { leg.visit.folder == journey.folder }
-      prove every i, other in rebuilt {
-        earlier = legs_of(other.folder, legs)
-        identical(legs_of(other.folder, legs + own), if i == index { own } else { earlier })
-      } by {
-        legs_of_joined(other.folder, legs, own, journey.folder)
-      }
-
-      legs.append(own)
-    } else {
-      incomplete.push(journey)
-    }
-  }
-
-  prove every scan in log.scans { is_accounted_for(scan, legs, incomplete) } by {
-    if rebuilt.first_where(journey => journey.explains(scan)) is some(journey) {
-      if journey.is_complete() { has_a_leg(scan, journey, legs) }
-    }
-  }
-
+  all_desks = desks_of(all, period, settings.max_pause)
+  spec rebuilt = all
+  (legs, incomplete) = divide_complete(all, all_desks, settings.miss_window)
+  proof are_true_to_log(legs, incomplete, rebuilt, all_desks, log.scans, settings.miss_window)
   lying = stuck.find(legs, all_desks, settings.stuck_after)
+
   Study {
     settings,
     period,
@@ -148,6 +107,45 @@ pub fn Study.new(log: Log, settings: Settings) -> Study {
     stuck: lying,
     slips: Slips { ignored_urgencies: log.ignored_urgencies, silence, may_be_back },
   }
+}
+
+// A log with no scans has no period, and no desks.
+fn desks_of(all: [Journey], period: Period?, max_pause: Minutes) -> Map<Text, Desk> {
+  log_end = period?.end else return Map()
+  desks.gather(all, max_pause, log_end)
+}
+
+// Returns the legs of the complete journeys, and the journeys that have a missed scan.
+fn divide_complete(
+  take all: List<Journey>,
+  all_desks: Map<Text, Desk>,
+  miss_window: Minutes,
+) -> (List<Leg>, List<Journey>) {
+  proved require all.all_distinct(journey => journey.folder)
+  proved require every journey in all {
+    every visit in journey.visits { visit.folder == journey.folder }
+  }
+
+  claim identical(result.1, all.filter(journey => journey.unpaired.size > 0))
+  claim are_divided(result.0, all, all_desks, miss_window) and are_grouped(result.0)
+
+  spec given = all
+  var legs = List<Leg>(), incomplete = List<Journey>()
+  for index, journey in take all {
+    invariant identical(incomplete, given[..index].filter(done => done.unpaired.size > 0))
+    invariant every i in 0..index { are_legs_of(legs_of(given[i].folder, legs), given[i]) }
+    invariant every i in index..given.size { legs_of(given[i].folder, legs).size == 0 }
+
+    if journey.is_complete() {
+      own = waits.divide(journey, all_desks, miss_window)
+      proof join_their_own_folder(own, index, legs, given)
+      legs.append(own)
+    } else {
+      incomplete.push(journey)
+    }
+  }
+
+  (legs, incomplete)
 }
 
 // Whether a scan belongs to a visit that's counted, or its folder is listed as left out.

@@ -1,25 +1,60 @@
 part of study
 
-proof fn are_scanned_and_passed(
-  own: [Leg],
-  journey: Journey,
+// Whether each journey has its legs, and each leg is a visit of a complete journey that keeps the
+// rules for its desk.
+spec fn are_divided(
+  legs: [Leg],
+  all: [Journey],
+  all_desks: Map<Text, Desk>,
+  miss_window: Minutes,
+) -> Bool {
+  (every journey in all { are_legs_of(legs_of(journey.folder, legs), journey) })
+    and every leg in legs {
+      (any journey in all { journey.is_complete() and journey.visits.has(leg.visit) })
+        and all_desks.get(leg.visit.desk) is some(desk)
+        and leg.is_right_for(desk, miss_window)
+    }
+}
+
+// Carries what's known of the journeys and the desks over to the scans that they came from.
+proof fn are_true_to_log(
+  legs: [Leg],
+  incomplete: [Journey],
   all: [Journey],
   all_desks: Map<Text, Desk>,
   log: [Scan],
   miss_window: Minutes,
 ) {
-  require all.has(journey), all.all_distinct(other => other.folder)
-  require every other in all { other.is_true_to(log) }
-  require journey.is_complete(), own.map(leg => leg.visit) == journey.visits
-  require every name, desk in all_desks { is_permutation(desk.stamps, desks.stamps_at(name, all)) }
-  require every leg in own {
-    all_desks.get(leg.visit.desk) is some(desk) and leg.is_right_for(desk, miss_window)
+  require all.all_distinct(journey => journey.folder)
+  require every journey in all { journey.is_true_to(log) }
+  require every scan in log {
+    any journey in all { journey.explains(scan) }
   }
 
-  claim every leg in own {
+  require every name, desk in all_desks {
+    is_permutation(desk.stamps, desks.stamps_at(name, all))
+      and is_permutation(desk.visits, desks.visits_at(name, all))
+  }
+
+  require are_divided(legs, all, all_desks, miss_window)
+  require identical(incomplete, all.filter(journey => journey.unpaired.size > 0))
+
+  claim every name, desk in all_desks { desk.has_its_stamps() } by {
+    desks.stamps_are_kept(name, desk, all)
+  }
+
+  claim every leg in legs {
     leg.visit.is_scanned_in(log) and is_passed_by_another(leg, log)
   } by {
-    passed_only_by_another(leg, journey, all, all_desks[leg.visit.desk], log, miss_window)
+    if all.first_where(one => one.is_complete() and one.visits.has(leg.visit)) is some(journey) {
+      passed_only_by_another(leg, journey, all, all_desks[leg.visit.desk], log, miss_window)
+    }
+  }
+
+  claim every scan in log { is_accounted_for(scan, legs, incomplete) } by {
+    if all.first_where(journey => journey.explains(scan)) is some(journey) {
+      if journey.is_complete() { has_a_leg(scan, journey, legs) }
+    }
   }
 }
 
@@ -59,6 +94,19 @@ proof fn sits_through_no_own_stamp(
   require journey.is_true_to(log), journey.is_complete(), journey.visits.has(visit)
   require sits_through(visit, stamp)
   claim not journey.is_stamped_at(visit.desk, stamp)
+}
+
+// The legs of the journey at `index` are added to that folder, and to no other.
+proof fn join_their_own_folder(own: [Leg], index: Int, legs: [Leg], all: [Journey]) {
+  require 0 <= index < all.size, all.all_distinct(journey => journey.folder)
+  require every leg in own { leg.visit.folder == all[index].folder }
+  require legs_of(all[index].folder, legs).size == 0
+  claim every i, other in all {
+    earlier = legs_of(other.folder, legs)
+    identical(legs_of(other.folder, legs + own), if i == index { own } else { earlier })
+  } by {
+    legs_of_joined(other.folder, legs, own, all[index].folder)
+  }
 }
 
 proof fn legs_of_joined(folder: Text, legs: [Leg], more: [Leg], owner: Text) {
