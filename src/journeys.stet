@@ -3,6 +3,9 @@ part proofs/journeys
 
 import ./scans { Event, Scan, Urgency }
 
+// A desk's second exit that comes within this time of its first is a double scan.
+const double_exit_window = 5m
+
 pub type Ending = stamped | taken_out | still_in_tray
 
 // One stay of a folder in a desk's tray. `until` is when it left, or if it's still there, when the
@@ -138,7 +141,7 @@ fn follow(folder: Str, own: [Scan], log_end: Moment) -> Journey {
   claim result.folder == folder and result.is_made_of(own, log_end)
   claim every scan in own { result.explains(scan) }
 
-  var trail = Trail {}, has_entered_again = false
+  var trail = Trail {}, ends_with_second_entry = false
   by_time = own.sorted_by(scan => scan.time)
   instants = by_time.chunks_by(scan => scan.time)
   proof chunks_are_instants(by_time)
@@ -150,13 +153,17 @@ fn follow(folder: Str, own: [Scan], log_end: Moment) -> Journey {
 
     invariant every scan in trail.seen { index > 0 and scan.time <= instants[index - 1][0].time }
 
-    has_entered_again = together.any(scan => scan.event is :entry and trail.is_in_tray(scan.desk))
+    // Only the folder's last instant leaves a doubt, since any later scan shows where it went.
+    if index == instants.size - 1 {
+      ends_with_second_entry = together.any(scan => trail.repeats_entry(scan))
+    }
+
     trail.add_simultaneous(together, instants.get(index + 1) else [])
   }
 
   prove every scan in own { trail.seen.has(scan) }
   still_open = trail.open_visit(log_end, ending: :still_in_tray)
-  may_be_back = has_entered_again and still_open is none and trail.unpaired.is_empty()
+  may_be_back = ends_with_second_entry and still_open is none and trail.unpaired.is_empty()
   var visits = take trail.visits
   if still_open is some(visit) { visits.push(visit) }
   Journey { folder, visits, unpaired: trail.unpaired, may_be_back }
@@ -236,7 +243,7 @@ fn Trail.enter(edit self, scan: Scan) {
   proved require scan.event is :entry, comes_next(scan, @seen)
   claim identical(@seen, old @seen + [scan])
 
-  is_repeat = @is_in_tray(scan.desk)
+  is_repeat = @repeats_entry(scan)
   @seen = proof_only(@seen + [scan])
   if is_repeat { return }  // It was scanned twice.
 
@@ -263,12 +270,14 @@ fn Trail.leave(edit self, scan: Scan) {
   @place = :left(scan)
 }
 
-// An exit that comes later than this is from another visit, whose entry was missed. So is a stamp
-// that follows an `out`, however soon.
+fn Trail.repeats_entry(self, scan: Scan) -> Bool { scan.event is :entry and @is_in_tray(scan.desk) }
+
+// An exit that comes after `double_exit_window` is from another visit, whose entry was missed. So
+// is a stamp that follows an `out`, however soon.
 fn Trail.repeats_exit(self, scan: Scan) -> Bool {
   @place is :left(earlier)
     and scan.desk == earlier.desk
-    and scan.time - earlier.time <= 5m
+    and scan.time - earlier.time <= double_exit_window
     and not (earlier.event is :out and scan.event is :stamp)
 }
 

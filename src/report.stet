@@ -10,11 +10,11 @@ const delays_shown = 3
 
 pub fn summary(found: Study, local: Zone) -> Text {
   period = found.period else return "There are no scans.\n"
-  folders = found.legs_by_folder().size.with_noun("folder", "folders")
+  folders = found.legs_by_folder().size.with_noun("folder")
   whole = waits.total(found.legs).whole()
 
   var opening = "From {clock.show(period.start, local)} to {clock.show(period.end, local)}, "
-    + "{folders} waited {in_words(whole)} in all.\n"
+    + "{folders} waited {whole.with_noun("minute")} in all.\n"
   waiting = found.legs.count(leg => leg.visit.is_open())
   if waiting > 0 {
     opening.add("That includes {waiting} still in a tray, counted up to the last scan.\n")
@@ -87,7 +87,3 @@ fn largest_delays(found: Study, whole: Int) -> Text {
 }
 
 fn share(minutes: Int, whole: Int) -> Text { "{(100.0 * F64(minutes) / F64(whole)).to_fixed(0)}%" }
-
-fn in_words(minutes: Int) -> Text {
-  if minutes == 1 { "1 minute" } else { "{minutes.with_commas()} minutes" }
-}

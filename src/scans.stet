@@ -4,7 +4,8 @@ import unicode
 import zone { Zone }
 import ./clock
 
-// With `out`, the folder left the tray without a stamp.
+// With `out`, the folder left the tray without a stamp. Keep the cases in this order, since
+// `Trail.in_journey_order` sorts a folder's scans at one desk and one instant by it.
 pub type Event = entry | stamp | out
 
 // From the least urgent to the most.

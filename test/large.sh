@@ -1,5 +1,6 @@
 #!/bin/sh
-# Runs the built program, $PROGRAM, on a long log and on a deep pile.
+# Runs the built program, $PROGRAM, on five large logs: years of a town hall, a deep pile, many stuck
+# folders, a desk that only leans, and a log with all three slips.
 set -eu
 
 # About 200,000 scans, from desks whose habits are known.
