@@ -1,4 +1,4 @@
-import ./fixtures { at, desk_with, stay, taken_out }
+import ./fixtures { Minute, at, desk_with, stay, still_in_tray, taken_out }
 import ./scans { Urgency }
 
 // Describes each choice, with its chance in percent.
@@ -27,7 +27,7 @@ test "folders that are alike, alone or all stamped at once offer no choice" {
 }
 
 test "a folder that's never stamped is evidence until it's set aside" {
-  lying = Visit { ..stay(0, 99), ending: :still_in_tray }
+  lying = still_in_tray(stay(0, 99))
   visits = [lying, stay(5, 10), stay(11, 12), stay(50, 60)]
   expect judged(:oldest, visits) == "broke 50, no choice, no choice"
   expect judged(:urgent, [lying, stay(0, 10, :high), stay(0, 50, :high), stay(60, 90, :high)])
@@ -46,8 +46,6 @@ test "one folder can be taken out as another is set aside" {
     == "broke 33, no choice"
 }
 
-type Minute = Int where 0 <= it <= 9
-
 test "what becomes of a folder once it's set aside changes no choice" (
   drawn: List<(Minute, Minute, Urgency)>,
   delay: Minute?,
@@ -62,7 +60,7 @@ test "what becomes of a folder once it's set aside changes no choice" (
       ending: journeys.Ending = if is_taken_out { :taken_out } else { :stamped }
       Visit { ..changed[index], until: choice + 1m * (1 + minutes), ending }
     } else {
-      Visit { ..changed[index], until: at(99), ending: :still_in_tray }
+      still_in_tray(Visit { ..changed[index], until: at(99) })
     }
 
     expect made_at(desk_with(changed)) == made_at(desk)

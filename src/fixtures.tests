@@ -1,7 +1,7 @@
 // Short ways to write times, scans and visits in tests. A time is a number of minutes.
 import ./desks { Desk }
 import ./journeys { Visit }
-import ./scans { Scan, Urgency }
+import ./scans { Event, Scan, Urgency }
 
 pub fn at(minute: Int) -> Moment { Moment.from_ms(minute * 60_000) }
 
@@ -23,6 +23,7 @@ pub fn stay(arrived: Int, stamped: Int, urgency: Urgency = :normal, desk: Str = 
 }
 
 pub fn taken_out(visit: Visit) -> Visit { Visit { ..visit, ending: :taken_out } }
+pub fn still_in_tray(visit: Visit) -> Visit { Visit { ..visit, ending: :still_in_tray } }
 
 // It's later than any scan in a test.
 pub const log_end = at(999_999)
@@ -35,4 +36,18 @@ pub fn desk_with(visits: [Visit]) -> Desk {
     30,
     log_end,
   )
+}
+
+// There are few names and minutes, so that drawn scans often share them.
+pub type Name = a | b | c
+pub type Minute = Int where 0 <= it <= 9
+
+// One scan of a drawn log, which needn't make any sense.
+pub data Row {
+  minute: Minute,
+  is_half_past: Bool,
+  folder: Name,
+  desk: Name,
+  event: Event,
+  urgency: Urgency?,
 }

@@ -1,7 +1,7 @@
 import random
 import ./choices { Trial }
 import ./desks { Desk }
-import ./fixtures { at, desk_with, stay }
+import ./fixtures { at, desk_with, stay, still_in_tray }
 import ./journeys { Visit }
 import ./scans { Urgency }
 
@@ -216,9 +216,7 @@ test "in a long log, few blind officials lean, even where folders come in bundle
   expect leaning_desks <= 2
 }
 
-fn never_stamped(arrived: Int) -> Visit {
-  Visit { ..stay(arrived, 40 * 1440), ending: :still_in_tray }
-}
+fn never_stamped(arrived: Int) -> Visit { still_in_tray(stay(arrived, 40 * 1440)) }
 
 test "a withdrawn folder doesn't hide an oldest-first habit" {
   desk = desk_with(simulated_desk(:oldest, 1).visits + [never_stamped(0)])
@@ -245,7 +243,7 @@ type Minute = Int where 0 <= it < 40 * 1440
 data Held { urgency: Urgency, delay: Minute? }
 
 fn Held.visit(self, arrived: Int, turn: Int) -> Visit {
-  delay = @delay else return Visit { ..stay(arrived, 90 * 1440, @urgency), ending: :still_in_tray }
+  delay = @delay else return still_in_tray(stay(arrived, 90 * 1440, @urgency))
   stay(arrived, turn + delay, @urgency)
 }
 

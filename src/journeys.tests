@@ -1,5 +1,5 @@
 import random
-import ./fixtures { entry, out, stamp, stay, taken_out }
+import ./fixtures { Row, entry, out, stamp, stay, still_in_tray, taken_out }
 
 test "entries are paired with stamps, even when a folder comes back" {
   log = [
@@ -17,7 +17,7 @@ test "entries are paired with stamps, even when a folder comes back" {
 
 test "an unstamped folder stays until the log ends" {
   journeys = rebuild([entry(50, "G", "B"), entry(0, "F", "A")])
-  expect journeys[0].visits == [Visit { ..stay(0, 50), ending: :still_in_tray }]
+  expect journeys[0].visits == [still_in_tray(stay(0, 50))]
   expect journeys[0].is_complete()
 }
 
@@ -142,13 +142,10 @@ test "the most urgent wins when scans at one instant disagree" {
   expect rebuild(log)[0].visits.map(visit => visit.urgency) == [:urgent]
 }
 
-type Name = a | b | c
-type Minute = Int where 0 <= it <= 5
-data Row { minute: Minute, folder: Name, desk: Name, event: Event, urgency: Urgency? }
-
+// The rows are squeezed into six instants, since pairing is hardest where scans tie.
 fn scans_of(rows: [Row]) -> List<Scan> {
   rows.map(row => Scan {
-    ..entry(row.minute, row.folder.name, row.desk.name, row.urgency),
+    ..entry(row.minute % 6, row.folder.name, row.desk.name, row.urgency),
     event: row.event,
   })
 }

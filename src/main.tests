@@ -1,5 +1,6 @@
 // These tests run the real main on a simulated machine.
 import server/scenarios { CommandResult, run_command, start_command }
+import ./fixtures { Row }
 
 // F2 is left behind by Intake's first sitting, F3 just misses it, and F2 ends in the Mayor's tray.
 const morning = """
@@ -1053,18 +1054,6 @@ test "ditto marks can't make a folder vanish" with scenarios {
     expect run_command("- folders", input: log)
       == refused(1, "line 3: a quote mark opens a cell that has other scans inside it")
   })
-}
-
-type Name = a | b | c
-type Minute = Int where 0 <= it <= 9
-
-data Row {
-  minute: Minute,
-  is_half_past: Bool,
-  folder: Name,
-  desk: Name,
-  event: scans.Event,
-  urgency: scans.Urgency?,
 }
 
 fn log_of(rows: [Row]) -> Text {
