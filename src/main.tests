@@ -1,5 +1,5 @@
 // These tests run the real main on a simulated machine.
-import server/scenarios { CommandResult, run_command, start_command }
+import server/scenarios { CommandResult, run_command, start_command, write_file }
 import ./fixtures { Row }
 
 // F2 is left behind by Intake's first sitting, F3 just misses it, and F2 ends in the Mayor's tray.
@@ -29,6 +29,12 @@ fn printed(lines: Str) -> CommandResult { CommandResult { stdout: "{lines}\n" } 
 
 fn refused(exit_code: u8, message: Str) -> CommandResult {
   CommandResult { exit_code, stderr: "piles: {message}\n" }
+}
+
+// The cells of a command's table, without its headings. No name in the log may need quotes.
+fn cells_of(command: Str, log: Str) -> List<List<Text>> {
+  lines = run_command("- {command} --csv", input: log).stdout.lines().map(line => "{line}")
+  lines[1..].map(line => line.split(',').map(cell => "{cell}"))
 }
 
 test "the summary says where the time went" with scenarios {
@@ -820,43 +826,59 @@ test "a skipped folder has no visits to show" with scenarios {
   })
 }
 
-fn warnings(command: Str) -> Text {
-  run_command("- {command} --skip-stuck", input: lying + stray_stamp).stderr
-}
-
-test "every command but stuck warns of skipped folders, between its other warnings" with scenarios {
-  with_tool(() => {
-    for command in ["desks", "folders --csv", "visits", "visits M", "habits", "sittings"] {
-      expect warnings(command) == one_left_out + one_skipped
+// Expects each command to succeed on a log, with just these warnings in this order. `gaps` and
+// `stuck` don't warn of the folders that they list. `visits` is also tried on `folder`.
+fn expect_from_every_command(
+  log: Str,
+  folder: Str,
+  options: Str = "",
+  of_gaps: Str = "",
+  of_stuck: Str = "",
+  of_slips: Str = "",
+) {
+  commands: List<Text> = [
+    "",
+    "desks",
+    "folders --csv",
+    "visits",
+    "visits {folder}",
+    "habits",
+    "sittings",
+    "sittings Mayor",
+    "trays 2027-01-04T10:00",
+    "gaps",
+    "stuck",
+  ]
+  for command in commands {
+    left_out = match command {
+      "gaps" => "{of_stuck}"
+      "stuck" => "{of_gaps}"
+      else => of_gaps + of_stuck
     }
 
-    expect warnings("gaps") == one_skipped
-    expect warnings("stuck") == one_left_out
-    expect warnings("trays 2027-02-01T00:00")
-      == one_left_out + one_skipped + scans_end_at("2027-01-06 16:00")
-  })
+    ran = run_command("- {command} {options}", input: log)
+    expect (ran.exit_code, ran.stderr) == (0, left_out + of_slips)
+  }
 }
 
 test "gaps lists the missed scans, and other commands warn of them" with scenarios {
+  log = morning + stray_stamp
   expected = """
     folder,desk,time,problem
     F9,Mayor,2027-01-04 11:40,"stamped, but never scanned in"
     """
   with_tool(() => {
-    expect run_command("- gaps --csv", input: morning + stray_stamp) == printed(expected)
-    for command in [
-      "",
-      "desks",
-      "folders --csv",
-      "visits",
-      "visits F1",
-      "habits",
-      "sittings",
-      "trays 2027-01-04T10:00",
-      "stuck",
-    ] {
-      expect run_command("- {command}", input: morning + stray_stamp).stderr == one_left_out
-    }
+    expect run_command("- gaps --csv", input: log) == printed(expected)
+    expect_from_every_command(log, "F1", of_gaps: one_left_out)
+  })
+}
+
+test "every command but stuck warns of skipped folders, between its other warnings" with scenarios {
+  log = lying + stray_stamp
+  with_tool(() => {
+    expect_from_every_command(log, "M", "--skip-stuck", one_left_out, one_skipped)
+    expect run_command("- trays 2027-02-01T00:00 --skip-stuck", input: log).stderr
+      == one_left_out + one_skipped + scans_end_at("2027-01-06 16:00")
   })
 }
 
@@ -992,25 +1014,14 @@ fn of_all_slips() -> Text {
 
 test "every command that succeeds warns of the slips, in order, after its other warnings"
     with scenarios {
-  left_out = one_left_out + one_skipped
+  log = slipshod()
   with_tool(() => {
-    for (command, others) in [
-      ("", left_out),
-      ("desks", left_out),
-      ("folders --csv", left_out),
-      ("visits", left_out),
-      ("visits M", left_out),
-      ("habits", left_out),
-      ("sittings Mayor", left_out),
-      ("gaps", one_skipped),
-      ("stuck", one_left_out),
-      ("trays 2063-01-01T00:00", left_out + scans_end_at("2062-11-13 09:00")),
-    ] {
-      ran = run_command("- {command} --skip-stuck", input: slipshod())
-      expect (ran.exit_code, ran.stderr) == (0, others + of_all_slips())
-    }
+    expect_from_every_command(log, "M", "--skip-stuck", one_left_out, one_skipped, of_all_slips())
 
-    expect run_command("- visits X", input: slipshod()) == refused(2, `no folder is called "X"`)
+    ran = run_command("- trays 2063-01-01T00:00 --skip-stuck", input: log)
+    expect (ran.exit_code, ran.stderr)
+      == (0, one_left_out + one_skipped + scans_end_at("2062-11-13 09:00") + of_all_slips())
+    expect run_command("- visits X", input: log) == refused(2, `no folder is called "X"`)
   })
 }
 
@@ -1056,6 +1067,9 @@ test "ditto marks can't make a folder vanish" with scenarios {
   })
 }
 
+// A drawn log lasts only ten minutes, so it takes this to give a desk several sittings.
+const short_pause = "--pause 1"
+
 fn log_of(rows: [Row]) -> Text {
   var log = "time,folder,desk,event,urgency\n"
   for row in rows {
@@ -1083,7 +1097,7 @@ test "every command copes with a muddled log, in either order" (rows: List<Row>,
     "trays 2027-01-04T09:05",
     "stuck --stuck-after 1",
   ]
-  arguments = "- --pause 1 {commands[Int(pick) % commands.size]}"
+  arguments = "- {short_pause} {commands[Int(pick) % commands.size]}"
   with_tool(() => {
     forward = run_command(arguments, input: log_of(rows))
     expect forward.exit_code == 0
@@ -1114,13 +1128,6 @@ test "trays warns exactly when its time is after the last scan of any kind" (row
   })
 }
 
-// The cells of a command's table, without its headings. No name in these logs needs quotes.
-fn cells_of(command: Str, log: Str) -> List<List<Text>> {
-  lines =
-    run_command("- {command} --pause 1 --csv", input: log).stdout.lines().map(line => "{line}")
-  lines[1..].map(line => line.split(',').map(cell => "{cell}"))
-}
-
 // The minutes, courier, for sitting, (just missed), passed over and on hold, added up over some
 // rows.
 fn wait_in(listed: [List<Text>]) -> List<Int> {
@@ -1133,8 +1140,8 @@ fn wait_in(listed: [List<Text>]) -> List<Int> {
 test "each folder of a muddled log is printed with its whole wait, or as a gap" (rows: List<Row>)
     with scenarios {
   with_tool(() => {
-    folders = cells_of("folders", log_of(rows))
-    left_out = Set.of(cells_of("gaps", log_of(rows)).map(row => row[0]))
+    folders = cells_of("folders {short_pause}", log_of(rows))
+    left_out = Set.of(cells_of("gaps {short_pause}", log_of(rows)).map(row => row[0]))
     expect (folders.map(row => row[0]) + left_out.keys()).sorted()
       == Set.of(rows.map(row => "{row.folder.name}")).keys().sorted()
     expect run_command("-", input: log_of(rows)).stderr.contains("leave out {left_out.size} folder")
@@ -1156,8 +1163,8 @@ test "each folder of a muddled log is printed with its whole wait, or as a gap" 
       expect 0 <= just_missed <= for_sitting
     }
 
-    expect wait_in(cells_of("desks", log_of(rows))) == wait_in(folders)
-    expect wait_in(cells_of("visits", log_of(rows))) == wait_in(folders)
+    expect wait_in(cells_of("desks {short_pause}", log_of(rows))) == wait_in(folders)
+    expect wait_in(cells_of("visits {short_pause}", log_of(rows))) == wait_in(folders)
   })
 }
 
@@ -1174,16 +1181,16 @@ test "skipping takes just the stuck folders from the waits, and changes nothing 
 ) with scenarios {
   log = log_of(rows) + one_lying
   with_tool(() => {
-    skipped = cells_of("stuck --stuck-after 1", log).map(row => row[0])
+    skipped = cells_of("stuck --stuck-after 1 {short_pause}", log).map(row => row[0])
     expect skipped.has("L")
     for command in ["folders", "visits"] {
-      expect cells_of("{command} --stuck-after 1 --skip-stuck", log)
-        == cells_of(command, log).filter(row => not skipped.has(row[0]))
+      expect cells_of("{command} --stuck-after 1 --skip-stuck {short_pause}", log)
+        == cells_of("{command} {short_pause}", log).filter(row => not skipped.has(row[0]))
     }
 
     for command in ["sittings", "habits", "gaps", "stuck", "trays 2027-01-04T09:05"] {
-      expect cells_of("{command} --stuck-after 1 --skip-stuck", log)
-        == cells_of("{command} --stuck-after 1", log)
+      expect cells_of("{command} --stuck-after 1 --skip-stuck {short_pause}", log)
+        == cells_of("{command} --stuck-after 1 {short_pause}", log)
     }
   })
 }
@@ -1192,10 +1199,10 @@ test "a leaning repeats the numbers that habits shows, and changes no other cell
     with scenarios {
   log = log_of(rows) + pairs_at("A", "o o n")
   with_tool(() => {
-    evidence = cells_of("habits --min-choices 2", log)
+    evidence = cells_of("habits --min-choices 2 {short_pause}", log)
     for (command, column) in [("desks", 1), ("habits", 5)] {
-      plain = cells_of("{command} --min-choices 2", log)
-      var shown = cells_of("{command} --min-choices 2 --leanings", log)
+      plain = cells_of("{command} --min-choices 2 {short_pause}", log)
+      var shown = cells_of("{command} --min-choices 2 --leanings {short_pause}", log)
       expect shown[0][column] == "leans oldest first (2 of 3)"
       for edit row in shown {
         if evidence.any(seen => {
@@ -1210,46 +1217,21 @@ test "a leaning repeats the numbers that habits shows, and changes no other cell
   })
 }
 
-test "a reader that goes away ends the tool with 141" with scenarios {
+test "a reader that goes away ends the tool with 141, and is still warned" with scenarios {
+  cases: List<(Text, Text, Text)> = [
+    (morning, "gaps", ""),
+    (morning + stray_stamp, "folders", one_left_out),
+    (lying, "folders --skip-stuck", one_skipped),
+    (morning, "trays 2027-01-05T12:00", scans_end_at("2027-01-04 12:00")),
+    (slipshod(), "gaps", of_all_slips()),
+  ]
   with_tool(() => {
-    process = start_command("morning.csv gaps")
-    process.close_output()
-    expect process.wait_for_exit(1m) == 141
-  })
-}
-
-test "a reader that goes away is still warned of missed scans" with scenarios {
-  scenarios.run(main, autostart: false, files: [("gap.csv", morning + stray_stamp)], () => {
-    process = start_command("gap.csv folders")
-    process.close_output()
-    expect process.wait_for_exit(1m) == 141
-    expect process.stderr() == one_left_out
-  })
-}
-
-test "a reader that goes away is still warned of skipped folders" with scenarios {
-  scenarios.run(main, autostart: false, files: [("lying.csv", lying)], () => {
-    process = start_command("lying.csv folders --skip-stuck")
-    process.close_output()
-    expect process.wait_for_exit(1m) == 141
-    expect process.stderr() == one_skipped
-  })
-}
-
-test "a reader that goes away is still warned that the scans ended" with scenarios {
-  with_tool(() => {
-    process = start_command("morning.csv trays 2027-01-05T12:00")
-    process.close_output()
-    expect process.wait_for_exit(1m) == 141
-    expect process.stderr() == scans_end_at("2027-01-04 12:00")
-  })
-}
-
-test "a reader that goes away is still warned of slips" with scenarios {
-  scenarios.run(main, autostart: false, files: [("slips.csv", slipshod())], () => {
-    process = start_command("slips.csv gaps")
-    process.close_output()
-    expect process.wait_for_exit(1m) == 141
-    expect process.stderr() == of_all_slips()
+    for (log, command, expected) in cases {
+      write_file("scans.csv", log)
+      process = start_command("scans.csv {command}")
+      process.close_output()
+      expect process.wait_for_exit(1m) == 141
+      expect process.stderr() == expected
+    }
   })
 }
