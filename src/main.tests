@@ -1,38 +1,23 @@
-// These tests run the real main on a simulated machine.
+// Runs the real main on a simulated machine. The tests here are about its input and its refusals.
+// Those of its answers are in end_to_end/, by subject, and use the helpers below.
 import server/scenarios { CommandResult, run_command, start_command, write_file }
-import ./fixtures { Row }
+import ./end_to_end/samples {
+  column_five_ignored, headings, lying, morning, one_left_out, one_skipped, pairs_at, scans_end_at,
+  straight_back, stray_stamp, visit_rows,
+}
 
-// F2 is left behind by Intake's first sitting, F3 just misses it, and F2 ends in the Mayor's tray.
-const morning = """
-  time,folder,desk,event,urgency
-  2027-01-04 08:00,F1,Intake,in,
-  2027-01-04 08:30,F2,Intake,in,urgent
-  2027-01-04 09:00,F1,Intake,stamp,
-  2027-01-04 09:10,F3,Intake,in,
-  2027-01-04 09:45,F1,Mayor,in,
-  2027-01-04 11:00,F3,Intake,stamp,
-  2027-01-04 11:05,F2,Intake,stamp,
-  2027-01-04 11:30,F2,Mayor,in,
-  2027-01-04 12:00,F1,Mayor,stamp,
-
-  """
-
-const headings = "time,folder,desk,event,urgency\n"
-const stray_stamp = "2027-01-04 11:40,F9,Mayor,stamp,\n"
-const one_left_out = "piles: the waits leave out 1 folder with a missed scan: see gaps\n"
-
-fn with_tool(scene: fn()) {
+pub fn with_tool(scene: fn()) {
   scenarios.run(main, autostart: false, files: [("morning.csv", morning)], scene)
 }
 
-fn printed(lines: Str) -> CommandResult { CommandResult { stdout: "{lines}\n" } }
+pub fn printed(lines: Str) -> CommandResult { CommandResult { stdout: "{lines}\n" } }
 
-fn refused(exit_code: u8, message: Str) -> CommandResult {
+pub fn refused(exit_code: u8, message: Str) -> CommandResult {
   CommandResult { exit_code, stderr: "piles: {message}\n" }
 }
 
 // The cells of a command's table, without its headings. No name in the log may need quotes.
-fn cells_of(command: Str, log: Str) -> List<List<Text>> {
+pub fn cells_of(command: Str, log: Str) -> List<List<Text>> {
   lines = run_command("- {command} --csv", input: log).stdout.lines().map(line => "{line}")
   lines[1..].map(line => line.split(',').map(cell => "{cell}"))
 }
@@ -271,10 +256,6 @@ test "trays shows the piles at a time" with scenarios {
   })
 }
 
-fn scans_end_at(time: Str) -> Text {
-  "piles: the scans end at {time}, so later changes to the piles aren't shown\n"
-}
-
 test "trays warns that the scans ended before the time that was asked for" with scenarios {
   log = """
     time,folder,desk,event,urgency
@@ -371,12 +352,6 @@ test "habits names a habit only on enough choices" with scenarios {
 
     expect run_command("- habits --min-choices 0", input: stack).exit_code == 2
   })
-}
-
-// The scans of one visit to desk A. Its times are in January 2027, as in "04 08:30".
-fn visit_rows(folder: Str, arrived: Str, stamped: Text?, urgency: Str = "") -> Text {
-  entry = "2027-01-{arrived},{folder},A,in,{urgency}\n"
-  if stamped is some(time) { entry + "2027-01-{time},{folder},A,stamp,\n" } else { entry }
 }
 
 // Each habit has its real choices, how many followed it, and how many would by chance.
@@ -500,27 +475,6 @@ test "a stamp at its folder's arrival is no choice, but one a second later is" w
   with_tool(() => {
     expect run_command("- habits", input: headings + log) == printed(expected)
   })
-}
-
-// Each day from 4 January, two folders reach the desk, and both are stamped. `days` has a word for
-// each: "o" if the older is taken first or "n" if the newer is, and then "+" if that one is urgent
-// or "-" if the other is.
-fn pairs_at(desk: Str, days: Str) -> Text {
-  var rows = ""
-  for index, word in days.words().list() {
-    day = "2027-01-{(4 + index).zero_pad(2)}"
-    older = "{desk}{2 * index + 1}"
-    newer = "{desk}{2 * index + 2}"
-    (first, second) = if word.starts_with("o") { (older, newer) } else { (newer, older) }
-    urgent = if word.ends_with("+") { first } else if word.ends_with("-") { second } else { "" }
-    for (time, folder) in [("09:00", older), ("09:30", newer)] {
-      rows.add("{day} {time},{folder},{desk},in,{if folder == urgent { "urgent" } else { "" }}\n")
-    }
-
-    rows.add("{day} 10:00,{first},{desk},stamp,\n{day} 10:05,{second},{desk},stamp,\n")
-  }
-
-  rows
 }
 
 const two_in_three = headings + pairs_at("A", "o o n ".repeat(4))
@@ -690,31 +644,6 @@ test "every other command accepts --leanings, and prints the same" with scenario
   })
 }
 
-// The Mayor stamps later arrivals ahead of L and M. Planning just has a backlog.
-const lying = """
-  time,folder,desk,event,urgency
-  2027-01-04 05:00,L,Intake,in,
-  2027-01-04 07:30,L,Intake,stamp,
-  2027-01-04 08:00,L,Mayor,in,
-  2027-01-04 09:00,F1,Mayor,in,
-  2027-01-04 09:10,F2,Mayor,in,
-  2027-01-04 16:00,F1,Mayor,stamp,
-  2027-01-04 16:05,F2,Mayor,stamp,
-  2027-01-05 08:00,M,Mayor,in,
-  2027-01-05 09:00,F3,Mayor,in,
-  2027-01-05 16:00,F3,Mayor,stamp,
-  2027-01-06 09:00,F4,Mayor,in,
-  2027-01-06 16:00,F4,Mayor,stamp,
-  2027-01-04 08:01,B1,Planning,in,
-  2027-01-04 08:02,B2,Planning,in,
-  2027-01-04 08:03,B3,Planning,in,
-  2027-01-04 08:04,B4,Planning,in,
-  2027-01-04 11:00,B1,Planning,stamp,
-  2027-01-05 11:00,B2,Planning,stamp,
-  2027-01-06 11:00,B3,Planning,stamp,
-
-  """
-
 test "stuck lists the folders that enough sittings left for later arrivals" with scenarios {
   expected = """
     folder  desk   arrived           sittings  minutes
@@ -776,8 +705,6 @@ test "the summary says how much of the time is that of stuck folders" with scena
       .contains("last scan.\n{opening_end}\n\n")
   })
 }
-
-const one_skipped = "piles: the waits leave out 1 folder that may be stuck: see stuck\n"
 
 test "stuck folders can be left out of the waits" with scenarios {
   expected = """
@@ -882,8 +809,6 @@ test "every command but stuck warns of skipped folders, between its other warnin
   })
 }
 
-const column_five_ignored = "piles: column 5 holds urgencies, but is ignored: head it urgency\n"
-
 test "urgencies under another heading are warned of, and still ignored" with scenarios {
   log = """
     time,folder,desk,event,priority
@@ -987,10 +912,6 @@ test "folders that may have come straight back are warned of, and count as finis
   })
 }
 
-fn straight_back(folder: Str) -> Text {
-  visit_rows(folder, "04 09:00", "04 10:00") + visit_rows(folder, "04 10:00", none)
-}
-
 fn one_may_be_back(folder: Str) -> Text {
   "piles: 1 finished folder may be back in a tray, such as {folder}\n"
 }
@@ -1025,21 +946,6 @@ test "every command that succeeds warns of the slips, in order, after its other 
   })
 }
 
-test "an ignored urgency and a doubtful return change nothing but the warnings" (rows: List<Row>)
-    with scenarios {
-  plain =
-    log_of(rows.map(row => Row { ..row, urgency: none })) + visit_rows("F", "04 09:00", "04 10:00")
-  slipped = log_of(rows).replace(",urgency\n", ",priority\n") + straight_back("F")
-  with_tool(() => {
-    for command in ["", "visits", "habits", "gaps", "trays 2027-01-04T10:00"] {
-      ran = run_command("- {command}", input: slipped)
-      expect (ran.exit_code, ran.stdout) == (0, run_command("- {command}", input: plain).stdout)
-      expect ran.stderr.contains(column_five_ignored) == rows.any(row => row.urgency is not none)
-      expect ran.stderr.ends_with(" may be back in a tray, such as F\n")
-    }
-  })
-}
-
 test "bad scans exit with 1, and bad requests with 2" with scenarios {
   with_tool(() => {
     expect run_command("- gaps", input: morning + ",F4,Mayor,in,")
@@ -1064,156 +970,6 @@ test "ditto marks can't make a folder vanish" with scenarios {
   with_tool(() => {
     expect run_command("- folders", input: log)
       == refused(1, "line 3: a quote mark opens a cell that has other scans inside it")
-  })
-}
-
-// A drawn log lasts only ten minutes, so it takes this to give a desk several sittings.
-const short_pause = "--pause 1"
-
-fn log_of(rows: [Row]) -> Text {
-  var log = "time,folder,desk,event,urgency\n"
-  for row in rows {
-    event = if row.event is :entry { "in" } else { row.event.name }
-    urgency = row.urgency?.name else ""
-    seconds = if row.is_half_past { ":30" } else { "" }
-    log.add(
-      "2027-01-04 09:0{row.minute}{seconds},{row.folder.name},{row.desk.name},{event},{urgency}\n"
-    )
-  }
-
-  log
-}
-
-test "every command copes with a muddled log, in either order" (rows: List<Row>, pick: u8)
-    with scenarios {
-  commands = [
-    "",
-    "desks",
-    "folders",
-    "visits",
-    "habits",
-    "sittings",
-    "gaps",
-    "trays 2027-01-04T09:05",
-    "stuck --stuck-after 1",
-  ]
-  arguments = "- {short_pause} {commands[Int(pick) % commands.size]}"
-  with_tool(() => {
-    forward = run_command(arguments, input: log_of(rows))
-    expect forward.exit_code == 0
-    expect run_command(arguments, input: log_of(rows.reversed())) == forward
-  })
-}
-
-test "trays warns exactly when its time is after the last scan of any kind" (rows: List<Row>)
-    with scenarios {
-  log = log_of(rows)
-  nine_in_berlin = clock.parse("2027-01-04T08:00Z", Zone.new_utc())
-  last_scan = rows.map(row => 60 * row.minute + if row.is_half_past { 30 } else { 0 }).max()
-  with_tool(() => {
-    others = run_command("- desks", input: log).stderr.lines().map(line => "{line}\n")
-    of_gaps = others.filter(line => line.contains("missed scan")).join("")
-    of_slips = others.filter(line => not line.contains("missed scan")).join("")
-    for offset in [-1, 0, 1, 3000] {
-      time = nine_in_berlin + 1s * ((last_scan else 0) + offset)
-      of_end = if last_scan is some(second) and offset > 0 {
-        scans_end_at("2027-01-04 09:0{second / 60}")
-      } else {
-        ""
-      }
-
-      ran = run_command("- trays {time} --zone Europe/Berlin", input: log)
-      expect (ran.exit_code, ran.stderr) == (0, of_gaps + of_end + of_slips)
-    }
-  })
-}
-
-// The minutes, courier, for sitting, (just missed), passed over and on hold, added up over some
-// rows.
-fn wait_in(listed: [List<Text>]) -> List<Int> {
-  List.filled_by(
-    6,
-    i => listed.sum(row => row[row.size - 6 + i].to_int() else panic("it's a number")),
-  )
-}
-
-test "each folder of a muddled log is printed with its whole wait, or as a gap" (rows: List<Row>)
-    with scenarios {
-  with_tool(() => {
-    folders = cells_of("folders {short_pause}", log_of(rows))
-    left_out = Set.of(cells_of("gaps {short_pause}", log_of(rows)).map(row => row[0]))
-    expect (folders.map(row => row[0]) + left_out.keys()).sorted()
-      == Set.of(rows.map(row => "{row.folder.name}")).keys().sorted()
-    expect run_command("-", input: log_of(rows)).stderr.contains("leave out {left_out.size} folder")
-      == (left_out.size > 0)
-
-    for listed in folders {
-      own = rows.filter(row => row.folder.name == listed[0])
-      first = own.map(row => row.minute).min() else panic("it was scanned")
-      log_end = rows.map(row => row.minute).max() else panic("it was scanned")
-      last = if listed[2] == "not yet" {
-        log_end
-      } else {
-        listed[2].last_bytes(2).to_int() else panic("it's a time")
-      }
-
-      [whole, courier, for_sitting, just_missed, passed_over, on_hold] =
-        wait_in([listed]) else panic("it has six")
-      expect whole == last - first and courier + for_sitting + passed_over + on_hold == whole
-      expect 0 <= just_missed <= for_sitting
-    }
-
-    expect wait_in(cells_of("desks {short_pause}", log_of(rows))) == wait_in(folders)
-    expect wait_in(cells_of("visits {short_pause}", log_of(rows))) == wait_in(folders)
-  })
-}
-
-// L comes before every drawn row, and desk a then stamps a later arrival, so L is always stuck.
-const one_lying = """
-  2027-01-04 08:00,L,a,in,
-  2027-01-04 08:01,K,a,in,
-  2027-01-04 08:02,K,a,stamp,
-
-  """
-
-test "skipping takes just the stuck folders from the waits, and changes nothing else" (
-  rows: List<Row>,
-) with scenarios {
-  log = log_of(rows) + one_lying
-  with_tool(() => {
-    skipped = cells_of("stuck --stuck-after 1 {short_pause}", log).map(row => row[0])
-    expect skipped.has("L")
-    for command in ["folders", "visits"] {
-      expect cells_of("{command} --stuck-after 1 --skip-stuck {short_pause}", log)
-        == cells_of("{command} {short_pause}", log).filter(row => not skipped.has(row[0]))
-    }
-
-    for command in ["sittings", "habits", "gaps", "stuck", "trays 2027-01-04T09:05"] {
-      expect cells_of("{command} --stuck-after 1 --skip-stuck {short_pause}", log)
-        == cells_of("{command} --stuck-after 1 {short_pause}", log)
-    }
-  })
-}
-
-test "a leaning repeats the numbers that habits shows, and changes no other cell" (rows: List<Row>)
-    with scenarios {
-  log = log_of(rows) + pairs_at("A", "o o n")
-  with_tool(() => {
-    evidence = cells_of("habits --min-choices 2 {short_pause}", log)
-    for (command, column) in [("desks", 1), ("habits", 5)] {
-      plain = cells_of("{command} --min-choices 2 {short_pause}", log)
-      var shown = cells_of("{command} --min-choices 2 --leanings {short_pause}", log)
-      expect shown[0][column] == "leans oldest first (2 of 3)"
-      for edit row in shown {
-        if evidence.any(seen => {
-          seen[0] == row[0] and row[column] == "leans {seen[1]} ({seen[3]} of {seen[2]})"
-        }) {
-          row[column] = "no clear habit"
-        }
-      }
-
-      expect shown == plain
-    }
   })
 }
 
