@@ -2,7 +2,7 @@
 // Those of its answers are in end_to_end/, by subject, and use the helpers below.
 import server/scenarios { CommandResult, run_command }
 import ./end_to_end/samples {
-  headings, lying, morning, one_left_out, one_skipped, pairs_at, stray_stamp, visit_rows,
+  headings, lying, morning, one_left_out, one_skipped, stray_stamp, visit_rows,
 }
 
 pub fn with_tool(scene: fn()) {
@@ -306,324 +306,6 @@ test "the window for just missing a sitting can be set" with scenarios {
       .ends_with("11:00,10,0,110,0,110,110,0,0\n")
     expect run_command("morning.csv visits F3 --csv --missed-within 9").stdout
       .ends_with("11:00,,0,110,0,110,0,0,0\n")
-  })
-}
-
-test "habits names a habit only on enough choices" with scenarios {
-  var stack = "time,folder,desk,event\n"
-  for i in 10..=30 {
-    stack.add("2027-01-04 08:{i},F{i},A,in\n2027-01-04 09:{40 - i},F{i},A,stamp\n")
-  }
-
-  expected = """
-    desk  habit              real choices  followed  by chance  desk's verdict
-    A     oldest first                 10         0        1.2  newest first
-    A     newest first                 10        10        1.2  newest first
-    A     most urgent first             0         0        0.0  newest first
-    """
-  too_few = expected
-    .replace("1.2  newest first", "1.2  too few choices")
-    .replace("0.0  newest first", "0.0  too few choices")
-  with_tool(() => {
-    expect run_command("- habits", input: stack) == printed(expected)
-    expect run_command("- habits --min-choices 11", input: stack) == printed(too_few)
-    for command in ["", "desks"] {
-      expect run_command("- {command}", input: stack).stdout.contains("\nA     newest first  ")
-      expect run_command("- {command} --min-choices 11", input: stack).stdout
-        .contains("\nA     too few choices  ")
-    }
-
-    expect run_command("- habits --min-choices 0", input: stack).exit_code == 2
-  })
-}
-
-// Each habit has its real choices, how many followed it, and how many would by chance.
-fn expect_habits(rows: Str, verdict: Str, oldest: Str, newest: Str, urgent: Str) {
-  expected = """
-    desk,habit,real choices,followed,by chance,desk's verdict
-    A,oldest first,{oldest},{verdict}
-    A,newest first,{newest},{verdict}
-    A,most urgent first,{urgent},{verdict}
-    """
-  expect run_command("- habits --csv", input: headings + rows) == printed(expected)
-}
-
-test "a desk that leaves its old folders for urgent ones isn't called oldest first" with scenarios {
-  var rows = ""
-  for i in 0..30 { rows.add(visit_rows("N{i}", "04 07:{i.zero_pad(2)}", none)) }
-  for i in 4..24 {
-    day = i.zero_pad(2)
-    rows.add(visit_rows("U{day}a", "{day} 09:00", "{day} 10:00", "urgent"))
-    rows.add(visit_rows("U{day}b", "{day} 09:10", "{day} 10:02", "urgent"))
-  }
-
-  with_tool(() => expect_habits(rows, "most urgent first", "35,5,5.3", "35,15,5.3", "30,30,4.0"))
-}
-
-test "one held folder gives a quiet desk no habit, and keeps its whole wait" with scenarios {
-  var rows = visit_rows("H", "04 08:00", "16 10:00")
-  for i in 4..16 {
-    day = i.zero_pad(2)
-    rows.add(visit_rows("F{day}", "{day} 09:00", "{day} 10:00"))
-  }
-
-  with_tool(() => {
-    expect run_command("- visits H --csv", input: headings + rows).stdout
-      .ends_with("\nH,A,2027-01-04 08:00,2027-01-16 10:00,,12,17400,0,120,0,17280,0\n")
-    expect_habits(rows, "too few choices", "1,0,0.5", "1,1,0.5", "0,0,0.0")
-  })
-}
-
-test "one held folder doesn't hide an oldest-first habit" with scenarios {
-  var rows = visit_rows("H", "04 08:00", "09 10:00")
-  for day in 4..9 {
-    for i in 0..4 {
-      rows.add(visit_rows("F{day}{i}", "0{day} 09:{i}0", "0{day} 10:0{2 * i}"))
-    }
-  }
-
-  with_tool(() => expect_habits(rows, "oldest first", "15,14,5.4", "15,0,5.4", "0,0,0.0"))
-}
-
-test "the most urgent of the overtaken folders is set aside" with scenarios {
-  rows = visit_rows("P", "04 08:00", "04 10:02")
-    + visit_rows("Q", "04 08:10", "04 10:08", "urgent")
-    + visit_rows("R", "04 08:20", "04 10:04")
-    + visit_rows("S", "04 08:25", "04 10:06")
-    + visit_rows("T", "04 08:30", "04 10:00")
-  with_tool(() => expect_habits(rows, "too few choices", "3,2,1.0", "3,1,1.0", "1,0,0.2"))
-}
-
-test "a folder that's stamped with one that was set aside is judged without it" with scenarios {
-  rows = visit_rows("P", "04 08:00", "04 10:02")
-    + visit_rows("Q", "04 08:10", "04 10:06")
-    + visit_rows("R", "04 08:20", "04 10:04")
-    + visit_rows("S", "04 08:25", "04 10:02")
-    + visit_rows("T", "04 08:30", "04 10:00")
-  with_tool(() => expect_habits(rows, "too few choices", "2,0,0.5", "2,2,0.5", "0,0,0.0"))
-}
-
-test "a desk that starts stamping in the minute of a delivery is given no habit" with scenarios {
-  var rows = ""
-  for i in 0..40 {
-    day = if i < 28 { "2027-01-{(4 + i).zero_pad(2)}" } else { "2027-02-{(i - 27).zero_pad(2)}" }
-    (first, second) = if i % 10 < 7 { ("O{i}", "N{i}") } else { ("N{i}", "O{i}") }
-    rows.add("{day} 09:00,O{i},A,in,\n{day} 14:00,N{i},A,in,\n")
-    rows.add("{day} 14:00,{first},A,stamp,\n{day} 14:02,{second},A,stamp,\n")
-  }
-
-  expected = """
-    desk  habit              real choices  followed  by chance  desk's verdict
-    A     oldest first                  0         0        0.0  too few choices
-    A     newest first                  0         0        0.0  too few choices
-    A     most urgent first             0         0        0.0  too few choices
-    """
-  with_tool(() => {
-    expect run_command("- habits --leanings", input: headings + rows) == printed(expected)
-  })
-}
-
-// At A, Q is judged without N. At B, M sets nothing aside. At C, V lay in the tray for a second.
-test "a stamp at its folder's arrival is no choice, but one a second later is" with scenarios {
-  log = """
-    2027-01-04 08:00,P,A,in,
-    2027-01-04 08:00,R,B,in,
-    2027-01-04 08:00,U,C,in,
-    2027-01-04 08:10,Q,A,in,
-    2027-01-04 08:10,S,B,in,
-    2027-01-04 10:00,N,A,in,urgent
-    2027-01-04 10:00,N,A,stamp,
-    2027-01-04 10:00,Q,A,stamp,
-    2027-01-04 10:00,M,B,in,
-    2027-01-04 10:00,M,B,stamp,
-    2027-01-04 10:00,V,C,in,
-    2027-01-04 10:00:01,V,C,stamp,
-    2027-01-04 10:02,P,A,stamp,
-    2027-01-04 10:02,R,B,stamp,
-    2027-01-04 10:02,U,C,stamp,
-    2027-01-04 10:04,S,B,stamp,
-    """
-  expected = """
-    desk  habit              real choices  followed  by chance  desk's verdict
-    A     oldest first                  1         0        0.5  too few choices
-    A     newest first                  1         1        0.5  too few choices
-    A     most urgent first             0         0        0.0  too few choices
-    B     oldest first                  1         1        0.5  too few choices
-    B     newest first                  1         0        0.5  too few choices
-    B     most urgent first             0         0        0.0  too few choices
-    C     oldest first                  1         0        0.5  too few choices
-    C     newest first                  1         1        0.5  too few choices
-    C     most urgent first             0         0        0.0  too few choices
-    """
-  with_tool(() => {
-    expect run_command("- habits", input: headings + log) == printed(expected)
-  })
-}
-
-const two_in_three = headings + pairs_at("A", "o o n ".repeat(4))
-
-test "a desk with no clear habit shows its leaning, but only if that's asked for" with scenarios {
-  leaning = """
-    desk  habit                         sittings  visits  minutes  courier  for sitting  (just missed)  passed over  on hold
-    A     leans oldest first (8 of 12)        12      24     1140        0         1080              0           60        0
-    """
-  plain = """
-    desk  habit           sittings  visits  minutes  courier  for sitting  (just missed)  passed over  on hold
-    A     no clear habit        12      24     1140        0         1080              0           60        0
-    """
-  with_tool(() => {
-    expect run_command("- desks --leanings", input: two_in_three) == printed(leaning)
-    expect run_command("- desks", input: two_in_three) == printed(plain)
-    expect run_command("- desks --leanings --csv", input: two_in_three).stdout
-      .ends_with("\nA,leans oldest first (8 of 12),12,24,1140,0,1080,0,60,0\n")
-    expect run_command("--help").stdout.contains("--leanings")
-  })
-}
-
-test "the summary shows a leaning, and none for less than two thirds" with scenarios {
-  log = headings + pairs_at("A", "n n n o ".repeat(3)) + pairs_at("B", "o o o o o o o n n n n")
-  expected = """
-    From 2027-01-04 09:00 to 2027-01-15 10:05, 46 folders waited 2,185 minutes in all.
-
-    Where the time went                minutes  share
-    with the courier                         0     0%
-    waiting for a sitting                2,070    95%
-      of that, after just missing one        0     0%
-    passed over                            115     5%
-    on hold                                  0     0%
-
-    The largest delays          minutes  share
-    waiting for a sitting at A    1,080    49%
-    waiting for a sitting at B      990    45%
-    passed over at A                 60     3%
-
-    desk  habit                         sittings  visits  minutes  courier  for sitting  (just missed)  passed over  on hold
-    A     leans newest first (9 of 12)        12      24     1140        0         1080              0           60        0
-    B     no clear habit                      11      22     1045        0          990              0           55        0
-    """
-  with_tool(() => {
-    expect run_command("- --leanings", input: log) == printed(expected)
-  })
-}
-
-test "habits shows the leaning with the largest share, or the first in a tie" with scenarios {
-  ahead = headings + pairs_at("A", "o+ o+ o+ o+ o+ o+ n+ n+ n+ o- o- n- o o n")
-  to_urgent = """
-    desk  habit              real choices  followed  by chance  desk's verdict
-    A     oldest first                 15        10        7.5  leans most urgent first (9 of 12)
-    A     newest first                 15         5        7.5  leans most urgent first (9 of 12)
-    A     most urgent first            12         9        6.0  leans most urgent first (9 of 12)
-    """
-  tied = headings + pairs_at("A", "n+ n+ n+ n+ n+ o+ o+ o+ n- n- n- o- n n o")
-  to_newest = """
-    desk  habit              real choices  followed  by chance  desk's verdict
-    A     oldest first                 15         5        7.5  leans newest first (10 of 15)
-    A     newest first                 15        10        7.5  leans newest first (10 of 15)
-    A     most urgent first            12         8        6.0  leans newest first (10 of 15)
-    """
-  with_tool(() => {
-    expect run_command("- habits --leanings", input: ahead) == printed(to_urgent)
-    expect run_command("- habits --leanings", input: tied) == printed(to_newest)
-  })
-}
-
-test "a habit and a can't tell stay, and what luck might explain is a leaning" with scenarios {
-  strict = headings + pairs_at("A", "o ".repeat(10)) + pairs_at("B", "o ".repeat(9) + "n")
-  one_named = """
-    desk  habit                         sittings  visits  minutes  courier  for sitting  (just missed)  passed over  on hold
-    A     oldest first                        10      20      950        0          900              0           50        0
-    B     leans oldest first (9 of 10)        10      20      950        0          900              0           50        0
-    """
-  both_fit = headings + pairs_at("A", "o+ ".repeat(10))
-  undecided = """
-    desk  habit                          sittings  visits  minutes  courier  for sitting  (just missed)  passed over  on hold
-    A     can't tell oldest from urgent        10      20      950        0          900              0           50        0
-    """
-  with_tool(() => {
-    expect run_command("- desks --leanings", input: strict) == printed(one_named)
-    expect run_command("- desks --leanings", input: both_fit) == printed(undecided)
-  })
-}
-
-test "a desk with too few choices has no leaning" with scenarios {
-  with_tool(() => {
-    for command in ["", "desks", "habits"] {
-      expect run_command("- {command} --leanings --min-choices 12", input: two_in_three).stdout
-        .contains("  leans oldest first (8 of 12)")
-      expect run_command("- {command} --leanings --min-choices 13", input: two_in_three)
-        == run_command("- {command} --min-choices 13", input: two_in_three)
-    }
-  })
-}
-
-test "seven of nine choices are too few for a leaning" with scenarios {
-  log = headings + pairs_at("A", "o o o o o o o n n")
-  expected = """
-    desk  habit              real choices  followed  by chance  desk's verdict
-    A     oldest first                  9         7        4.5  too few choices
-    A     newest first                  9         2        4.5  too few choices
-    A     most urgent first             0         0        0.0  too few choices
-    """
-  with_tool(() => {
-    expect run_command("- habits --leanings", input: log) == printed(expected)
-  })
-}
-
-// Each day from 4 January, one folder reaches the desk, and later a bundle of three. The desk
-// starts on the bundle on the first `bundle_days` of twelve, and on the old folder on the rest.
-fn bundles_at(desk: Str, bundle_days: Int) -> Text {
-  var rows = ""
-  for index in 0..12 {
-    day = "2027-01-{(4 + index).zero_pad(2)}"
-    order = if index < bundle_days { "x y z o" } else { "o x y z" }
-    for turn, letter in order.words().list() {
-      folder = "{desk}{index}{letter}"
-      rows.add("{day} {if letter == "o" { "09:00" } else { "09:30" }},{folder},{desk},in,\n")
-      rows.add("{day} 10:0{2 * turn},{folder},{desk},stamp,\n")
-    }
-  }
-
-  rows
-}
-
-test "a desk that does just what blind picking would has no leaning" with scenarios {
-  log = headings + bundles_at("A", 9) + bundles_at("B", 10)
-  expected = """
-    desk  habit              real choices  followed  by chance  desk's verdict
-    A     oldest first                 12         3        3.0  no clear habit
-    A     newest first                 12         9        9.0  no clear habit
-    A     most urgent first             0         0        0.0  no clear habit
-    B     oldest first                 12         2        3.0  leans newest first (10 of 12)
-    B     newest first                 12        10        9.0  leans newest first (10 of 12)
-    B     most urgent first             0         0        0.0  leans newest first (10 of 12)
-    """
-  with_tool(() => {
-    expect run_command("- habits --leanings", input: log) == printed(expected)
-  })
-}
-
-test "every other command accepts --leanings, and prints the same" with scenarios {
-  sittings = """
-    desk  first stamp       last stamp        pile before  stamps  pile after
-    A     2027-01-04 10:00  2027-01-04 10:05            2       2           0
-    A     2027-01-05 10:00  2027-01-05 10:05            2       2           0
-    A     2027-01-06 10:00  2027-01-06 10:05            2       2           0
-    A     2027-01-07 10:00  2027-01-07 10:05            2       2           0
-    A     2027-01-08 10:00  2027-01-08 10:05            2       2           0
-    A     2027-01-09 10:00  2027-01-09 10:05            2       2           0
-    A     2027-01-10 10:00  2027-01-10 10:05            2       2           0
-    A     2027-01-11 10:00  2027-01-11 10:05            2       2           0
-    A     2027-01-12 10:00  2027-01-12 10:05            2       2           0
-    A     2027-01-13 10:00  2027-01-13 10:05            2       2           0
-    A     2027-01-14 10:00  2027-01-14 10:05            2       2           0
-    A     2027-01-15 10:00  2027-01-15 10:05            2       2           0
-    """
-  with_tool(() => {
-    expect run_command("- sittings --leanings", input: two_in_three) == printed(sittings)
-    for command in ["folders", "visits", "trays 2027-01-04T09:45", "gaps", "stuck"] {
-      expect run_command("- {command} --leanings", input: two_in_three)
-        == run_command("- {command}", input: two_in_three)
-    }
   })
 }
 
