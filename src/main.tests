@@ -1,9 +1,7 @@
 // Runs the real main on a simulated machine. The tests here are about its input and its refusals.
 // Those of its answers are in end_to_end/, by subject, and use the helpers below.
 import server/scenarios { CommandResult, run_command }
-import ./end_to_end/samples {
-  headings, lying, morning, one_left_out, one_skipped, stray_stamp, visit_rows,
-}
+import ./end_to_end/samples { headings, morning, stray_stamp }
 
 pub fn with_tool(scene: fn()) {
   scenarios.run(main, autostart: false, files: [("morning.csv", morning)], scene)
@@ -104,143 +102,6 @@ test "both kinds of missed scan are counted and explained" with scenarios {
   })
 }
 
-// H is held and comes back. T is taken out as K is stamped, and W is withdrawn later.
-const held = """
-  time,folder,desk,event,urgency
-  2027-01-04 08:00,H,Planning,in,
-  2027-01-04 08:10,W,Planning,in,
-  2027-01-04 08:20,K,Planning,in,
-  2027-01-04 08:30,T,Planning,in,
-  2027-01-04 10:00,K,Planning,stamp,
-  2027-01-04 10:00,T,Planning,out,
-  2027-01-04 10:05,H,Planning,out,
-  2027-01-04 11:00,K,Mayor,in,
-  2027-01-04 12:00,W,Planning,out,
-  2027-01-04 16:00,K,Mayor,stamp,
-  2027-01-06 09:05,H,Mayor,in,
-  2027-01-06 16:00,H,Mayor,stamp,
-
-  """
-
-test "a visit that ends with an out shows it, and any hold that follows" with scenarios {
-  expected = """
-    folder  desk      arrived           stamped               missed by  times passed  minutes  courier  for sitting  (just missed)  passed over  on hold
-    H       Planning  2027-01-04 08:00  out 2027-01-04 10:05                        1     2945        0          120              0            5     2820
-    H       Mayor     2027-01-06 09:05  2027-01-06 16:00                            0      415        0          415              0            0        0
-    K       Planning  2027-01-04 08:20  2027-01-04 10:00                            0      100        0          100              0            0        0
-    K       Mayor     2027-01-04 11:00  2027-01-04 16:00                            0      360       60          300              0            0        0
-    T       Planning  2027-01-04 08:30  out 2027-01-04 10:00                        0       90        0           90              0            0        0
-    W       Planning  2027-01-04 08:10  out 2027-01-04 12:00                        1      230        0          110              0          120        0
-    """
-  with_tool(() => {
-    expect run_command("- visits", input: held) == printed(expected)
-    expect cells_of("folders", held).map(row => row[2])
-      == ["2027-01-06 16:00", "2027-01-04 16:00", "out 2027-01-04 12:00", "out 2027-01-04 10:00"]
-  })
-}
-
-test "the summary counts time on hold, and no folder that's out as still in a tray" with scenarios {
-  expected = """
-    From 2027-01-04 08:00 to 2027-01-06 16:00, 4 folders waited 4,140 minutes in all.
-
-    Where the time went                minutes  share
-    with the courier                        60     1%
-    waiting for a sitting                1,135    27%
-      of that, after just missing one        0     0%
-    passed over                            125     3%
-    on hold                              2,820    68%
-
-    The largest delays                 minutes  share
-    on hold from Planning                2,820    68%
-    waiting for a sitting at Mayor         715    17%
-    waiting for a sitting at Planning      420    10%
-
-    desk      habit            sittings  visits  minutes  courier  for sitting  (just missed)  passed over  on hold
-    Mayor     too few choices         2       2      775       60          715              0            0        0
-    Planning  too few choices         1       4     3365        0          420              0          125     2820
-    """
-  with_tool(() => { expect run_command("-", input: held) == printed(expected) })
-}
-
-test "in a tie, a hold follows its desk's other delays, and comes before the next desk's"
-    with scenarios {
-  log = """
-    2027-01-04 08:00,F,A,in,
-    2027-01-04 08:00,G,A,stamp,
-    2027-01-04 08:01,H,A,stamp,
-    2027-01-04 08:11,F,A,out,
-    2027-01-04 08:21,F,B,in,
-    2027-01-04 08:31,F,B,stamp,
-    """
-  delays = """
-    passed over at A                 10    32%
-    on hold from A                   10    32%
-    waiting for a sitting at B       10    32%
-    """
-  with_tool(() => {
-    expect run_command("-", input: headings + log).stdout.contains("share\n{delays}\n\n")
-  })
-}
-
-test "outs are paired, doubled and missed as stamps are" with scenarios {
-  log = """
-    2027-01-04 08:00,D1,A,in,
-    2027-01-04 09:00,D1,A,out,
-    2027-01-04 09:05,D1,A,out,
-    2027-01-04 08:00,D2,A,in,
-    2027-01-04 09:10,D2,A,stamp,
-    2027-01-04 09:10,D2,A,out,
-    2027-01-04 08:00,D3,A,in,
-    2027-01-04 09:20,D3,A,stamp,
-    2027-01-04 09:22,D3,A,out,
-    2027-01-04 09:30,G1,A,out,
-    2027-01-04 08:00,G2,A,in,
-    2027-01-04 09:40,G2,A,out,
-    2027-01-04 09:42,G2,A,stamp,
-    2027-01-04 08:00,G3,A,in,
-    2027-01-04 09:50,G3,B,out,
-    2027-01-04 08:00,G4,A,in,
-    2027-01-04 10:00,G4,A,out,
-    2027-01-04 10:06,G4,A,out,
-    """
-  expected = """
-    folder  desk  time              problem
-    G1      A     2027-01-04 09:30  taken out, but never scanned in
-    G2      A     2027-01-04 09:42  stamped, but never scanned in
-    G3      A     2027-01-04 08:00  scanned in, but left without a stamp
-    G3      B     2027-01-04 09:50  taken out, but never scanned in
-    G4      A     2027-01-04 10:06  taken out, but never scanned in
-    """
-  with_tool(() => {
-    expect run_command("- gaps", input: headings + log) == printed(expected)
-  })
-}
-
-test "an out neither makes a sitting nor joins two" with scenarios {
-  log = """
-    2027-01-04 08:00,P,A,in,
-    2027-01-04 08:10,Q,A,in,
-    2027-01-04 08:20,R,A,in,
-    2027-01-04 08:30,S,A,in,
-    2027-01-04 08:40,U,A,in,
-    2027-01-04 10:00,P,A,stamp,
-    2027-01-04 10:25,Q,A,out,
-    2027-01-04 10:50,R,A,stamp,
-    2027-01-04 10:52,S,A,out,
-    2027-01-04 10:55,U,A,stamp,
-    2027-01-04 13:00,Q,A,in,
-    2027-01-04 15:00,Q,A,out,
-    """
-  expected = """
-    desk  first stamp       last stamp        pile before  stamps  pile after
-    A     2027-01-04 10:00  2027-01-04 10:00            5       1           4
-    A     2027-01-04 10:50  2027-01-04 10:55            3       2           0
-    """
-  with_tool(() => {
-    expect run_command("- sittings", input: headings + log) == printed(expected)
-  })
-}
-
 test "trays shows the piles at a time" with scenarios {
   expected = """
     desk    folder  urgency  arrived           minutes
@@ -306,115 +167,6 @@ test "the window for just missing a sitting can be set" with scenarios {
       .ends_with("11:00,10,0,110,0,110,110,0,0\n")
     expect run_command("morning.csv visits F3 --csv --missed-within 9").stdout
       .ends_with("11:00,,0,110,0,110,0,0,0\n")
-  })
-}
-
-test "stuck lists the folders that enough sittings left for later arrivals" with scenarios {
-  expected = """
-    folder  desk   arrived           sittings  minutes
-    L       Mayor  2027-01-04 08:00         3     3360
-    M       Mayor  2027-01-05 08:00         2     1920
-    """
-  with_tool(() => {
-    expect run_command("- stuck --stuck-after 2", input: lying) == printed(expected)
-    expect run_command("- stuck --stuck-after 4", input: lying)
-      == printed("folder  desk  arrived  sittings  minutes")
-    expect run_command("- stuck --stuck-after 0", input: lying).exit_code == 2
-
-    with_offsets = lying.replace(",L,", "Z,L,")
-    expect run_command("- stuck --csv --zone Europe/Berlin", input: with_offsets)
-      == printed("folder,desk,arrived,sittings,minutes\nL,Mayor,2027-01-04 09:00,3,3300")
-  })
-}
-
-test "the folder that has lain longest comes first, and ties go by name" with scenarios {
-  rows = visit_rows("A", "04 08:01", none)
-    + visit_rows("B", "04 08:00:59", none)
-    + visit_rows("C", "04 08:00:01", none)
-    + visit_rows("F", "04 09:00", "04 10:00")
-  with_tool(() => {
-    expect cells_of("stuck --stuck-after 1", headings + rows).map(row => row[0]) == ["B", "C", "A"]
-  })
-}
-
-test "the summary says how much of the time is that of stuck folders" with scenarios {
-  expected = """
-    From 2027-01-04 05:00 to 2027-01-06 16:00, 10 folders waited 15,345 minutes in all.
-    That includes 3 still in a tray, counted up to the last scan.
-    Of those, 1 may be stuck, with 23% of all the minutes: see stuck.
-
-    Where the time went                minutes  share
-    with the courier                        30     0%
-    waiting for a sitting                3,490    23%
-      of that, after just missing one        0     0%
-    passed over                         11,825    77%
-    on hold                                  0     0%
-
-    The largest delays              minutes  share
-    passed over at Planning           7,500    49%
-    passed over at Mayor              4,325    28%
-    waiting for a sitting at Mayor    2,630    17%
-
-    desk      habit            sittings  visits  minutes  courier  for sitting  (just missed)  passed over  on hold
-    Intake    too few choices         1       1      150        0          150              0            0        0
-    Mayor     too few choices         3       6     6985       30         2630              0         4325        0
-    Planning  too few choices         3       4     8210        0          710              0         7500        0
-    """
-  opening_end = """
-    Of those, 2 may be stuck, with 36% of all the minutes: see stuck.
-    It leaves out 1 with a missed scan.
-    """
-  with_tool(() => {
-    expect run_command("-", input: lying) == printed(expected)
-    expect run_command("- --stuck-after 2", input: lying + stray_stamp).stdout
-      .contains("last scan.\n{opening_end}\n\n")
-  })
-}
-
-test "stuck folders can be left out of the waits" with scenarios {
-  expected = """
-    From 2027-01-04 05:00 to 2027-01-06 16:00, 9 folders waited 11,805 minutes in all.
-    That includes 2 still in a tray, counted up to the last scan.
-    It leaves out 1 that may be stuck.
-
-    Where the time went                minutes  share
-    with the courier                         0     0%
-    waiting for a sitting                2,860    24%
-      of that, after just missing one        0     0%
-    passed over                          8,945    76%
-    on hold                                  0     0%
-
-    The largest delays              minutes  share
-    passed over at Planning           7,500    64%
-    waiting for a sitting at Mayor    2,150    18%
-    passed over at Mayor              1,445    12%
-
-    desk      habit            sittings  visits  minutes  courier  for sitting  (just missed)  passed over  on hold
-    Intake    too few choices         1       0        0        0            0              0            0        0
-    Mayor     too few choices         3       5     3595        0         2150              0         1445        0
-    Planning  too few choices         3       4     8210        0          710              0         7500        0
-    """
-  opening_end = """
-    That includes 1 still in a tray, counted up to the last scan.
-    It leaves out 1 with a missed scan.
-    It leaves out 2 that may be stuck.
-    """
-  with_tool(() => {
-    expect run_command("- --skip-stuck", input: lying)
-      == CommandResult { ..printed(expected), stderr: one_skipped }
-
-    ran = run_command("- --skip-stuck --stuck-after 2", input: lying + stray_stamp)
-    expect ran.stdout.contains("in all.\n{opening_end}\n\n")
-    expect ran.stderr == one_left_out + one_skipped.replace("1 folder", "2 folders")
-    expect run_command("morning.csv --skip-stuck") == run_command("morning.csv")
-  })
-}
-
-test "a skipped folder has no visits to show" with scenarios {
-  with_tool(() => {
-    expect run_command("- visits L --skip-stuck", input: lying)
-      == refused(1, `the wait of "L" is left out, since it may be stuck: see stuck`)
-    expect run_command("- visits L", input: lying).exit_code == 0
   })
 }
 
