@@ -153,3 +153,32 @@ test "a stamp at its folder's arrival is no choice, but one a second later is" w
     expect run_command("- habits", input: headings + log) == printed(expected)
   })
 }
+
+test "folders that are taken out at the instant of a choice are no part of it" with scenarios {
+  log = """
+    time,folder,desk,event,urgency
+    2027-01-04 08:00:00,P,A,in,
+    2027-01-04 08:10:00,Q,A,in,urgent
+    2027-01-04 08:20:00,R,A,in,
+    2027-01-04 08:30:00,S,A,in,
+    2027-01-04 08:40:00,T,A,in,
+    2027-01-04 08:50:00,U,A,in,
+    2027-01-04 10:00:00,Q,A,out,
+    2027-01-04 10:00:00,Z,A,in,
+    2027-01-04 10:00:00,Z,A,out,
+    2027-01-04 10:00:00,R,A,stamp,
+    2027-01-04 10:02:00,S,A,stamp,
+    2027-01-04 10:04:00,P,A,stamp,
+    2027-01-04 10:06:00,T,A,stamp,
+    2027-01-04 10:08:00,U,A,stamp,
+    """
+  expected = """
+    desk  habit              real choices  followed  by chance  desk's verdict
+    A     oldest first                  3         2        1.0  no clear habit
+    A     newest first                  3         0        1.0  no clear habit
+    A     most urgent first             0         0        0.0  no clear habit
+    """
+  with_tool(() => {
+    expect run_command("- habits --min-choices 3", input: log) == printed(expected)
+  })
+}

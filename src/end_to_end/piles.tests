@@ -35,3 +35,37 @@ test "sittings lists each sitting with its pile" with scenarios {
     expect run_command("morning.csv sittings --pause=-1").exit_code == 2
   })
 }
+
+test "a pause is counted without seconds, and only at its own desk" with scenarios {
+  log = """
+    time,folder,desk,event,urgency
+    2027-01-04 08:00:00,P,A,in,
+    2027-01-04 08:10:00,Q,A,in,
+    2027-01-04 08:20:00,R,A,in,
+    2027-01-04 08:00:00,X,B,in,
+    2027-01-04 09:00:00,X,B,stamp,
+    2027-01-04 10:00:00,P,A,stamp,
+    2027-01-04 10:10:59,Q,A,stamp,
+    2027-01-04 10:15:00,S,A,in,
+    2027-01-04 10:21:00,R,A,stamp,
+    """
+  expected = """
+    desk  first stamp       last stamp        pile before  stamps  pile after
+    A     2027-01-04 10:00  2027-01-04 10:10            3       2           1
+    A     2027-01-04 10:21  2027-01-04 10:21            2       1           1
+    """
+  with_tool(() => {
+    expect run_command("- sittings A --pause 10", input: log) == printed(expected)
+  })
+}
+
+test "a desk's name has to match in case too" with scenarios {
+  log = """
+    time,folder,desk,event
+    2027-01-04 09:00,F,Mayor,in
+    2027-01-04 10:00,F,Mayor,stamp
+    """
+  with_tool(() => {
+    expect run_command("- sittings mayor", input: log) == refused(2, `no desk is called "mayor"`)
+  })
+}

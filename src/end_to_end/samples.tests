@@ -71,6 +71,7 @@ pub fn pairs_at(desk: Str, days: Str) -> Text {
   rows
 }
 
+// A folder that's scanned in again at the instant of its stamp, and so may be back in the tray.
 pub fn straight_back(folder: Str) -> Text {
   visit_rows(folder, "04 09:00", "04 10:00") + visit_rows(folder, "04 10:00", none)
 }

@@ -42,6 +42,7 @@ test "the summary copes with a log that has no waits" with scenarios {
     """
   with_tool(() => {
     expect run_command("-", input: headings) == printed("There are no scans.")
+    expect run_command("-", input: "time,folder,desk,event\n") == printed("There are no scans.")
     expect run_command("-", input: headings + stray_stamp).stdout == expected
   })
 }
@@ -118,5 +119,44 @@ test "both kinds of missed scan are counted and explained" with scenarios {
     expect run_command("- gaps", input: slow_courier) == printed(expected)
     expect run_command("-", input: slow_courier).stdout
       .contains("\nIt leaves out 2 with a missed scan.\n")
+  })
+}
+
+test "a wait across a change of the clocks has its real length, shown in the zone" with scenarios {
+  log = """
+    time,folder,desk,event
+    2027-03-27 12:00,F,A,in
+    2027-03-28 12:00,F,A,stamp
+    2027-03-28T10:30Z,F,B,in
+    2027-03-28T14:00+01:00,F,B,stamp
+    """
+  expected = """
+    folder  desk  arrived           stamped           missed by  times passed  minutes  courier  for sitting  (just missed)  passed over  on hold
+    F       A     2027-03-27 12:00  2027-03-28 12:00                        0     1380        0         1380              0            0        0
+    F       B     2027-03-28 12:30  2027-03-28 15:00                        0      180       30          150              0            0        0
+    """
+  with_tool(() => {
+    expect run_command("- visits --zone Europe/Berlin", input: log) == printed(expected)
+  })
+}
+
+test "a folder that comes a minute after the window has not just missed a sitting" with scenarios {
+  log = """
+    time,folder,desk,event,urgency
+    2027-01-04 08:00:00,P,A,in,
+    2027-01-04 09:00:00,P,A,stamp,
+    2027-01-04 09:10:00,Q,A,in,
+    2027-01-04 09:11:00,R,A,in,
+    2027-01-04 15:00:00,Q,A,stamp,
+    2027-01-04 15:04:00,R,A,stamp,
+    """
+  expected = """
+    folder  desk  arrived           stamped           missed by  times passed  minutes  courier  for sitting  (just missed)  passed over  on hold
+    P       A     2027-01-04 08:00  2027-01-04 09:00                        0       60        0           60              0            0        0
+    Q       A     2027-01-04 09:10  2027-01-04 15:00         10             0      350        0          350            350            0        0
+    R       A     2027-01-04 09:11  2027-01-04 15:04                        1      353        0          349              0            4        0
+    """
+  with_tool(() => {
+    expect run_command("- visits --missed-within 10", input: log) == printed(expected)
   })
 }
