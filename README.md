@@ -1,10 +1,21 @@
 # The Piles on the Desk
 
-`piles` finds out what slows a town hall's forms. From scans of folders entering trays and being
-stamped, it rebuilds every pile, finds the sittings in which it was worked through, tests how each
-desk orders its pile, and divides each folder's wait by its cause.
+`piles` tells a town hall what slows its paper forms. It reads scans of folders entering trays and
+being stamped, and divides each folder's wait by its cause. It also tests whether each desk takes
+the oldest, the newest or the most urgent folder first.
 
-Build it with `stet release -o out/piles`, and try it on two weeks of an invented town hall:
+## Finding where the time went
+The scans are a CSV file with a row for each scan, in any order.
+
+    time,folder,desk,event,urgency
+    2027-01-04 08:30,F2,Intake,in,urgent
+    2027-01-04 11:05,F2,Intake,stamp,
+
+The event is `in` when a folder enters a desk's tray, `stamp` when it's stamped, and `out` when it
+leaves with no stamp, as when it's held or withdrawn. Urgency is optional, and is `low`, `normal`,
+`high` or `urgent`. A time may have seconds, and an offset such as `+01:00`.
+
+Build the program with `stet release -o out/piles`, and try it on an invented town hall:
 
     $ out/piles examples/town-hall.csv
     From 2026-11-02 08:14 to 2026-11-14 08:16, 80 folders waited 297,388 minutes in all.
@@ -29,222 +40,166 @@ Build it with `stet release -o out/piles`, and try it on two weeks of an invente
     Planning  newest first              9      79   181149    52993        66654          40470        61502        0
     Treasury  no clear habit            9      63     9504     1837         7016              0          651        0
 
-## The scans
-They're a CSV file with a row for each scan, in any order. Use `-` for standard input.
+### How to read the summary
+A **visit** is one stay of a folder in a tray. A **sitting** is a run of stamps at one desk, with no
+pause of more than 30 minutes. Each minute of a folder's wait has one of four causes.
 
-    time,folder,desk,event,urgency
-    2027-01-04 08:30,F2,Intake,in,urgent
-    2027-01-04 11:05,F2,Intake,stamp,
+- A folder is **with the courier** from one desk's stamp until it enters the next tray.
+- It's then **waiting for a sitting** until that desk next stamps anything. The indented line shows
+  how much of this came after **just missing** one. That means that the folder came within 30
+  minutes of a sitting's end, and then waited longer for the next than it was late.
+- If that next stamp is on another folder, it's **passed over** from then until it leaves the tray.
+- It's **on hold** from an `out` until it's next scanned in, at any desk. If it never returns, its
+  wait ends at the `out`.
 
-An event is `in`, `stamp` or `out`. An `out` says that the folder left that desk's tray without a
-stamp, as when it's held or withdrawn. Urgency is optional, and is `low`, `normal`, `high` or
-`urgent`. A time may have seconds, and an offset such as `+01:00`.
+A desk's **habit** is the order in which it takes its pile. A folder may be **stuck** if it's still
+in a tray after several sittings have stamped later arrivals.
+
+In the example, 59% of the time went on waiting for a sitting. The largest delay is at the Mayor,
+who sat only four times. Nearly all the passing over is at Planning, which takes the newest first.
+
+### Before you act on it
+- **A backlog counts as passed over,** even at a desk that strictly takes the oldest first. The cure
+  may be more sittings and not a fairer order, so look at the desk's habit too.
+- **Nights and weekends count,** since the applicant waits through them.
+- **Time at a desk that scans nothing counts as courier time.** So does any other time between a
+  stamp and the next entry, as when a folder's number is used again.
 
 ## Commands
-A command follows the file, as in `out/piles examples/town-hall.csv visits F012`.
+A command follows the file, as in `out/piles examples/town-hall.csv visits F012`. Give `-` as the
+file to read standard input.
 
-| Command | What it lists |
+| Command | What it does |
 |-|-|
-| `desks` | each desk's habit, and the waits there |
-| `folders` | each folder's wait and its parts, the longest first |
-| `visits [FOLDER]` | the same at each desk, with the minutes by which a sitting was just missed |
-| `habits` | the evidence for each habit at each desk |
-| `sittings [DESK]` | each sitting, with the size of the pile before and after it |
-| `trays TIME` | every pile as it stood at a time, such as `2026-11-05T12:00`, with a warning if the scans end before it |
-| `gaps` | scans whose other half was missed. The waits leave out their folders, with a warning |
-| `stuck` | folders that may be stuck, with the sittings that count and the minutes in that tray, the most minutes first |
+| `desks` | It shows each desk's habit, and the waits there. |
+| `folders` | It divides each folder's wait, with the longest first. |
+| `visits [FOLDER]` | It divides the wait of each visit, and says by how many minutes a sitting was just missed. |
+| `habits` | It shows the evidence for each habit at each desk. |
+| `sittings [DESK]` | It lists each sitting, with the size of the pile before and after it. |
+| `trays TIME` | It lists every pile as it stood at a time, such as `2026-11-05T12:00`. |
+| `gaps` | It lists the scans whose other half was missed. The waits leave out those folders. |
+| `stuck` | It lists the folders that may be stuck, with the longest in its tray first. |
 
-| Option | Default | What it sets |
+| Option | Default | What it does |
 |-|-|-|
-| `--zone NAME` | UTC | the zone in which times are read and shown. Set it so that clock changes are allowed for |
-| `--pause MINUTES` | 30 | the longest pause within one sitting |
-| `--missed-within MINUTES` | 30 | how soon after a sitting counts as just missing it |
-| `--min-choices N` | 10 | the fewest real choices on which a habit is named, even as a leaning |
-| `--leanings` | | shows the habit that a desk with no clear one leans toward, in the summary, `desks` and `habits`. It changes no figure |
-| `--stuck-after N` | 3 | the fewest sittings after which a folder is stuck. It's at least 1 |
-| `--skip-stuck` | | leaves stuck folders out of the waits, with a warning. Sittings, piles, habits and `stuck` stay the same |
-| `--csv` | | prints a command's table as CSV |
+| `--zone NAME` | UTC | It sets the zone for reading and showing times. Set it to allow for clock changes. |
+| `--pause MINUTES` | 30 | It sets the longest pause within one sitting. |
+| `--missed-within MINUTES` | 30 | It sets how soon after a sitting counts as just missing it. |
+| `--min-choices N` | 10 | It sets the fewest choices on which any habit is shown. |
+| `--leanings` | | It shows the nearest habit of a desk that has no clear one. |
+| `--stuck-after N` | 3 | It sets the fewest sittings after which a folder is stuck, which is at least 1. |
+| `--skip-stuck` | | It leaves stuck folders out of the waits. Sittings, piles, habits and `stuck` stay the same. |
+| `--csv` | | It prints a command's table as CSV. |
 
-It exits with 1 for bad scans or for `visits` of a folder that's left out, with 2 for a bad command
-line or a file that can't be read, with 3 if output was lost, and with 141 if its reader stopped
-early, as `head` does.
+The program exits with 1 for bad scans, or for `visits` of a folder that's left out. It exits with 2
+for a bad command line or a file that can't be read, with 3 if output was lost, and with 141 if its
+reader stopped early, as `head` does.
 
-## Slips in a log
-Every command that succeeds warns of these on standard error, in this order, after any other
-warnings. They change no figure and no exit status.
+A million scans take about two seconds and 500 MB, or nearly 1 GB to list a million visits.
 
-**Urgencies under another heading.** If no column is headed urgency, the first ignored column that
-has `low`, `normal`, `high` or `urgent` in any cell is named, counting from 1.
+## The rules and their limits
+[NOTES.md](NOTES.md) has the finer rules, such as those for ties and double scans.
 
-    piles: column 5 holds urgencies, but is ignored: head it urgency
+### Habits
+A stamp is a **real choice** for a habit if something stayed in the pile, and the habit doesn't rank
+the whole pile alike. A stamp at the instant of its folder's arrival is never one, since the scans
+can't show whether that folder was there to choose.
 
-It knows only those four words, so a column of 1, 2 and 3 goes unnoticed, and a note that just says
-"low" is enough to set it off. If any column is headed urgency, even a blank one, there's no
-warning.
+A habit is named if it had at least `--min-choices` real choices, at least four in five followed it,
+and blind picking would do as well at most one time in 100. If two habits fit, one has to be five
+choices ahead where they disagree, or the verdict is "can't tell". If none fits, the verdict is "no
+clear habit", or "too few choices" if none had enough.
 
-**A mistyped date** can swamp the figures, since every folder in a tray waits until the last scan.
-If more than 30 days (43,200 minutes) pass between one scan and the next in the whole log, the
-longest such stretch is named, or the first of equals.
+A choice **overtakes** the older folders that it leaves in the pile. The scans can't say whether
+those were held or just left, so each such choice **sets aside** one of them, the most urgent. That
+folder goes on waiting, but is no longer evidence for any habit.
 
-    piles: no scans from 2026-11-14 08:16 to 2062-11-13 09:00: check those dates
+These rules have limits.
+- A desk that takes the newest first needs a longer log, since only about half of its stamps are
+  real choices. So does one that starts work in the minute of a delivery, if the log has no seconds.
+- Ten held folders can make a quiet desk look "newest first". A held folder counts until it's set
+  aside or scanned `out`.
+- Folders that are left on purpose soon stop counting. A desk that leaves three old ones, and for
+  weeks stamps only urgent ones in order, is called "oldest first".
+- A desk that takes urgent folders first may be named for how it orders the rest, if few are urgent.
 
-A wrong date within 30 days of the other scans goes unnoticed, and a real closure is warned of too.
-Only one stretch is named, so run it again once you've mended that one.
+### Leanings
+With `--leanings`, a desk that has "no clear habit" may show `leans oldest first (8 of 12)`, which
+means that 8 of its 12 real choices followed that habit. A leaning needs `--min-choices` real
+choices, and at least two thirds have to follow it. In the table of `habits`, "followed" also has to
+be above "by chance", by at least a third of the way to "real choices". The largest share wins.
 
-**A folder that may have come straight back.** If a folder leaves a tray, by a stamp or an `out`,
-and is scanned in there at the same instant, the scans can't tell a return from a double scan. If
-that's the instant of its last scan, and it has no missed scan and ends up in no other tray, it
-counts as finished, and is in neither `trays` nor `gaps`. It may have passed other desks in that
-instant. One line gives the number of such folders, and the first by name.
+A leaning may still be luck, so compare those columns before you act on one. A desk that picks
+blindly from twelve piles of two leans about two times in five.
 
-    piles: 1 finished folder may be back in a tray, such as F
+### Stuck folders
+A folder is stuck if it has no missed scan, is in a tray when the log ends, and at least
+`--stuck-after` of that desk's sittings each stamped a folder that came in a later minute. So a
+plain backlog isn't stuck.
 
-Only a look in the tray can say whether it's there. If it is, give that entry a time one second
-later. There's no warning for a folder that only reached the tray at that instant, or that has any
-later scan.
+The scans can't show whether a stuck folder is really there. The example's six are all in Planning's
+tray. If one left long ago, add an `out` with the time when it really left.
 
-## What the words mean
-- **Courier** time runs from one desk's stamp until the folder enters the next tray.
-- It's then **waiting for a sitting** until that desk next stamps anything.
-- If that stamp is on another folder, it's **passed over** from then until its own stamp or `out`.
-- It's **on hold** from an `out` until it's next scanned in, at any desk. Those minutes belong to
-  the visit that the `out` ended, and the next visit has no courier time. If it never returns, its
-  wait ends at the `out`. An `out` makes no sitting and no choice, and passes nobody over.
-- It **just missed** a sitting if it arrived soon after the last stamp, and then waited longer for
-  the next sitting than it was late. Those minutes are among the ones spent waiting for a sitting.
-- A stamp was a **real choice** for a habit if something stayed in the pile, and the habit doesn't
-  rank the whole pile alike. Folders that have been set aside, as below, don't count.
-- A stamp at the instant of its folder's arrival is no choice and overtakes nothing, since the scans
-  can't show whether that folder was there to choose. Other stamps at that instant are judged
-  without it. So a log without seconds offers fewer choices, where work begins in the minute of a
-  delivery. Such a stamp still counts for waits, sittings, piles and stuck folders.
-- A **habit** is named if it had enough real choices, at least four in five followed it, and blind
-  picking would do as well at most one time in 100, by an estimate that errs toward luck. If two
-  fit, one has to be five choices ahead where they disagree.
+### Warnings
+Warnings follow the output on standard error, in this order. They change no figure or exit status.
 
-## Leanings
-With `--leanings`, a desk that has "no clear habit" shows the one that it comes closest to, as in
-`leans oldest first (8 of 12)`. Those are the choices that followed the habit and its real choices,
-as `habits` counts them.
-- A habit counts if it had at least `--min-choices` real choices of its own, and at least two thirds
-  of them followed it. "Followed" also has to be above "by chance", as `habits` prints it, by at
-  least a third of the way from there to "real choices". So with 9.0 of 12 by chance, it takes 10.
-  If no habit counts, the cell stays as it was.
-- The largest share followed wins, with no rounding. A tie goes to oldest first, then newest first,
-  then most urgent first.
-- A named habit, "can't tell" and "too few choices" are never replaced.
+1. The waits leave out folders with a missed scan. `gaps` lists them in place of this warning.
+2. The waits leave out stuck folders, with `--skip-stuck`. `stuck` lists them in place of this one.
+3. The scans end before the time that was given to `trays`.
+4. No column is headed urgency, but an ignored one holds `low`, `normal`, `high` or `urgent`. A
+   column of numbers goes unnoticed, and a note that just says "low" sets it off.
+5. More than 30 days pass with no scan. That may be a real closure, or a mistyped date, which swamps
+   the figures because every folder in a tray waits until the last scan. Only the longest stretch is
+   named, so run it again once that's mended. A date that's wrong by less goes unnoticed.
+6. A folder that counts as finished may be back in a tray, since it was scanned in there just as it
+   left. Look in the tray, and if it's there, give that entry a time one second later.
 
-**A leaning may still be luck, above all in a short log,** since it needn't pass the test that a
-habit does. A desk that picks blindly from twelve piles of two leans one way or the other about two
-times in five. Compare "followed" with "by chance" in `habits` before you act on one.
-
-## Stuck folders
-A folder is **stuck** if it has no missed scan, is in a tray when the log ends, and at least
-`--stuck-after` of that desk's sittings each stamped a folder that entered the tray in a later
-minute than it. So a plain backlog isn't stuck. The summary says what share of all the minutes is in
-their whole waits.
-
-The rule has limits:
-- Scans can't show whether a stuck folder is really there, and at a newest-first desk with a backlog
-  it often is. The example's six are all really in Planning's tray.
-- A folder that's scanned `out` is no longer stuck, but its minutes in the tray count up to that
-  scan. For one that left long ago, give the `out` the time when it really left.
-
-## Folders that lie in a tray
-Without an `out`, the scans can't say whether a folder was held, withdrawn or just left, so one rule
-covers them all.
-- A choice **overtakes** each folder that it leaves in the pile and that arrived in an earlier
-  minute than a folder that it stamps.
-- After each choice that overtakes any, exactly one of those is **set aside**: the most urgent, then
-  the first to arrive (seconds count), then the first by name.
-- That folder counted in the choice just made. For the rest of that visit it's no part of the pile
-  on which any habit is judged, whether or not it's stamped in the end. Its own stamp is no choice,
-  and overtakes nothing. Others that are stamped at the same instant are judged without it.
-- Every other folder is evidence until it's stamped or taken out, or the log ends.
-
-Only the evidence for habits is affected. The folder goes on waiting, and stays in the piles that
-`trays` and `sittings` show.
-
-The rule has limits:
-- A desk that often overtakes needs a longer log. One that takes the newest first gives about half
-  as many real choices as it makes stamps.
-- Many held folders can still look like a habit, since each is overtaken until it's set aside. Ten
-  of them can make a desk that gets its other folders one at a time look "newest first".
-- A few folders that are left on purpose soon stop counting. A desk that leaves three old ones, and
-  for weeks stamps only urgent ones in order, is called "oldest first".
-- A held folder counts for as long as nothing overtakes it, as while older ones are stamped,
-  unless it's scanned `out`.
-
-## What's proved, and what's tested
-The proofs are about how the figures are worked out. Reading the file and the options, and filling
-in and printing the tables, are only tested.
-
-Proved for any scans, before `--skip-stuck` leaves any folder out:
+## What is proved
+The compiler proves these for any log, before `--skip-stuck` leaves any folder out.
 - Every scan is part of a visit that's counted, or repeats a scan that is, or its folder is listed
-  as having a missed scan. Every visit that's counted starts at a real entry, and ends at a real
-  stamp, a real `out` or the log's last scan.
-- A folder's four parts add up to its whole wait in minutes, and none is negative. Grouping the
-  visits by folder or by desk loses none, and puts none in the wrong group. Adding them up moves no
-  minute to another cause.
-- A folder is on hold from an `out` until its next visit, and at no other time. That visit has no
-  courier time.
-- A folder is passed over only if the log has a stamp at that desk, on another folder, made while
-  this one was already in the tray.
+  by `gaps`. Every visit that's counted starts at a real entry, and ends at a real stamp, a real
+  `out` or the log's last scan.
+- A folder's four parts add up to its whole wait, and none is negative. Grouping the visits by
+  folder or desk and adding them up loses no minute, and moves none to another group or cause.
+- A folder is on hold only from an `out` until its next visit, which has no courier time.
+- A folder is passed over only if its desk stamped another while it was already in the tray.
 
-Which scans are paired into a visit, and which count as double or missed, is only tested. The rules
-below are proved for the visits and stamps that result, with double scans left out:
+It proves these for the visits and stamps that result from pairing the scans.
 - Each desk has all of its own visits and stamps, and no others.
-- A folder is passed over from the first stamp that it sat through at its desk, and "times passed"
-  is the number of those stamps.
-- Every stamp is in exactly one sitting. Every long pause ends a sitting, and only a long pause
-  separates two.
-- A folder just missed a sitting exactly when it came within `--missed-within` of the desk's latest
-  stamp, the log shows a long pause after that stamp, and it waited longer for a sitting than it was
-  late.
-- A choice that overtakes any folders sets aside exactly one of them, the one that the rule names,
-  and no other folder is set aside. That it's then left out of the evidence is only tested.
-- A stamp at the instant of its folder's arrival sets nothing aside, and is never judged as a
-  choice. That other stamps are judged without that folder is only tested.
-- The stuck folders are exactly those that the rule names, each with the right number of sittings.
-  None is stuck unless its desk stamped a folder that came later.
-- Skipping stuck folders takes all of their visits from the waits and no others, and changes no
-  desk's sittings or piles. It isn't done without `--skip-stuck`.
+- A folder is passed over from the first stamp that it sat through, and "times passed" counts them.
+- Every stamp is in exactly one sitting. Every long pause ends a sitting, and nothing else does.
+- Just the folders that the rules name count as just missing a sitting, are set aside, or are stuck.
+- A stamp at the instant of its folder's arrival is never judged as a choice.
+- Stuck folders are skipped only with `--skip-stuck`. That takes all of their visits from the waits
+  and no others, and changes no sitting or pile.
 
-For habits, judging which choices were real, and which of those followed a habit, is only tested.
-Given those judgments, it's proved that:
-- A habit is named only on enough real choices, of which at least four in five followed it. The test
-  against luck, choosing between two that fit, and that a true habit is found are only tested.
-- A desk leans toward the habit that the rule names, whenever there is one. The two numbers are that
-  habit's own, there are enough real choices, and at least two thirds followed it. That's more than
-  "by chance", by at least a third of the way. Working out "by chance" and reading it to one
-  decimal, and the order for ties, are only tested.
-- A leaning is given only if it's asked for, and replaces only "no clear habit". That `--leanings`
-  changes no other cell is only tested.
+It proves these once each choice has been judged, and "by chance" has been worked out.
+- A habit is named only on enough real choices, of which at least four in five followed it.
+- A desk leans toward the habit that the rule names, with that habit's own numbers. A leaning is
+  given only if it's asked for, and replaces only "no clear habit".
 
-These warnings are proved to be given. What they say, including their numbers, is only tested.
-- If a folder is left out for a missed scan, every command but `gaps` warns after its figures, even
-  if printing them fails. `gaps` is proved to have a row for each such folder.
-- If a folder is skipped as stuck, every command but `stuck` warns likewise. That `stuck` lists each
-  one is only tested.
-- `trays` warns if its time is after the log's last scan. That it gives this warning at no other
-  time is only tested.
-- Every command that succeeds warns of each slip that was found in the log, and no warning changes
-  its exit status. The stretch with no scans is found exactly as the rule says. Finding the other
-  two slips, the order of the warnings and that they change no figure are only tested.
+It proves these of the warnings.
+- Unless a command is refused, each warning whose cause was found follows the figures, even if
+  printing them fails. No warning changes the exit status.
+- The stretch with no scans is found exactly as the rule says.
 
-It's checked at run time that a folder's visits are in order and never overlap. The proofs rely on
-that, and don't say that the program never crashes.
+The proofs don't say that the program never crashes. They rely on a check at run time that a
+folder's visits are in order and never overlap.
 
-The rest is only tested: urgencies, the piles in `trays` and `sittings`, the minutes shown as "(just
-missed)", the summary's shares and largest delays, and that the order of the rows changes nothing.
+## What is only tested
+- Reading the file and the options is only tested, as is filling in and printing the tables. That
+  includes urgencies, the piles in `trays` and `sittings`, the "(just missed)" minutes, the rows of
+  `stuck`, and the summary's shares and largest delays.
+- So is deciding which scans pair into a visit and which are double or missed, and that the order of
+  the rows changes nothing.
+- So is judging which choices were real and which followed a habit, including leaving out the
+  folders that were set aside or have only just arrived.
+- So are the test against luck, "by chance", the choice between two habits that fit, the order of
+  tied leanings, and that `--leanings` changes no other cell.
+- So are finding the causes of warnings 4 and 6, the words, numbers and order of all the warnings,
+  and that none is given without cause or changes a figure.
 
-In the tests, waits, near misses, sittings, piles, choices, leanings, gaps, stuck folders and
-folders that may be back are compared with a slow model, on logs that have seconds, outs, missed
-scans and double scans. Those logs leave out scans that could be paired in two ways. For scans at
-one instant, drawn routes are recovered with any one scan doubled or missed, and outs are paired
-just as stamps are. Files with stray quotes are refused, or lose no scan. Habits are recovered from
-simulated officials. Blind ones are given none and seldom lean in a long log, even where folders
-come in bundles. Each held folder costs a strict oldest-first one a choice at most. Once a folder is
-set aside, stamping it later or never changes no choice.
-
-A million scans take about two seconds and up to 500 MB.
+The tests compare the program with a slow model of a town hall, on drawn logs that have outs, missed
+scans and double scans, but no scans that could be paired in two ways. They also recover the habits
+of simulated officials, and name none for those who pick blindly. Run them with
+`stet test --scripts`, and the proofs with `stet prove`.

@@ -160,3 +160,25 @@ test "a folder that comes a minute after the window has not just missed a sittin
     expect run_command("- visits --missed-within 10", input: log) == printed(expected)
   })
 }
+
+// The desk takes F and G in order, on a Friday and a Monday. F then spends two days at a desk that
+// scans nothing. README.md warns of all three results.
+test "a backlog is passed over, a weekend counts, and unscanned time is the courier's"
+    with scenarios {
+  log = """
+    2027-01-08 08:00,F,A,in,
+    2027-01-08 08:30,G,A,in,
+    2027-01-08 09:00,F,A,stamp,
+    2027-01-10 09:00,F,C,in,
+    2027-01-10 09:00,F,C,stamp,
+    2027-01-11 09:00,G,A,stamp,
+    """
+  expected = """
+    folder  last desk  stamped           minutes  courier  for sitting  (just missed)  passed over  on hold
+    G       A          2027-01-11 09:00     4350        0           30              0         4320        0
+    F       C          2027-01-10 09:00     2940     2880           60              0            0        0
+    """
+  with_tool(() => {
+    expect run_command("- folders", input: headings + log) == printed(expected)
+  })
+}
