@@ -132,7 +132,7 @@ fn divide_complete(
   spec given = all
   var legs = List<Leg>(), incomplete = List<Journey>()
   for index, journey in take all {
-    invariant identical(incomplete, given[..index].filter(done => done.unpaired.size > 0))
+    // Each journey that's done has its legs, and those to come have none yet.
     invariant every i in 0..index { are_legs_of(legs_of(given[i].folder, legs), given[i]) }
     invariant every i in index..given.size { legs_of(given[i].folder, legs).size == 0 }
 

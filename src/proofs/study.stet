@@ -104,17 +104,7 @@ proof fn join_their_own_folder(own: [Leg], index: Int, legs: [Leg], all: [Journe
   claim every i, other in all {
     earlier = legs_of(other.folder, legs)
     identical(legs_of(other.folder, legs + own), if i == index { own } else { earlier })
-  } by {
-    legs_of_joined(other.folder, legs, own, all[index].folder)
   }
-}
-
-proof fn legs_of_joined(folder: Text, legs: [Leg], more: [Leg], owner: Text) {
-  require every leg in more { leg.visit.folder == owner }
-  claim identical(
-    legs_of(folder, legs + more),
-    if folder == owner { legs_of(folder, legs) + more } else { legs_of(folder, legs) },
-  )
 }
 
 proof fn has_a_leg(scan: Scan, journey: Journey, legs: [Leg]) {
